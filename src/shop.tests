@@ -13,3 +13,9 @@ pub fn log_in(name: Str) -> TestClient { enter("/login", name) }
 fn enter(path: Str, name: Str) -> TestClient {
   as_user(name).with_login(anonymous().post(path, "name={name}&password={name}+password", :form))
 }
+
+pub fn hire(lead: TestClient, name: Str, role: Str) -> TestClient {
+  member = sign_up(name)
+  expect lead.put("/members/{name}/role", "\{\"role\":\"{role}\"}").status() == 200
+  member
+}
