@@ -1,0 +1,26 @@
+// Builds designs for the tests.
+import ./design { Design, Line, Part, Shape, Sheet }
+import ./geometry { Coordinate, Point }
+import ./names { Code }
+
+pub const sheet = Sheet { width: 1_000, height: 600 }
+
+pub fn at(x: Coordinate, y: Coordinate) -> Point { Point { x, y } }
+
+// A square whose anchor is its center.
+pub fn square(x: Coordinate, y: Coordinate, half: Coordinate = 10) -> Shape {
+  Shape {
+    outline: [at(x - half, y - half), at(x + half, y - half), at(x + half, y + half), at(x - half, y + half)],
+    anchor: at(x, y),
+  }
+}
+
+pub fn part(code: Code, x: Coordinate, y: Coordinate) -> Part {
+  Part { code, name: "The {code}", shapes: [square(x, y)] }
+}
+
+// Its assembly list has a line for each shape.
+pub fn design_of(parts: [Part]) -> Design {
+  assembly = parts.flat_map(drawn => drawn.shapes.map(_ => Line { part: drawn.code, quantity: 1 }))
+  Design { sheet, parts: copy parts, assembly }
+}
