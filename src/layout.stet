@@ -1,0 +1,86 @@
+// Callouts, and the clashes between them that block a release.
+import json { Json }
+import ./design { Sheet }
+import ./geometry { Point, Segment }
+
+pub const bubble_radius = 20
+
+pub type Anchors = List<Point> where it.size >= 1
+
+// A bubble, with a pointer line from its center to each anchor. Identical parts share one callout.
+// A pinned one is where a designer put it.
+pub data Callout { bubble: Point, anchors: Anchors, is_pinned: Bool = false }
+
+pub fn Callout.pointer(self, anchor: Point) -> Segment { Segment { from: @bubble, to: anchor } }
+
+pub fn is_on_sheet(bubble: Point, sheet: Sheet) -> Bool {
+  bubble_radius <= bubble.x <= sheet.width - bubble_radius
+    and bubble_radius <= bubble.y <= sheet.height - bubble_radius
+}
+
+// A bubble that covered its anchor would hide its own pointer.
+pub fn can_point(bubble: Point, anchor: Point) -> Bool {
+  not bubble.is_within(bubble_radius, anchor)
+}
+
+pub type ClashKind = bubbles_overlap | pointers_cross | pointer_through_bubble
+pub ClashKind is Json
+
+// Touching counts as clashing.
+pub fn Callout.clash_with(self, other: Callout) -> ClashKind? {
+  claim (result is none) == are_apart(self, other)
+
+  if @bubble.is_within(2 * bubble_radius, other.bubble) { return :bubbles_overlap }
+  if @crosses(other) { return :pointers_cross }
+  if @runs_through(other) or other.runs_through(self) { return :pointer_through_bubble }
+  none
+}
+
+fn Callout.crosses(self, other: Callout) -> Bool {
+  @anchors.any(mine => other.anchors.any(theirs => @pointer(mine).meets(other.pointer(theirs))))
+}
+
+fn Callout.runs_through(self, other: Callout) -> Bool {
+  @anchors.any(anchor => @pointer(anchor).passes_within(bubble_radius, other.bubble))
+}
+
+pub spec fn are_apart(a: Callout, b: Callout) -> Bool {
+  (across, down) = (a.bubble.x - b.bubble.x, a.bubble.y - b.bubble.y)
+  across * across + down * down > 4 * bubble_radius * bubble_radius
+    and every mine in a.anchors {
+      every theirs in b.anchors {
+        not Segment { from: a.bubble, to: mine }.meets(Segment { from: b.bubble, to: theirs })
+      }
+    }
+    and every mine in a.anchors {
+      not Segment { from: a.bubble, to: mine }.passes_within(bubble_radius, b.bubble)
+    }
+    and every theirs in b.anchors {
+      not Segment { from: b.bubble, to: theirs }.passes_within(bubble_radius, a.bubble)
+    }
+}
+
+pub spec fn is_clear(callouts: [Callout]) -> Bool {
+  every second in 0..callouts.size {
+    every first in 0..second { are_apart(callouts[first], callouts[second]) }
+  }
+}
+
+// `first` and `second` are positions in the list of callouts.
+pub data Clash { kind: ClashKind, first: Int, second: Int }
+
+// Returns one clash for each pair of callouts that has any.
+pub fn clashes(callouts: [Callout]) -> List<Clash> {
+  claim result.is_empty() == is_clear(callouts)
+
+  var found = List<Clash>()
+  for second in 0..callouts.size {
+    for first in 0..second {
+      if callouts[first].clash_with(callouts[second]) is some(kind) {
+        found.push(Clash { kind, first, second })
+      }
+    }
+  }
+
+  found
+}
