@@ -13,6 +13,9 @@ pub fn Point.squared_distance(self, other: Point) -> Int {
   (@x - other.x) * (@x - other.x) + (@y - other.y) * (@y - other.y)
 }
 
+// Rounded down.
+pub fn Point.distance(self, other: Point) -> Int { @squared_distance(other).isqrt() }
+
 pub fn Point.is_within(self, distance: Coordinate, other: Point) -> Bool {
   @squared_distance(other) <= distance * distance
 }
@@ -57,8 +60,30 @@ pub fn Segment.passes_within(self, distance: Coordinate, point: Point) -> Bool {
 // An upright rectangle, including its edges.
 pub data Bounds { left: Coordinate, top: Coordinate, right: Coordinate, bottom: Coordinate }
 
-pub fn Bounds.meets(self, other: Bounds) -> Bool {
-  @left <= other.right and other.left <= @right and @top <= other.bottom and other.top <= @bottom
+pub fn Bounds.around(points: [Point]) -> Bounds {
+  require not points.is_empty()
+
+  var bounds = points[0].bounds()
+  for point in points {
+    bounds = Bounds {
+      left: min(bounds.left, point.x),
+      top: min(bounds.top, point.y),
+      right: max(bounds.right, point.x),
+      bottom: max(bounds.bottom, point.y),
+    }
+  }
+
+  bounds
+}
+
+pub fn Point.bounds(self) -> Bounds { Bounds { left: @x, top: @y, right: @x, bottom: @y } }
+
+// Whether the two would meet if one grew by `margin` on every side.
+pub fn Bounds.meets(self, other: Bounds, margin: Coordinate = 0) -> Bool {
+  @left <= other.right + margin
+    and other.left <= @right + margin
+    and @top <= other.bottom + margin
+    and other.top <= @bottom + margin
 }
 
 // The corners of a closed polygon.
@@ -83,6 +108,14 @@ pub fn reaches(outline: Outline, distance: Coordinate, point: Point) -> Bool {
   }
 
   windings != 0
+}
+
+pub fn crosses(outline: Outline, line: Segment) -> Bool {
+  for index in 0..outline.size {
+    if edge(outline, index).meets(line) { return true }
+  }
+
+  false
 }
 
 // A coordinate of the point that's `step` of `steps` along a segment, multiplied by `steps`.

@@ -10,7 +10,12 @@ pub fn at(x: Coordinate, y: Coordinate) -> Point { Point { x, y } }
 // A square whose anchor is its center.
 pub fn square(x: Coordinate, y: Coordinate, half: Coordinate = 10) -> Shape {
   Shape {
-    outline: [at(x - half, y - half), at(x + half, y - half), at(x + half, y + half), at(x - half, y + half)],
+    outline: [
+      at(x - half, y - half),
+      at(x + half, y - half),
+      at(x + half, y + half),
+      at(x - half, y + half),
+    ],
     anchor: at(x, y),
   }
 }

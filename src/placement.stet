@@ -1,0 +1,112 @@
+// Chooses where the bubbles go. This is a heuristic, and may leave clashes on a crowded sheet.
+// Nothing relies on it to be right, since a release looks for clashes itself.
+import math { tau }
+import ./board { Board, Faults, Score }
+import ./design { Design, Sheet }
+import ./geometry { Coordinate, Point }
+import ./layout { Callout }
+
+// A bubble is tried at these distances from an anchor, in every direction.
+const distances = [55, 80, 110, 150, 200, 260, 330, 410, 500, 650, 850, 1_100, 1_500, 2_000]
+const direction_count = 32
+
+// Untangling gives up at either of these. A search is around one anchor. They count work and not
+// time, so that a design gets the same layout on every machine.
+const max_rounds = 300
+const max_searches = 5_000
+
+data Direction { across: F64, down: F64 }
+data Choice { callout: Callout, score: Score }
+
+type Placer { design: read Design, board: Board }
+
+// Returns a callout for each part, in the design's order.
+pub fn place(design: Design) -> List<Callout> {
+  claim result.size == design.parts.size
+
+  var placer = Placer { design, board: Board(design.parts) }
+  placer.place_the_rest()
+  placer.untangle()
+  placer.tidy()
+  List.filled_by(design.parts.size, part => placer.board.callout(part))
+}
+
+fn Placer.place_the_rest(edit self) {
+  for part in 0..@design.parts.size {
+    if not @board.has_callout(part) { @board.put(part, @best_choice(part).callout) }
+  }
+}
+
+// Moves the callouts that are in trouble, round after round, and ends on the best layout it saw.
+fn Placer.untangle(edit self) {
+  var best = @board.callouts(), fewest = @board.weigh_faults(), searches = 0
+  for round in 0..max_rounds {
+    if fewest == Faults {} or searches >= max_searches { break }
+    for part in 0..@design.parts.size {
+      trouble = @board.score(part).trouble
+      if trouble == 0 { continue }
+      searches += @design.parts[part].shapes.size
+      choice = @best_choice(part, round)
+      if choice.score.trouble < trouble { @board.put(part, choice.callout) }
+    }
+
+    faults = @board.weigh_faults()
+    if faults < fewest { (best, fewest) = (@board.callouts(), faults) }
+  }
+
+  for part, callout in best { @board.put(part, callout) }
+}
+
+// Untangling can leave a bubble farther out than it now has to be.
+fn Placer.tidy(edit self) {
+  for part in 0..@design.parts.size {
+    choice = @best_choice(part)
+    if choice.score.trouble == 0 and choice.score < @board.score(part) {
+      @board.put(part, choice.callout)
+    }
+  }
+}
+
+fn Placer.best_choice(self, part: Int, round: Int = 0) -> Choice {
+  directions = directions_in(round)
+  var best: Choice? = none
+  for distance in distances {
+    // A pointer costs its length, so nothing farther out can do better.
+    if best is some(found) and found.score <= Score { cost: distance } { break }
+    for shape in @design.parts[part].shapes {
+      for direction in directions {
+        bubble = bubble_at(shape.anchor, direction, distance, @design.sheet) else continue
+        callout = Callout { bubble, anchors: [shape.anchor] }
+        score = @board.score_below(part, callout, best?.score else Score.worst()) else continue
+        best = Choice { callout, score }
+      }
+    }
+  }
+
+  best else panic("even the smallest sheet has room beside an anchor")
+}
+
+// Each round of untangling turns and stretches the directions a little, so that it finds the gaps
+// that earlier rounds stepped over. Round 0 does neither.
+fn directions_in(round: Int) -> List<Direction> {
+  turn = F64(round * 5 % 13) / 13.0
+  stretch = 1.0 + F64(round * 3 % 7) / 21.0
+  directions = List.filled_by(direction_count, step => {
+    angle = tau * (F64(step) + turn) / F64(direction_count)
+    Direction { across: angle.sin() * stretch, down: -angle.cos() * stretch }
+  })
+
+  // Upright pointers come first, so that they win a tie.
+  directions.sorted_by(direction => scaled(direction.across.abs(), 1_000))
+}
+
+fn bubble_at(anchor: Point, direction: Direction, distance: Int, sheet: Sheet) -> Point? {
+  x = try Coordinate.of(anchor.x + scaled(direction.across, distance))
+  y = try Coordinate.of(anchor.y + scaled(direction.down, distance))
+  bubble = Point { x, y }
+  if layout.is_on_sheet(bubble, sheet) { bubble } else { none }
+}
+
+fn scaled(fraction: F64, distance: Int) -> Int {
+  (fraction * F64(distance)).round().to_int() else panic("a direction is about 1 unit long")
+}
