@@ -56,8 +56,6 @@ pub fn Board.new(parts: [Part]) -> Board {
   }
 }
 
-pub fn Board.has_callout(self, part: Int) -> Bool { @placed[part] is not none }
-
 pub fn Board.callout(self, part: Int) -> Callout {
   @placed[part]?.callout else panic("the part has been given a callout")
 }
@@ -67,21 +65,17 @@ pub fn Board.callouts(self) -> List<Callout> {
 }
 
 pub fn Board.put(edit self, part: Int, take callout: Callout) {
-  @placed[part] = Placed {
-    bounds: bounds_of(callout),
-    hides_part: @hides_part(callout.bubble),
-    callout,
-  }
+  @placed[part] = Placed { bounds: bounds_of(callout), hides_part: @hides_part(callout), callout }
 }
 
 fn bounds_of(callout: Callout) -> Bounds { Bounds.around(callout.anchors + [callout.bubble]) }
 
-pub fn Board.score(self, part: Int) -> Score {
-  @score_below(part, @callout(part), Score.worst()) else panic("no score is that high")
+// Scores `callout` in place of the one that the part has.
+pub fn Board.score(self, part: Int, callout: Callout) -> Score {
+  @score_below(part, callout, Score.worst()) else panic("no score is that high")
 }
 
-// Scores `callout` in place of the one that the part has. Returns none as soon as the score is sure
-// to reach `limit`.
+// The same, but returns none as soon as the score is sure to reach `limit`.
 pub fn Board.score_below(self, part: Int, callout: Callout, limit: Score) -> Score? {
   var score = Score { cost: callout.anchors.sum(anchor => callout.bubble.distance(anchor)) }
   bounds = bounds_of(callout)
@@ -98,7 +92,7 @@ pub fn Board.score_below(self, part: Int, callout: Callout, limit: Score) -> Sco
     if crowds(other.callout, callout) { score.cost += cost_of_crowding }
   }
 
-  if @hides_part(callout.bubble) { score.trouble += @hiding_weights[part] }
+  if @hides_part(callout) { score.trouble += @hiding_weights[part] }
   for drawn in @drawn {
     if score >= limit { return none }
     if drawn.part == part or not bounds.meets(drawn.bounds) { continue }
@@ -134,8 +128,10 @@ pub fn Board.weigh_faults(edit self) -> Faults {
   Faults { clashes: clashes.size, hiding }
 }
 
-fn Board.hides_part(self, bubble: Point) -> Bool {
-  @drawn.any(drawn => {
+// A designer may pin a bubble on top of a part, so that's no fault.
+fn Board.hides_part(self, callout: Callout) -> Bool {
+  bubble = callout.bubble
+  not callout.is_pinned and @drawn.any(drawn => {
     drawn.bounds.meets(bubble.bounds(), bubble_radius)
       and geometry.reaches(drawn.outline, bubble_radius, bubble)
   })

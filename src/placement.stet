@@ -4,6 +4,7 @@ import math { tau }
 import ./board { Board, Faults, Score }
 import ./design { Design, Sheet }
 import ./geometry { Coordinate, Point }
+import ./history { History, Homes, Standing }
 import ./layout { Callout }
 
 // A bubble is tried at these distances from an anchor, in every direction.
@@ -18,24 +19,42 @@ const max_searches = 5_000
 data Direction { across: F64, down: F64 }
 data Choice { callout: Callout, score: Score }
 
-type Placer { design: read Design, board: Board }
+type Placer { design: read Design, homes: List<Homes>, board: Board }
 
-// Returns a callout for each part, in the design's order.
-pub fn place(design: Design) -> List<Callout> {
+// Returns a callout for each part, in the design's order. Each stays where it was, unless that
+// would leave a clash or hide a part.
+pub fn place(design: Design, history: History = History {}) -> List<Callout> {
   claim result.size == design.parts.size
 
-  var placer = Placer { design, board: Board(design.parts) }
-  placer.place_the_rest()
+  homes = design.parts.map(part => history.homes(part, design.sheet))
+  var placer = Placer { design, homes, board: Board(design.parts) }
+  placer.place_all()
   placer.untangle()
+  placer.send_home()
   placer.tidy()
+  placer.send_home()
   List.filled_by(design.parts.size, part => placer.board.callout(part))
 }
 
-fn Placer.place_the_rest(edit self) {
-  for part in 0..@design.parts.size {
-    if not @board.has_callout(part) { @board.put(part, @best_choice(part).callout) }
+fn Placer.place_all(edit self) {
+  for standing in Standing.all {
+    for part in 0..@design.parts.size {
+      if @homes[part].standing != standing { continue }
+      callout = @free_home(part) else @homes[part].callouts.first() else @best_choice(part).callout
+      @board.put(part, callout)
+    }
   }
 }
+
+fn Placer.free_home(self, part: Int) -> Callout? {
+  @homes[part].callouts.first_where(
+    home => @board.score_below(part, home, Score { trouble: 1 }) is not none
+  )
+}
+
+fn Placer.score(self, part: Int) -> Score { @board.score(part, @board.callout(part)) }
+
+fn Placer.is_home(self, part: Int) -> Bool { @homes[part].callouts.has(@board.callout(part)) }
 
 // Moves the callouts that are in trouble, round after round, and ends on the best layout it saw.
 fn Placer.untangle(edit self) {
@@ -43,7 +62,8 @@ fn Placer.untangle(edit self) {
   for round in 0..max_rounds {
     if fewest == Faults {} or searches >= max_searches { break }
     for part in 0..@design.parts.size {
-      trouble = @board.score(part).trouble
+      if round < @homes[part].standing.patience { continue }
+      trouble = @score(part).trouble
       if trouble == 0 { continue }
       searches += @design.parts[part].shapes.size
       choice = @best_choice(part, round)
@@ -57,17 +77,34 @@ fn Placer.untangle(edit self) {
   for part, callout in best { @board.put(part, callout) }
 }
 
+// Untangling can move a callout that turns out not to be in the way.
+fn Placer.send_home(edit self) {
+  loop {
+    var has_moved = false
+    for part in 0..@design.parts.size {
+      if @is_home(part) { continue }
+      @board.put(part, @free_home(part) else continue)
+      has_moved = true
+    }
+
+    if not has_moved { return }
+  }
+}
+
 // Untangling can leave a bubble farther out than it now has to be.
 fn Placer.tidy(edit self) {
   for part in 0..@design.parts.size {
+    if @is_home(part) { continue }
     choice = @best_choice(part)
-    if choice.score.trouble == 0 and choice.score < @board.score(part) {
+    if choice.score.trouble == 0 and choice.score < @score(part) {
       @board.put(part, choice.callout)
     }
   }
 }
 
 fn Placer.best_choice(self, part: Int, round: Int = 0) -> Choice {
+  if @homes[part].standing is :pinned { return @best_pointer_from_pin(part) }
+
   directions = directions_in(round)
   var best: Choice? = none
   for distance in distances {
@@ -84,6 +121,12 @@ fn Placer.best_choice(self, part: Int, round: Int = 0) -> Choice {
   }
 
   best else panic("even the smallest sheet has room beside an anchor")
+}
+
+fn Placer.best_pointer_from_pin(self, part: Int) -> Choice {
+  choices =
+    @homes[part].callouts.map(callout => Choice { callout, score: @board.score(part, callout) })
+  choices.min_by(choice => choice.score) else panic("a pin that can't point at its part is dropped")
 }
 
 // Each round of untangling turns and stretches the directions a little, so that it finds the gaps

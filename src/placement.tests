@@ -64,3 +64,76 @@ test "however crowded the sheet, each bubble is on it and points at its part" (
       and layout.can_point(callout.bubble, callout.anchors[0])
   }
 }
+
+fn by_code(design: Design, callouts: [Callout]) -> Map<Text, Callout> {
+  Map.of_pairs(List.filled_by(callouts.size, i => (design.parts[i].code, callouts[i])))
+}
+
+// The history of a draft with a spool at (500, 300).
+fn spool_bubble_at(x: Coordinate, y: Coordinate, is_pinned: Bool = false) -> History {
+  History {
+    draft: Map.of_pairs([
+      ("spool", Callout { bubble: at(x, y), anchors: [at(500, 300)], is_pinned }),
+    ]),
+  }
+}
+
+test "removing and reordering parts moves no bubble" {
+  design = scattered(50, u64(each(0..5)))
+  before = by_code(design, place(design))
+  fewer = design_of(design.parts[each(0, 10)..].reversed())
+  for code, callout in by_code(fewer, place(fewer, History { draft: before })) {
+    expect callout == before[code]
+  }
+}
+
+test "adding parts to a busy sheet moves few bubbles" {
+  more = scattered(50, u64(each(0..10)))
+  design = design_of(more.parts[..47])
+  before = place(design)
+  after = place(more, History { draft: by_code(design, before) })
+  expect is_readable(more, after)
+  expect before.count(callout => not after.has(callout)) <= 6
+}
+
+test "a bubble stays while its part moves a little, and follows it when it moves far" {
+  history = spool_bubble_at(400, 300)
+  expect place(design_of([part("spool", 650, 300)]), history)[0]
+    == Callout { bubble: at(400, 300), anchors: [at(650, 300)] }
+  expect place(design_of([part("spool", 651, 300)]), history)[0].bubble == at(651, 245)
+}
+
+test "a bubble makes way for a new part, unless it's pinned" {
+  design = design_of([
+    part("spool", 500, 300),
+    Part { ..part("body", 400, 300), shapes: [square(340, 300, 70)] },
+  ])
+  expect is_readable(design, place(design, spool_bubble_at(400, 300)))
+  expect place(design, spool_bubble_at(400, 300, is_pinned: true))[0].bubble == at(400, 300)
+}
+
+test "of two bubbles that now clash, the one whose part moved gives way" {
+  var history = spool_bubble_at(400, 300)
+  history.draft["pawl"] = Callout { bubble: at(450, 200), anchors: [at(450, 260)] }
+  design = design_of([part("pawl", 450, 340), part("spool", 500, 300)])
+  callouts = place(design, history)
+  expect is_readable(design, callouts) and callouts[1] == history.draft["spool"]
+}
+
+test "a part that comes back returns to its released place, without its pin" {
+  history = History { release: spool_bubble_at(400, 300, is_pinned: true).draft }
+  expect place(design_of([part("spool", 500, 300)]), history)
+    == [Callout { bubble: at(400, 300), anchors: [at(500, 300)] }]
+}
+
+test "a pin is dropped once it's off the sheet or on top of its anchor" {
+  history = spool_bubble_at(900, 300, is_pinned: true)
+  smaller = Design {
+    ..design_of([part("spool", 500, 300)]),
+    sheet: Sheet { width: 800, height: 600 },
+  }
+
+  design = each(smaller, design_of([part("spool", 890, 300)]))
+  callouts = place(design, history)
+  expect is_readable(design, callouts) and not callouts[0].is_pinned
+}
