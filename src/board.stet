@@ -77,7 +77,7 @@ pub fn Board.score(self, part: Int, callout: Callout) -> Score {
 
 // The same, but returns none as soon as the score is sure to reach `limit`.
 pub fn Board.score_below(self, part: Int, callout: Callout, limit: Score) -> Score? {
-  var score = Score { cost: callout.anchors.sum(anchor => callout.bubble.distance(anchor)) }
+  var score = Score { cost: length(callout) }
   bounds = bounds_of(callout)
   for index, slot in @placed {
     other = slot else continue
@@ -102,6 +102,15 @@ pub fn Board.score_below(self, part: Int, callout: Callout, limit: Score) -> Sco
   }
 
   if score < limit { score } else { none }
+}
+
+// Whether the callout is in no trouble, crowds nothing and crosses no other part.
+pub fn Board.has_clear_way(self, part: Int, callout: Callout) -> Bool {
+  @score_below(part, callout, Score { cost: length(callout) + 1 }) is not none
+}
+
+fn length(callout: Callout) -> Int {
+  callout.anchors.sum(anchor => callout.bubble.distance(anchor))
 }
 
 // What's wrong with a whole layout. Lower is better, and any clash outweighs hidden parts.

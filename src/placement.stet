@@ -2,7 +2,7 @@
 // Nothing relies on it to be right, since a release looks for clashes itself.
 import math { tau }
 import ./board { Board, Faults, Score }
-import ./design { Design, Sheet }
+import ./design { Design, Shape, Sheet }
 import ./geometry { Coordinate, Point }
 import ./history { History, Homes, Standing }
 import ./layout { Callout }
@@ -15,6 +15,9 @@ const direction_count = 32
 // time, so that a design gets the same layout on every machine.
 const max_rounds = 300
 const max_searches = 5_000
+
+// A longer pointer to a further copy would clutter the sheet more than it helps.
+const max_reach_to_copy = 330
 
 data Direction { across: F64, down: F64 }
 data Choice { callout: Callout, score: Score }
@@ -33,6 +36,7 @@ pub fn place(design: Design, history: History = History {}) -> List<Callout> {
   placer.send_home()
   placer.tidy()
   placer.send_home()
+  placer.point_at_copies()
   List.filled_by(design.parts.size, part => placer.board.callout(part))
 }
 
@@ -99,6 +103,22 @@ fn Placer.tidy(edit self) {
     if choice.score.trouble == 0 and choice.score < @score(part) {
       @board.put(part, choice.callout)
     }
+  }
+}
+
+// Adds a pointer to each other copy of a part that its bubble has a clear way to.
+fn Placer.point_at_copies(edit self) {
+  for part in 0..@design.parts.size {
+    var callout = @board.callout(part)
+    for Shape { anchor, .. } in @design.parts[part].shapes {
+      if callout.anchors.has(anchor) or not layout.can_point(callout.bubble, anchor) { continue }
+      if not callout.bubble.is_within(max_reach_to_copy, anchor) { continue }
+      if @board.has_clear_way(part, Callout { ..callout, anchors: [anchor] }) {
+        callout.anchors.push(anchor)
+      }
+    }
+
+    @board.put(part, callout)
   }
 }
 

@@ -137,3 +137,26 @@ test "a pin is dropped once it's off the sheet or on top of its anchor" {
   callouts = place(design, history)
   expect is_readable(design, callouts) and not callouts[0].is_pinned
 }
+
+fn screws(places: [Point]) -> Part {
+  Part { ..part("screw", 10, 10), shapes: places.map(place => square(place.x, place.y)) }
+}
+
+test "identical parts share a bubble, which points at each copy that it has a clear way to" {
+  copies = [at(500, 300), at(540, 300), at(950, 300), at(500, 400)]
+  design = design_of([screws(copies), part("washer", 500, 350)])
+  callouts = place(design)
+  expect is_readable(design, callouts) and callouts[0].anchors == copies[..2]
+}
+
+test "a design with groups is readable, and placing it again changes nothing" {
+  loose = scattered(80, u64(each(0..5))).parts
+  design = design_of(List.filled_by(40, i => Part {
+    ..loose[i],
+    shapes: loose[i].shapes + loose[i + 40].shapes,
+  }))
+
+  callouts = place(design)
+  expect is_readable(design, callouts)
+  expect place(design, History { draft: by_code(design, callouts) }) == callouts
+}
