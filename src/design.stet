@@ -32,8 +32,8 @@ pub type Assembly = List<Line> where it.size <= max_lines
 pub data Design { sheet: Sheet, parts: Parts, assembly: Assembly }
 pub Design is Json
 
-pub fn total_quantity(assembly: Assembly, part: Str) -> Int {
-  assembly.sum(line => if line.part == part { line.quantity } else { 0 })
+pub fn Design.total_quantity(self, part: Str) -> Int {
+  @assembly.sum(line => if line.part == part { line.quantity } else { 0 })
 }
 
 // The drawing and the assembly list name the same parts, and no two parts share a code.
@@ -72,7 +72,7 @@ pub fn Design.validate(self) {
       fail invalid("parts[{index}].code", "isn't on the assembly list")
     }
 
-    if part.shapes.size > total_quantity(@assembly, part.code) {
+    if part.shapes.size > @total_quantity(part.code) {
       fail invalid("parts[{index}].shapes", "has more copies than the assembly list does")
     }
 

@@ -1,7 +1,10 @@
 // Builds designs for the tests.
 import ./design { Design, Line, Part, Shape, Sheet }
+import ./drawing { Drawing }
 import ./geometry { Coordinate, Point }
 import ./names { Code }
+import ./numbers { Register }
+import ./placement
 
 pub const sheet = Sheet { width: 1_000, height: 600 }
 
@@ -28,4 +31,9 @@ pub fn part(code: Code, x: Coordinate, y: Coordinate) -> Part {
 pub fn design_of(parts: [Part]) -> Design {
   assembly = parts.flat_map(drawn => drawn.shapes.map(_ => Line { part: drawn.code, quantity: 1 }))
   Design { sheet, parts: copy parts, assembly }
+}
+
+pub fn drawing_of(design: Design, edit register: Register) -> Drawing {
+  design.validate()
+  Drawing(design, placement.place(design), edit register)
 }

@@ -1,0 +1,120 @@
+// A numbered drawing and its parts list. They're one value, so they can't get out of step.
+import json { Json }
+import server/store
+import ./design { Assembly, Design, max_parts, Part, Sheet }
+import ./layout { Callout, Clash }
+import ./names { Code, Name }
+import ./numbers { Number, Register }
+
+pub data Item { number: Number, part: Part, quantity: Int, callout: Callout }
+  where callout.anchors.all(anchor => part.shapes.any(shape => shape.anchor == anchor))
+
+pub type Items = List<Item> where it.size <= max_parts
+
+// `items` are in the order that the designer gave their parts.
+pub type Drawing {
+  pub readonly sheet: Sheet,
+  pub readonly assembly: Assembly,
+  pub readonly items: Items,
+}
+  // Every listed part has a callout, and nothing else does.
+  claim every line in @assembly {
+    any item in @items { item.part.code == line.part }
+  }
+  claim every item in @items {
+    any line in @assembly { line.part == item.part.code }
+  }
+
+  // No part has two numbers, and no number has two parts.
+  claim every i in 0..@items.size {
+    every j in 0..i {
+      @items[j].part.code != @items[i].part.code and @items[j].number != @items[i].number
+    }
+  }
+
+  claim every item in @items {
+    item.quantity
+      == @assembly.filter(line => line.part == item.part.code).sum(line => line.quantity)
+  }
+
+pub Drawing is store.Row, Equal
+
+// `callouts` has one for each of the design's parts. Parts that are new are added to `register`.
+pub fn Drawing.new(design: Design, callouts: [Callout], edit register: Register) -> Drawing {
+  proved require design.is_consistent()
+  require callouts.size == design.parts.size
+  claim register.extends(old register)
+  claim if succeeds { result.is_numbered_by(register) }
+  claim if succeeds { result.assembly == design.assembly }
+
+  var items = List<Item>()
+  for index, part in design.parts {
+    items.push(Item {
+      number: register.number_for(part.code),
+      part,
+      quantity: design.total_quantity(part.code),
+      callout: callouts[index],
+    })
+  }
+
+  Drawing { sheet: design.sheet, assembly: design.assembly, items }
+}
+
+pub fn Drawing.is_numbered_by(self, register: Register) -> Bool {
+  @items.all(item => register.gives(item.number, item.part.code))
+}
+
+pub fn Drawing.design(self) -> Design {
+  Design { sheet: @sheet, parts: @items.map(item => item.part), assembly: @assembly }
+}
+
+pub fn Drawing.callouts(self) -> List<Callout> { @items.map(item => item.callout) }
+
+pub fn Drawing.callouts_by_part(self) -> Map<Text, Callout> {
+  Map.of(@items, item => (item.part.code, item.callout))
+}
+
+pub fn Drawing.clashes(self) -> List<Clash> { layout.clashes(@callouts()) }
+
+// A row of the parts list, as it's sent and printed.
+pub data Row {
+  number: Number,
+  code: Code,
+  name: Name,
+  revision: Code?,
+  quantity: Int,
+  callout: Callout,
+}
+
+pub Row is Json
+
+// In the order of the numbers.
+pub fn Drawing.parts_list(self) -> List<Row> {
+  claim result.size == @items.size
+  claim every line in @assembly {
+    any row in result { row.code == line.part }
+  }
+
+  claim every row in result {
+    row.quantity == @assembly.filter(line => line.part == row.code).sum(line => line.quantity)
+  }
+
+  claim every row in result {
+    any item in @items {
+      (item.number, item.part.code, item.callout) == (row.number, row.code, row.callout)
+    }
+  }
+
+  @items.map(item => item.row()).sorted_by(row => row.number)
+}
+
+fn Item.row(self) -> Row {
+  Row {
+    number: @number,
+    code: @part.code,
+    name: @part.name,
+    revision: @part.revision,
+    quantity: @quantity,
+    callout: @callout,
+  }
+}
