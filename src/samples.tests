@@ -27,6 +27,10 @@ pub fn part(code: Code, x: Coordinate, y: Coordinate) -> Part {
   Part { code, name: "The {code}", shapes: [square(x, y)] }
 }
 
+pub const spool = part("spool", 200, 300)
+pub const spring = part("spring", 500, 300)
+pub const pawl = part("pawl", 800, 300)
+
 // Its assembly list has a line for each shape.
 pub fn design_of(parts: [Part]) -> Design {
   assembly = parts.flat_map(drawn => drawn.shapes.map(_ => Line { part: drawn.code, quantity: 1 }))

@@ -1,6 +1,9 @@
 // Helpers for the tests that run the real server on a simulated network, disk and clock.
-import server/scenarios { TestClient, anonymous, as_user }
+import json
+import server/scenarios { Reply, TestClient, anonymous, as_user }
+import ./design { Part }
 import ./main
+import ./samples { design_of }
 
 pub fn with_server(scene: fn()) {
   scenarios.run(main.main, settings: ["LEAD_NAME=lead", "LEAD_PASSWORD=lead password"], scene)
@@ -18,4 +21,24 @@ pub fn hire(lead: TestClient, name: Str, role: Str) -> TestClient {
   member = sign_up(name)
   expect lead.put("/members/{name}/role", "\{\"role\":\"{role}\"}").status() == 200
   member
+}
+
+// Returns the lead, who has created the reel "trout".
+pub fn open_shop() -> TestClient {
+  lead = log_in("lead")
+  expect lead.post("/reels", `{"id":"trout","name":"Trout 3"}`).status() == 201
+  lead
+}
+
+pub fn put_parts(client: TestClient, parts: [Part], query: Str = "") -> Reply {
+  client.put("/reels/trout/draft/design{query}", json.encode(design_of(parts)))
+}
+
+// A reply's parts list, as in "1 spool, 3 pawl".
+pub fn numbered(reply: Reply) -> Text {
+  List
+    .filled_by(reply.int_at("parts.size"), i => {
+      "{reply.int_at("parts.{i}.number")} {reply.text_at("parts.{i}.code")}"
+    })
+    .join(", ")
 }

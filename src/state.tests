@@ -1,5 +1,6 @@
 // These tests break each rule in `State.rules` on purpose. The routes never do, so nothing else
 // would notice if a rule were weakened or removed.
+import ./samples { design_of, drawing_of, pawl, spool, spring }
 
 // Returns the name of the rule that the edit breaks, if any.
 fn broken_rule(before: State, role: Role, make_edit: fn(edit State)) -> Text? {
@@ -14,4 +15,43 @@ test "only a designer changes a reel" {
   expect broken_rule(State {}, :designer, state => state.reels.put("trout", reel)) is none
   expect broken_rule(State {}, :visitor, state => state.reels.put("trout", reel))
     == "only a designer changes a reel"
+}
+
+fn with_draft() -> State {
+  var state = State {}, register = Register()
+  drawing = drawing_of(design_of([spool, spring]), edit register)
+  state.reels.put("trout", Reel { name: "Trout", register })
+  state.drafts.put("trout", Draft { version: 1, drawing })
+  state
+}
+
+fn set_version(edit state: State, version: Int) {
+  expect state.drafts.update("trout", draft => { draft.version = version })
+}
+
+test "only a designer changes a draft, one version at a time" {
+  expect broken_rule(with_draft(), :designer, state => set_version(edit state, 2)) is none
+  expect broken_rule(with_draft(), :visitor, state => set_version(edit state, 2))
+    == "only a designer changes a reel"
+  expect broken_rule(with_draft(), :designer, state => set_version(edit state, each(0, 3)))
+    == "each edit of a draft has the next version"
+}
+
+test "a register can't be removed, shortened or reordered" {
+  var register = Register()
+  _ = drawing_of(design_of(each([spool, pawl], [spring, spool])[..each(1, 2)]), edit register)
+  rule = "a number is never taken from its part"
+  expect broken_rule(with_draft(), :lead, state => state.reels.put("trout", Reel {
+    name: "Trout",
+    register,
+  })) == rule
+
+  expect broken_rule(with_draft(), :lead, state => state.reels.remove("trout")) == rule
+}
+
+test "a draft can't be numbered from another register" {
+  var register = Register()
+  draft = Draft { version: 2, drawing: drawing_of(design_of([pawl]), edit register) }
+  expect broken_rule(with_draft(), :lead, state => state.drafts.put("trout", draft))
+    == "a draft shows its reel's numbers"
 }

@@ -1,0 +1,121 @@
+// The routes for a reel's draft, which is the drawing that its designers are working on.
+import error
+import json { Json }
+import server/http { Request, Response }
+import server/verbs { Verbs }
+import ./access { Designer }
+import ./design { Design, Sheet }
+import ./drawing { Drawing, Row }
+import ./history { History }
+import ./layout { bubble_radius, Callout, ClashKind }
+import ./names { Code, Name }
+import ./numbers { max_number, Number, OutOfNumbers }
+import ./placement
+import ./state { database, Draft, State }
+
+const max_design_bytes = 4_000_000
+
+// Every pair of 500 callouts can clash, which is more than anyone would read.
+const max_clashes_shown = 200
+
+pub fn add_routes(edit router: http.Router<Text>) {
+  router.read("GET /reels/:reel/draft", show)
+  router.read("GET /reels/:reel/draft/design", show_design)
+  router.with(http.Options { max_body: max_design_bytes }, group => {
+    group.write("PUT /reels/:reel/draft/design", put_design)
+  })
+}
+
+data ClashView { kind: ClashKind, numbers: (Number, Number) }
+
+data DraftView is Json {
+  reel: Code,
+  name: Name,
+  version: Int,
+  sheet: Sheet,
+  bubble_radius: Int,
+  parts: List<Row>,
+  clash_count: Int,
+  clashes: List<ClashView>,
+}
+
+fn view(state: State, reel: Code) -> DraftView {
+  Draft { version, drawing } = state.draft(reel)
+  clashes = drawing.clashes()
+  DraftView {
+    reel,
+    name: state.reel(reel).name,
+    version,
+    sheet: drawing.sheet,
+    bubble_radius,
+    parts: drawing.parts_list(),
+    clash_count: clashes.size,
+    clashes: clashes.first_items(max_clashes_shown).map(clash => ClashView {
+      kind: clash.kind,
+      numbers: (drawing.items[clash.first].number, drawing.items[clash.second].number),
+    }),
+  }
+}
+
+fn show(_: Designer, request: Request, reel: Code) -> DraftView {
+  database.read(request, state => view(state, reel))
+}
+
+fn show_design(_: Designer, request: Request, reel: Code) -> Design {
+  database.read(request, state => state.draft(reel).drawing.design())
+}
+
+// With `?replaces=3`, an edit is refused unless the draft is still at version 3.
+data Expected { replaces: Size? = none }
+Expected is http.Query { null_is_none = false }
+
+fn put_design(
+  caller: Designer,
+  request: Request,
+  reel: Code,
+  expected: Expected,
+  design: Design,
+) -> Response {
+  base = database.read(request, state => base_of(state, reel))
+  design.validate()
+  lay_out(caller, request, reel, expected, base, design)
+}
+
+// What a new layout is worked out from.
+data Base { version: Int, history: History }
+
+fn base_of(state: State, reel: Code) -> Base {
+  _ = state.reel(reel)
+  draft = state.drafts.get(reel) else return Base { version: 0, history: History {} }
+  Base { version: draft.version, history: History { draft: draft.drawing.callouts_by_part() } }
+}
+
+// Placing callouts is too slow to do while other writers wait, so it's done first, and the result
+// is saved only if the draft hasn't changed meanwhile.
+fn lay_out(
+  caller: Designer,
+  request: Request,
+  reel: Code,
+  expected: Expected,
+  base: Base,
+  design: Design,
+) -> Response {
+  proved require design.is_consistent()
+
+  callouts = request.compute(() => placement.place(design, base.history))
+  database.write(request, caller, (state, _) => {
+    version = state.drafts.get(reel)?.version else 0
+    if version != base.version or version != (expected.replaces else version) {
+      fail error.conflict("the draft is now at version {version}", code: "draft_changed")
+    }
+
+    var saved = state.reel(reel)
+    drawing = Drawing(design, callouts, edit saved.register) catch OutOfNumbers(_) {
+      fail error.conflict("a reel has only {max_number} numbers to give", code: "out_of_numbers")
+    }
+
+    state.reels.put(reel, saved)
+    state.drafts.put(reel, Draft { version: version + 1, drawing })
+    http.json_of(200, view(state, reel))
+  })
+}

@@ -1,0 +1,77 @@
+import tasks
+import server/scenarios { kill, start }
+import ./samples { design_of, part, pawl, spool, spring }
+import ./shop { hire, numbered, open_shop, put_parts, with_server }
+
+with scenarios
+
+test "a design comes back numbered and laid out" {
+  with_server(() => {
+    lead = open_shop()
+    expect lead.get("/reels/trout/draft").status() == 404
+    draft = put_parts(lead, [spool, spring])
+    expect draft.int_at("version") == 1 and draft.int_at("clash_count") == 0
+    expect draft.json_at("parts.1")
+      == `{"number":2,"code":"spring","name":"The spring","quantity":1,"callout":{"bubble":{"x":500,"y":245},"anchors":[{"x":500,"y":300}],"is_pinned":false}}`
+    expect lead.get("/reels/trout/draft").body == draft.body
+    expect lead.get("/reels/trout/draft/design").body == json.encode(design_of([spool, spring]))
+  })
+}
+
+test "numbers and positions last across edits and a crash" {
+  with_server(() => {
+    lead = open_shop()
+    first = put_parts(lead, [spool, spring])
+    expect numbered(put_parts(lead, [spool])) == "1 spool"
+    kill()
+    start([])
+    moved = put_parts(lead, [pawl, part("spool", 230, 300)])
+    expect numbered(moved) == "1 spool, 3 pawl"
+    expect moved.json_at("parts.0.callout.bubble") == first.json_at("parts.0.callout.bubble")
+    expect numbered(put_parts(lead, [pawl, spring])) == "2 spring, 3 pawl"
+  })
+}
+
+test "a design that's refused names its fault, and uses no numbers" {
+  with_server(() => {
+    lead = open_shop()
+    refusal = put_parts(lead, [spool, spring, spool])
+    expect refusal.status() == 400 and refusal.text_at("field") == "parts[2].code"
+    expect numbered(put_parts(lead, [pawl])) == "1 pawl"
+    expect lead.put("/reels/bass/draft/design", json.encode(design_of([pawl]))).status() == 404
+  })
+}
+
+test "a clash that can't be placed away is listed by its numbers" {
+  with_server(() => {
+    lead = open_shop()
+    _ = put_parts(lead, [pawl])
+    draft = put_parts(lead, [spool, part("shim", 200, 300)])
+    expect draft.json_at("clashes") == `[{"kind":"pointers_cross","numbers":[2,3]}]`
+  })
+}
+
+test "an edit that names an old version is refused" {
+  with_server(() => {
+    lead = open_shop()
+    expect put_parts(lead, [spool], "?replaces=0").status() == 200
+    expect put_parts(lead, [pawl], "?replaces=0").text_at("error") == "draft_changed"
+    expect put_parts(lead, [pawl], "?replaces=").status() == 400
+    expect put_parts(lead, [pawl], "?replaces=1").status() == 200
+  })
+}
+
+test "designers who save at once never get one number for different parts" {
+  with_server(() => {
+    lead = open_shop()
+    designers = [lead, hire(lead, "ann", "designer"), hire(lead, "bo", "designer")]
+    parts = [spool, spring, pawl]
+    replies = simulate(only: [], () => tasks.map_index(3, i => put_parts(designers[i], [parts[i]])))
+    expect replies.all(reply => reply.status() == 200 or reply.text_at("error") == "draft_changed")
+
+    numbers =
+      replies.filter(reply => reply.status() == 200).map(reply => reply.int_at("parts.0.number"))
+    expect numbers.sorted()
+      == List.filled_by(lead.get("/reels/trout/draft").int_at("version"), i => i + 1)
+  })
+}
