@@ -5,7 +5,8 @@ import server/http { Request, Response }
 import server/verbs { Verbs }
 import ./access { Designer }
 import ./design { Design, Sheet }
-import ./drawing { Drawing, Row }
+import ./drawing { Drawing, Item, Row }
+import ./geometry { Point }
 import ./history { History }
 import ./layout { bubble_radius, Callout, ClashKind }
 import ./names { Code, Name }
@@ -21,6 +22,8 @@ const max_clashes_shown = 200
 pub fn add_routes(edit router: http.Router<Text>) {
   router.read("GET /reels/:reel/draft", show)
   router.read("GET /reels/:reel/draft/design", show_design)
+  router.write("PUT /reels/:reel/draft/pins/:number", pin)
+  router.write("DELETE /reels/:reel/draft/pins/:number", unpin)
   router.with(http.Options { max_body: max_design_bytes }, group => {
     group.write("PUT /reels/:reel/draft/design", put_design)
   })
@@ -79,6 +82,57 @@ fn put_design(
   base = database.read(request, state => base_of(state, reel))
   design.validate()
   lay_out(caller, request, reel, expected, base, design)
+}
+
+fn pin(
+  caller: Designer,
+  request: Request,
+  reel: Code,
+  number: Number,
+  expected: Expected,
+  bubble: Point,
+) -> Response {
+  change_callout(caller, request, reel, number, expected, (item, sheet) => {
+    if not layout.is_on_sheet(bubble, sheet) {
+      fail error.bad_request("the bubble would run off the sheet", code: "invalid_pin")
+    }
+
+    anchors =
+      item.part.shapes.map(shape => shape.anchor).filter(anchor => layout.can_point(bubble, anchor))
+    nearest = anchors.min_by(anchor => anchor.squared_distance(bubble))
+      else fail error.bad_request("the bubble would cover its anchor", code: "invalid_pin")
+    Callout { bubble, anchors: [nearest], is_pinned: true }
+  })
+}
+
+fn unpin(
+  caller: Designer,
+  request: Request,
+  reel: Code,
+  number: Number,
+  expected: Expected,
+) -> Response {
+  change_callout(caller, request, reel, number, expected, (item, _) => Callout {
+    ..item.callout,
+    is_pinned: false,
+  })
+}
+
+// Lays the draft out again, so that the other callouts make way for the one that changed.
+fn change_callout(
+  caller: Designer,
+  request: Request,
+  reel: Code,
+  number: Number,
+  expected: Expected,
+  change: fn(Item, Sheet) -> Callout fails error.Error,
+) -> Response {
+  (drawing, current) =
+    database.read(request, state => (state.draft(reel).drawing, base_of(state, reel)))
+  item = error.found(drawing.item(number))
+  var base = current
+  base.history.draft[item.part.code] = change(item, drawing.sheet)
+  lay_out(caller, request, reel, expected, base, drawing.design())
 }
 
 // What a new layout is worked out from.

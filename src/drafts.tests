@@ -1,7 +1,7 @@
 import tasks
 import server/scenarios { kill, start }
 import ./samples { design_of, part, pawl, spool, spring }
-import ./shop { hire, numbered, open_shop, put_parts, with_server }
+import ./shop { hire, numbered, open_shop, put_parts, put_pin, with_server }
 
 with scenarios
 
@@ -73,5 +73,47 @@ test "designers who save at once never get one number for different parts" {
       replies.filter(reply => reply.status() == 200).map(reply => reply.int_at("parts.0.number"))
     expect numbers.sorted()
       == List.filled_by(lead.get("/reels/trout/draft").int_at("version"), i => i + 1)
+  })
+}
+
+test "a pinned bubble stays through later designs, and others make way for it" {
+  with_server(() => {
+    lead = open_shop()
+    _ = put_parts(lead, [spool, spring])
+
+    // This is where the spring's bubble is.
+    pinned = put_pin(lead, 1, 500, 245)
+    expect pinned.int_at("clash_count") == 0 and pinned.int_at("version") == 2
+    expect pinned.json_at("parts.1.callout.bubble") != `{"x":500,"y":245}`
+
+    later = put_parts(lead, [part("spool", 20, 580), spring])
+    expect later.json_at("parts.0.callout")
+      == `{"bubble":{"x":500,"y":245},"anchors":[{"x":20,"y":580}],"is_pinned":true}`
+  })
+}
+
+test "pins that clash stay that way until one is taken out" {
+  with_server(() => {
+    lead = open_shop()
+    _ = put_parts(lead, [spool, spring])
+    _ = put_pin(lead, 1, 350, 100)
+    expect put_pin(lead, 2, 360, 100).json_at("clashes")
+      == `[{"kind":"bubbles_overlap","numbers":[1,2]}]`
+
+    unpinned = lead.delete("/reels/trout/draft/pins/2")
+    expect unpinned.int_at("clash_count") == 0
+    expect unpinned.json_at("parts.0.callout.bubble") == `{"x":350,"y":100}`
+  })
+}
+
+test "a pin has to be on the sheet, off its anchor and for a part in the draft" {
+  with_server(() => {
+    lead = open_shop()
+    _ = put_parts(lead, [spool, spring])
+    _ = put_parts(lead, [spool])
+    expect put_pin(lead, 1, 981, 100).text_at("error") == "invalid_pin"
+    expect put_pin(lead, 1, 220, 300).text_at("error") == "invalid_pin"
+    expect put_pin(lead, 2, 100, 100).status() == 404
+    expect lead.get("/reels/trout/draft").int_at("version") == 2
   })
 }

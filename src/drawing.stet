@@ -64,7 +64,13 @@ pub fn Drawing.is_numbered_by(self, register: Register) -> Bool {
   @items.all(item => register.gives(item.number, item.part.code))
 }
 
+pub fn Drawing.item(self, number: Number) -> Item? {
+  @items.first_where(item => item.number == number)
+}
+
 pub fn Drawing.design(self) -> Design {
+  claim result.is_consistent()
+
   Design { sheet: @sheet, parts: @items.map(item => item.part), assembly: @assembly }
 }
 

@@ -34,6 +34,10 @@ pub fn put_parts(client: TestClient, parts: [Part], query: Str = "") -> Reply {
   client.put("/reels/trout/draft/design{query}", json.encode(design_of(parts)))
 }
 
+pub fn put_pin(client: TestClient, number: Int, x: Int, y: Int) -> Reply {
+  client.put("/reels/trout/draft/pins/{number}", json.object().put("x", x).put("y", y).finish())
+}
+
 // A reply's parts list, as in "1 spool, 3 pawl".
 pub fn numbered(reply: Reply) -> Text {
   List
