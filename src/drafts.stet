@@ -12,7 +12,7 @@ import ./layout { bubble_radius, Callout, ClashKind }
 import ./names { Code, Name }
 import ./numbers { max_number, Number, OutOfNumbers }
 import ./placement
-import ./state { database, Draft, State }
+import ./state { database, Draft, latest, State }
 
 const max_design_bytes = 4_000_000
 
@@ -141,7 +141,9 @@ data Base { version: Int, history: History }
 fn base_of(state: State, reel: Code) -> Base {
   _ = state.reel(reel)
   draft = state.drafts.get(reel) else return Base { version: 0, history: History {} }
-  Base { version: draft.version, history: History { draft: draft.drawing.callouts_by_part() } }
+  released = state.find_release(reel, latest).map(release => release.drawing.callouts_by_part())
+  history = History { draft: draft.drawing.callouts_by_part(), release: released else Map() }
+  Base { version: draft.version, history }
 }
 
 // Placing callouts is too slow to do while other writers wait, so it's done first, and the result

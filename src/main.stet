@@ -13,12 +13,14 @@ import ./access { Role }
 import ./accounts
 import ./drafts
 import ./reels
+import ./releases
 import ./state { database }
 
 fn add_routes(edit router: http.Router<Text>) {
   accounts.add_routes(edit router)
   reels.add_routes(edit router)
   drafts.add_routes(edit router)
+  releases.add_routes(edit router)
   router.health("/healthz", () => true)
 }
 

@@ -38,6 +38,17 @@ pub fn put_pin(client: TestClient, number: Int, x: Int, y: Int) -> Reply {
   client.put("/reels/trout/draft/pins/{number}", json.object().put("x", x).put("y", y).finish())
 }
 
+pub fn post_release(client: TestClient, prototype: Str, version: Int) -> Reply {
+  client.post(
+    "/reels/trout/releases",
+    json.object().put("prototype", prototype).put("draft_version", version).finish(),
+  )
+}
+
+pub fn publish(lead: TestClient, prototype: Str, parts: [Part]) {
+  expect post_release(lead, prototype, put_parts(lead, parts).int_at("version")).status() == 201
+}
+
 // A reply's parts list, as in "1 spool, 3 pawl".
 pub fn numbered(reply: Reply) -> Text {
   List

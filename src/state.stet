@@ -6,31 +6,54 @@ import ./access { Role }
 import ./drawing { Drawing }
 import ./names { Name }
 import ./numbers { Register }
+import ./release { Release }
 
 pub data Reel { name: Name, register: Register = Register() }
 
 // `version` counts the edits, from 1.
 pub data Draft { version: Int, drawing: Drawing }
 
-// A reel's id is the key of both tables.
+pub data ReleaseIndexes { prototype: store.Index<(Text, Text)> }
+
+pub ReleaseIndexes is store.Indexes<(Text, Int), Release> {
+  fn add_keys(edit self, key: (Text, Int), release: Release) {
+    @prototype.add_unique((key.0, release.prototype))
+  }
+}
+
+// Every key starts with a reel's id. A reel's releases are counted from 1.
 pub type State {
   pub reels: store.Table<Text, Reel> = store.Table(),
   pub drafts: store.Table<Text, Draft> = store.Table(),
+  pub releases: store.Table<(Text, Int), Release, store.InMemory, ReleaseIndexes> = store.Table(),
 }
 
 pub State is store.Tables
 
 pub const database = saved_state.Database<State>.new()
 
+// In place of a prototype's name, this means the newest release.
+pub const latest = "latest"
+
+pub fn State.find_release(self, reel: Str, prototype: Str) -> Release? {
+  if prototype == latest { return @releases.get((reel, @releases.count_under(reel))) }
+  (_, release) = try @releases.find(it => it.prototype, (reel, prototype))
+  release
+}
+
 // These fail with 404.
 pub fn State.reel(self, id: Str) -> Reel { error.found(@reels.get(id)) }
 pub fn State.draft(self, reel: Str) -> Draft { error.found(@drafts.get(reel)) }
+
+pub fn State.release(self, reel: Str, prototype: Str) -> Release {
+  error.found(@find_release(reel, prototype))
+}
 
 pub State is saved_state.Stored {
   keeps_members = true
 
   fn rules(before: State, after: State, edit tx: Tx) {
-    State { reels, drafts } = after  // A new table won't compile until it's listed here.
+    State { reels, drafts, releases } = after  // A new table won't compile until it's listed here.
 
     is_designer = tx.role >= Role.designer.level
     by_designer = reels.all_changes(before.reels, (_, _, _) => is_designer)
@@ -61,5 +84,21 @@ pub State is saved_state.Stored {
 
     kept_counts_edits = tx.keeps_rule("each edit of a draft has the next version", counts_edits)
     proved require kept_counts_edits
+
+    by_lead = releases.all_changes(before.releases, (_, _, _) => tx.role >= Role.lead.level)
+    tx.guard_rule("only the lead releases", by_lead)
+
+    releases_last = releases.all_old_rows(before.releases, _ => false)
+    kept_releases_last = tx.keeps_rule("a release never changes", releases_last)
+    proved require kept_releases_last
+
+    is_the_draft = releases.all_changes(before.releases, ((id, _), _, new_release) => {
+      new_release is some(release)
+        and before.drafts.get(id)
+          == Draft { version: release.draft_version, drawing: release.drawing }
+    })
+
+    kept_is_the_draft = tx.keeps_rule("a release is its reel's draft", is_the_draft)
+    proved require kept_is_the_draft
   }
 }

@@ -55,3 +55,29 @@ test "a draft can't be numbered from another register" {
   expect broken_rule(with_draft(), :lead, state => state.drafts.put("trout", draft))
     == "a draft shows its reel's numbers"
 }
+
+test "only the lead releases, and only the draft" {
+  drawing = with_draft().draft("trout").drawing
+  release = Release("P1", Moment.epoch(), 1, drawing)
+  expect broken_rule(with_draft(), :lead, state => state.releases.put(("trout", 1), release))
+    is none
+  expect broken_rule(with_draft(), :designer, state => state.releases.put(("trout", 1), release))
+    == "only the lead releases"
+
+  var register = Register()
+  other = drawing_of(design_of([spool]), edit register)
+  wrong = each(Release("P1", Moment.epoch(), 2, drawing), Release("P1", Moment.epoch(), 1, other))
+  expect broken_rule(with_draft(), :lead, state => state.releases.put(("trout", 1), wrong))
+    == "a release is its reel's draft"
+}
+
+test "a release can't be replaced or removed" {
+  var released = with_draft()
+  drawing = released.draft("trout").drawing
+  released.releases.put(("trout", 1), Release("P1", Moment.epoch(), 1, drawing))
+  renamed = Release("P2", Moment.epoch(), 1, drawing)
+  expect broken_rule(released, :lead, state => state.releases.put(("trout", 1), renamed))
+    == "a release never changes"
+  expect broken_rule(released, :lead, state => state.releases.remove(("trout", 1)))
+    == "a release never changes"
+}

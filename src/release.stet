@@ -1,0 +1,29 @@
+// A drawing that has been published for a prototype.
+import server/store
+import ./drawing { Drawing }
+import ./layout
+import ./names { Code }
+
+pub type Release {
+  pub readonly prototype: Code,
+  pub readonly released_at: Moment,
+  pub readonly draft_version: Int,
+  pub readonly drawing: Drawing,
+}
+  // No bubbles overlap, no pointer lines cross, and none runs through another's bubble.
+  claim layout.is_clear(@drawing.callouts())
+
+pub Release is store.Row, Equal
+
+pub data Blocked { clash_count: Int }
+
+pub fn Release.new(prototype: Code, now: Moment, draft_version: Int, drawing: Drawing) -> Release {
+  claim succeeds == layout.is_clear(drawing.callouts())
+  claim if succeeds {
+    identical(result.drawing, drawing) and result.draft_version == draft_version
+  }
+
+  clashes = drawing.clashes()
+  if not clashes.is_empty() { fail Blocked { clash_count: clashes.size } }
+  Release { prototype, released_at: now, draft_version, drawing }
+}

@@ -1,0 +1,90 @@
+// The routes for releasing a draft, and for reading releases, which anyone may do.
+import error
+import json { Json }
+import server/http { Anyone, Created, Reply, Request, Response }
+import server/verbs { Verbs }
+import ./access { Lead }
+import ./design { Sheet }
+import ./drawing { Row }
+import ./layout { bubble_radius }
+import ./names { Code, Name }
+import ./paging { Page, Wanted }
+import ./release { Blocked, Release }
+import ./state { database, Draft, latest, State }
+
+pub fn add_routes(edit router: http.Router<Text>) {
+  router.write("POST /reels/:reel/releases", create)
+  router.read("GET /reels/:reel/releases", list)
+  router.read("GET /reels/:reel/releases/:prototype", show)
+}
+
+data ReleaseView is Json {
+  reel: Code,
+  name: Name,
+  prototype: Code,
+  released_at: Moment,
+  sheet: Sheet,
+  bubble_radius: Int,
+  parts: List<Row>,
+}
+
+fn view(state: State, reel: Code, release: Release) -> ReleaseView {
+  ReleaseView {
+    reel,
+    name: state.reel(reel).name,
+    prototype: release.prototype,
+    released_at: release.released_at,
+    sheet: release.drawing.sheet,
+    bubble_radius,
+    parts: release.drawing.parts_list(),
+  }
+}
+
+// The lead names the version that they reviewed, so that a later edit can't go out unseen.
+data NewRelease is Json { prototype: Code, draft_version: Int }
+
+fn create(lead: Lead, request: Request, reel: Code, new: NewRelease) -> Response {
+  if new.prototype == latest {
+    fail error.with_field(error.bad_request("always means the newest release"), "prototype")
+  }
+
+  database.write(request, lead.caller, (state, tx) => {
+    Draft { version, drawing } = state.draft(reel)
+    if version != new.draft_version {
+      fail error.conflict("the draft is now at version {version}", code: "draft_changed")
+    }
+
+    release = Release(new.prototype, tx.now, version, drawing) catch Blocked(blocked) {
+      fail error.conflict("pairs of callouts that clash: {blocked.clash_count}", code: "blocked")
+    }
+
+    key = (reel, state.releases.count_under(reel) + 1)
+    if state.releases.has_conflict(key, release) {
+      fail error.conflict("that prototype already has a release", code: "taken")
+    }
+
+    state.releases.insert(key, release)
+    Created(view(state, reel, release)).respond()
+  })
+}
+
+data Summary is Json { prototype: Code, released_at: Moment }
+
+// Newest first. To the public, a reel with no release doesn't exist yet.
+fn list(_: Anyone, request: Request, reel: Code, wanted: Wanted) -> Page<Summary> {
+  database.read(request, state => {
+    if state.releases.count_under(reel) == 0 { fail error.not_found() }
+    page = state.releases.all()
+      .under(reel)
+      .reversed()
+      .page(wanted.from, wanted.limit, (_, release) => {
+        Summary { prototype: release.prototype, released_at: release.released_at }
+      })
+
+    Page { items: page.items, next: page.next }
+  })
+}
+
+fn show(_: Anyone, request: Request, reel: Code, prototype: Code) -> ReleaseView {
+  database.read(request, state => view(state, reel, state.release(reel, prototype)))
+}

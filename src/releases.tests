@@ -1,0 +1,93 @@
+import tasks
+import server/scenarios { anonymous }
+import ./samples { part, pawl, spool, spring }
+import ./shop { hire, numbered, open_shop, post_release, publish, put_parts, put_pin, with_server }
+
+with scenarios
+
+test "anyone reads a release, which later drafts don't change" {
+  with_server(() => {
+    lead = open_shop()
+    draft = put_parts(lead, [spool, spring])
+    expect anonymous().get("/reels/trout/releases").status() == 404
+    expect anonymous().get("/reels/trout/releases/latest").status() == 404
+
+    released = post_release(lead, "P1", 1)
+    expect released.status() == 201 and released.json_at("parts") == draft.json_at("parts")
+    publish(lead, "P2", [spool, pawl])
+    _ = put_parts(lead, [pawl])
+
+    expect anonymous().get("/reels/trout/releases/P1").body == released.body
+    expect numbered(anonymous().get("/reels/trout/releases/latest")) == "1 spool, 3 pawl"
+    page = anonymous().get("/reels/trout/releases?limit=1")
+    expect page.text_at("items.0.prototype") == "P2"
+    expect anonymous()
+        .get("/reels/trout/releases?from={page.text_at("next")}")
+        .text_at("items.0.prototype")
+      == "P1"
+  })
+}
+
+test "each kind of clash blocks release until it's resolved" {
+  with_server(() => {
+    lead = open_shop()
+    _ = put_parts(lead, [spool, spring])
+    _ = put_pin(lead, 1, 400, 100)
+    (x, y, kind) = each(
+      (430, 100, "bubbles_overlap"),
+      (200, 100, "pointers_cross"),
+      (310, 210, "pointer_through_bubble"),
+    )
+    expect put_pin(lead, 2, x, y).text_at("clashes.0.kind") == kind
+    refusal = post_release(lead, "P1", 3)
+    expect refusal.status() == 409 and refusal.text_at("error") == "blocked"
+
+    _ = put_pin(lead, 2, 600, 100)
+    expect post_release(lead, "P1", 4).status() == 201
+  })
+}
+
+test "only the lead releases, once for each prototype, and only the version that they name" {
+  with_server(() => {
+    lead = open_shop()
+    ann = hire(lead, "ann", "designer")
+    _ = put_parts(ann, [spool])
+    _ = put_parts(ann, [spring])
+    expect post_release(ann, "P1", 2).status() == 403
+    expect post_release(lead, "P1", 1).text_at("error") == "draft_changed"
+    expect post_release(lead, "latest", 2).status() == 400
+    expect post_release(lead, "P1", 2).status() == 201
+    expect post_release(lead, "P1", 2).text_at("error") == "taken"
+  })
+}
+
+test "an edit that races a release doesn't go out unseen" {
+  with_server(() => {
+    lead = open_shop()
+    ann = hire(lead, "ann", "designer")
+    _ = put_parts(ann, [spool])
+    replies = simulate(only: [], () => tasks.map_index(2, i => {
+      if i == 0 { put_parts(ann, [spring]) } else { post_release(lead, "P1", 1) }
+    }))
+
+    expect replies[0].status() == 200
+    published = anonymous().get("/reels/trout/releases/latest")
+    if replies[1].status() == 201 {
+      expect numbered(published) == "1 spool"
+    } else {
+      expect replies[1].text_at("error") == "draft_changed" and published.status() == 404
+    }
+  })
+}
+
+test "a mistaken draft doesn't cost a bubble its released place" {
+  with_server(() => {
+    lead = open_shop()
+    _ = put_parts(lead, [spool])
+    released = put_pin(lead, 1, 120, 380).json_at("parts.0.callout.bubble")
+    _ = lead.delete("/reels/trout/draft/pins/1")
+    expect post_release(lead, "P1", 3).status() == 201
+    expect put_parts(lead, [part("spool", 900, 100)]).json_at("parts.0.callout.bubble") != released
+    expect put_parts(lead, [spool]).json_at("parts.0.callout.bubble") == released
+  })
+}
