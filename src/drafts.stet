@@ -4,6 +4,7 @@ import json { Json }
 import server/http { Request, Response }
 import server/verbs { Verbs }
 import ./access { Designer }
+import ./changes { Changes }
 import ./design { Design, Sheet }
 import ./drawing { Drawing, Item, Row }
 import ./geometry { Point }
@@ -22,6 +23,7 @@ const max_clashes_shown = 200
 pub fn add_routes(edit router: http.Router<Text>) {
   router.read("GET /reels/:reel/draft", show)
   router.read("GET /reels/:reel/draft/design", show_design)
+  router.read("GET /reels/:reel/draft/changes", show_changes)
   router.write("PUT /reels/:reel/draft/pins/:number", pin)
   router.write("DELETE /reels/:reel/draft/pins/:number", unpin)
   router.with(http.Options { max_body: max_design_bytes }, group => {
@@ -66,6 +68,16 @@ fn show(_: Designer, request: Request, reel: Code) -> DraftView {
 
 fn show_design(_: Designer, request: Request, reel: Code) -> Design {
   database.read(request, state => state.draft(reel).drawing.design())
+}
+
+data Since is http.Query { since: Code = latest }
+
+// What testers would be told if the draft were released.
+fn show_changes(_: Designer, request: Request, reel: Code, query: Since) -> Changes {
+  database.read(
+    request,
+    state => changes.between(state.release(reel, query.since).drawing, state.draft(reel).drawing),
+  )
 }
 
 // With `?replaces=3`, an edit is refused unless the draft is still at version 3.

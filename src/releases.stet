@@ -1,9 +1,11 @@
 // The routes for releasing a draft, and for reading releases, which anyone may do.
 import error
+import format
 import json { Json }
 import server/http { Anyone, Created, Reply, Request, Response }
 import server/verbs { Verbs }
 import ./access { Lead }
+import ./changes { Changes }
 import ./design { Sheet }
 import ./drawing { Row }
 import ./layout { bubble_radius }
@@ -16,6 +18,7 @@ pub fn add_routes(edit router: http.Router<Text>) {
   router.write("POST /reels/:reel/releases", create)
   router.read("GET /reels/:reel/releases", list)
   router.read("GET /reels/:reel/releases/:prototype", show)
+  router.read("GET /reels/:reel/releases/:prototype/changes", show_changes)
 }
 
 data ReleaseView is Json {
@@ -87,4 +90,24 @@ fn list(_: Anyone, request: Request, reel: Code, wanted: Wanted) -> Page<Summary
 
 fn show(_: Anyone, request: Request, reel: Code, prototype: Code) -> ReleaseView {
   database.read(request, state => view(state, reel, state.release(reel, prototype)))
+}
+
+data Since is http.Query { since: Code }
+data ChangesView is Json { since: Code, prototype: Code, changes: format.Flat<Changes> }
+
+fn show_changes(
+  _: Anyone,
+  request: Request,
+  reel: Code,
+  prototype: Code,
+  query: Since,
+) -> ChangesView {
+  database.read(request, state => {
+    (before, after) = (state.release(reel, query.since), state.release(reel, prototype))
+    ChangesView {
+      since: before.prototype,
+      prototype: after.prototype,
+      changes: format.Flat(changes.between(before.drawing, after.drawing)),
+    }
+  })
 }

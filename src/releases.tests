@@ -1,5 +1,6 @@
 import tasks
 import server/scenarios { anonymous }
+import ./design { Part }
 import ./samples { part, pawl, spool, spring }
 import ./shop { hire, numbered, open_shop, post_release, publish, put_parts, put_pin, with_server }
 
@@ -89,5 +90,38 @@ test "a mistaken draft doesn't cost a bubble its released place" {
     expect post_release(lead, "P1", 3).status() == 201
     expect put_parts(lead, [part("spool", 900, 100)]).json_at("parts.0.callout.bubble") != released
     expect put_parts(lead, [spool]).json_at("parts.0.callout.bubble") == released
+  })
+}
+
+test "a tester sees what's different since their own prototype" {
+  with_server(() => {
+    lead = open_shop()
+    publish(lead, "P1", [spool, spring])
+    publish(lead, "P2", [spool, spring, part("shim", 100, 100)])
+    publish(lead, "P3", [Part { ..spool, revision: "B" }, pawl])
+
+    // The shim came and went, so it's nothing to someone who has P1.
+    since_first = anonymous().get("/reels/trout/releases/latest/changes?since=P1")
+    expect since_first.text_at("prototype") == "P3"
+    expect since_first.json_at("added")
+      == `[{"number":4,"code":"pawl","name":"The pawl","quantity":1}]`
+    expect since_first.json_at("removed")
+      == `[{"number":2,"code":"spring","name":"The spring","quantity":1}]`
+    expect since_first.json_at("changed.0.differences") == `["revision"]`
+    expect since_first.text_at("changed.0.now.revision") == "B"
+
+    expect anonymous().get("/reels/trout/releases/P3/changes?since=P2").int_at("removed.size") == 2
+    expect anonymous().get("/reels/trout/releases/P3/changes?since=P9").status() == 404
+  })
+}
+
+test "the lead can see the changes before releasing them" {
+  with_server(() => {
+    lead = open_shop()
+    publish(lead, "P1", [spool])
+    _ = put_parts(lead, [spool, pawl])
+    expect lead.get("/reels/trout/draft/changes").text_at("added.0.code") == "pawl"
+    expect anonymous().get("/reels/trout/releases/latest/changes?since=P1").int_at("added.size")
+      == 0
   })
 }
