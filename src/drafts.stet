@@ -14,6 +14,7 @@ import ./names { Code, Name }
 import ./numbers { max_number, Number, OutOfNumbers }
 import ./placement
 import ./state { database, Draft, latest, State }
+import ./svg
 
 const max_design_bytes = 4_000_000
 
@@ -23,6 +24,7 @@ const max_clashes_shown = 200
 pub fn add_routes(edit router: http.Router<Text>) {
   router.read("GET /reels/:reel/draft", show)
   router.read("GET /reels/:reel/draft/design", show_design)
+  router.read("GET /reels/:reel/draft/drawing.svg", show_image)
   router.read("GET /reels/:reel/draft/changes", show_changes)
   router.write("PUT /reels/:reel/draft/pins/:number", pin)
   router.write("DELETE /reels/:reel/draft/pins/:number", unpin)
@@ -68,6 +70,13 @@ fn show(_: Designer, request: Request, reel: Code) -> DraftView {
 
 fn show_design(_: Designer, request: Request, reel: Code) -> Design {
   database.read(request, state => state.draft(reel).drawing.design())
+}
+
+fn show_image(_: Designer, request: Request, reel: Code) -> Response {
+  svg.respond(database.read(request, state => {
+    Draft { version, drawing } = state.draft(reel)
+    svg.render(drawing, "{state.reel(reel).name}, DRAFT {version}, not for ordering")
+  }))
 }
 
 data Since is http.Query { since: Code = latest }

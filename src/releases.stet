@@ -13,11 +13,13 @@ import ./names { Code, Name }
 import ./paging { Page, Wanted }
 import ./release { Blocked, Release }
 import ./state { database, Draft, latest, State }
+import ./svg
 
 pub fn add_routes(edit router: http.Router<Text>) {
   router.write("POST /reels/:reel/releases", create)
   router.read("GET /reels/:reel/releases", list)
   router.read("GET /reels/:reel/releases/:prototype", show)
+  router.read("GET /reels/:reel/releases/:prototype/drawing.svg", show_image)
   router.read("GET /reels/:reel/releases/:prototype/changes", show_changes)
 }
 
@@ -90,6 +92,13 @@ fn list(_: Anyone, request: Request, reel: Code, wanted: Wanted) -> Page<Summary
 
 fn show(_: Anyone, request: Request, reel: Code, prototype: Code) -> ReleaseView {
   database.read(request, state => view(state, reel, state.release(reel, prototype)))
+}
+
+fn show_image(_: Anyone, request: Request, reel: Code, prototype: Code) -> Response {
+  svg.respond(database.read(request, state => {
+    release = state.release(reel, prototype)
+    svg.render(release.drawing, "{state.reel(reel).name}, prototype {release.prototype}")
+  }))
 }
 
 data Since is http.Query { since: Code }

@@ -125,3 +125,17 @@ test "the lead can see the changes before releasing them" {
       == 0
   })
 }
+
+test "a release and a draft each come as a picture that says which it is" {
+  with_server(() => {
+    lead = open_shop()
+    publish(lead, "P1", [spool])
+    _ = put_parts(lead, [pawl])
+    image = anonymous().get("/reels/trout/releases/latest/drawing.svg")
+    expect image.header("content-type").starts_with("image/svg+xml")
+    expect image.contains("Trout 3, prototype P1")
+      and image.contains("The spool")
+      and not image.contains("The pawl")
+    expect lead.get("/reels/trout/draft/drawing.svg").contains("Trout 3, DRAFT 2")
+  })
+}
