@@ -109,8 +109,9 @@ pub fn Board.has_clear_way(self, part: Int, callout: Callout) -> Bool {
   @score_below(part, callout, Score { cost: length(callout) + 1 }) is not none
 }
 
+// To the nearest 5 units, so that rounding a bubble's place doesn't decide a tie.
 fn length(callout: Callout) -> Int {
-  callout.anchors.sum(anchor => callout.bubble.distance(anchor))
+  (callout.anchors.sum(anchor => callout.bubble.distance(anchor)) + 2) / 5 * 5
 }
 
 // What's wrong with a whole layout. Lower is better, and any clash outweighs hidden parts.
@@ -137,12 +138,12 @@ pub fn Board.weigh_faults(edit self) -> Faults {
   Faults { clashes: clashes.size, hiding }
 }
 
-// A designer may pin a bubble on top of a part, so that's no fault.
+// Crowding an outline counts too. A designer may pin a bubble on top of a part, so that's no fault.
 fn Board.hides_part(self, callout: Callout) -> Bool {
   bubble = callout.bubble
   not callout.is_pinned and @drawn.any(drawn => {
-    drawn.bounds.meets(bubble.bounds(), bubble_radius)
-      and geometry.reaches(drawn.outline, bubble_radius, bubble)
+    drawn.bounds.meets(bubble.bounds(), bubble_radius + gap)
+      and geometry.reaches(drawn.outline, bubble_radius + gap, bubble)
   })
 }
 

@@ -1,12 +1,8 @@
 // What's different between two drawings of a reel, for someone who has the earlier one in hand.
 import json { Json }
 import ./design { Part }
-import ./drawing { Drawing, Item }
+import ./drawing { Drawing, Item, Listing }
 import ./geometry { Bounds, Outline, Point }
-import ./names { Code, Name }
-import ./numbers { Number }
-
-pub data Listing { number: Number, code: Code, name: Name, revision: Code?, quantity: Int }
 
 pub type Difference = name | revision | quantity | outline
 pub data Changed { differences: List<Difference>, was: Listing, now: Listing }
@@ -61,7 +57,7 @@ pub fn between(before: Drawing, after: Drawing) -> Changes {
 fn only_in(drawing: Drawing, other: Drawing) -> List<Listing> {
   drawing.items
     .filter(item => not other.items.any(theirs => theirs.part.code == item.part.code))
-    .map(item => listing_of(item))
+    .map(item => item.listing())
     .sorted_by(listing => listing.number)
 }
 
@@ -73,17 +69,7 @@ fn change_to(now: Item, before: Drawing) -> Changed? {
   if was.quantity != now.quantity { differences.push(:quantity) }
   if forms(was.part) != forms(now.part) { differences.push(:outline) }
   if differences.is_empty() { return none }
-  Changed { differences, was: listing_of(was), now: listing_of(now) }
-}
-
-fn listing_of(item: Item) -> Listing {
-  Listing {
-    number: item.number,
-    code: item.part.code,
-    name: item.part.name,
-    revision: item.part.revision,
-    quantity: item.quantity,
-  }
+  Changed { differences, was: was.listing(), now: now.listing() }
 }
 
 // An outline's edges, in a way that doesn't depend on where it is on the sheet, which corner comes

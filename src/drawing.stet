@@ -82,6 +82,20 @@ pub fn Drawing.callouts_by_part(self) -> Map<Text, Callout> {
 
 pub fn Drawing.clashes(self) -> List<Clash> { layout.clashes(@callouts()) }
 
+// A part as it's ordered.
+pub data Listing { number: Number, code: Code, name: Name, revision: Code?, quantity: Int }
+pub Listing is Json
+
+pub fn Item.listing(self) -> Listing {
+  Listing {
+    number: @number,
+    code: @part.code,
+    name: @part.name,
+    revision: @part.revision,
+    quantity: @quantity,
+  }
+}
+
 // A row of the parts list, as it's sent and printed.
 pub data Row {
   number: Number,

@@ -16,7 +16,8 @@ const direction_count = 32
 const max_rounds = 300
 const max_searches = 5_000
 
-// A longer pointer to a further copy would clutter the sheet more than it helps.
+// A longer pointer to a further copy would clutter the sheet more than it helps. A designer who
+// wants one can pin the bubble.
 const max_reach_to_copy = 330
 
 data Direction { across: F64, down: F64 }
@@ -112,7 +113,10 @@ fn Placer.point_at_copies(edit self) {
     var callout = @board.callout(part)
     for Shape { anchor, .. } in @design.parts[part].shapes {
       if callout.anchors.has(anchor) or not layout.can_point(callout.bubble, anchor) { continue }
-      if not callout.bubble.is_within(max_reach_to_copy, anchor) { continue }
+      if not callout.is_pinned and not callout.bubble.is_within(max_reach_to_copy, anchor) {
+        continue
+      }
+
       if @board.has_clear_way(part, Callout { ..callout, anchors: [anchor] }) {
         callout.anchors.push(anchor)
       }

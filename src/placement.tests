@@ -160,3 +160,17 @@ test "a design with groups is readable, and placing it again changes nothing" {
   expect is_readable(design, callouts)
   expect place(design, History { draft: by_code(design, callouts) }) == callouts
 }
+
+test "a pinned bubble points at far copies too" {
+  copies = [at(500, 300), at(950, 300)]
+  callouts = place(
+    design_of([Part { ..screws(copies), code: "spool" }]),
+    spool_bubble_at(600, 100, is_pinned: true),
+  )
+  expect callouts[0].anchors == copies
+}
+
+test "a bubble leaves white space beside an outline" {
+  body = Part { ..part("body", 500, 300), shapes: [square(500, 300, 33)] }
+  expect place(design_of([body]))[0].bubble == at(500, 220)
+}

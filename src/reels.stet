@@ -1,13 +1,22 @@
 // The routes for the shop's reels.
 import error
+import format
 import json { Json }
-import server/http { Created, Reply, Request, Response }
+import server/http { Anyone, Created, Reply, Request, Response }
 import server/verbs { Verbs }
 import ./access { Designer }
+import ./drawing { Listing }
 import ./names { Code, Name }
+import ./numbers { Number }
+import ./paging { Page, Wanted }
 import ./state { database, Reel }
 
-pub fn add_routes(edit router: http.Router<Text>) { router.write("POST /reels", create) }
+pub fn add_routes(edit router: http.Router<Text>) {
+  router.write("POST /reels", create)
+  router.read("GET /reels", list_published)
+  router.read("GET /drafts", list_all)
+  router.read("GET /reels/:reel/numbers/:number", look_up)
+}
 
 data ReelView is Json { id: Code, name: Name }
 
@@ -16,5 +25,57 @@ fn create(caller: Designer, request: Request, new: ReelView) -> Response {
     if state.reels.has(new.id) { fail error.conflict("a reel has that id", code: "taken") }
     state.reels.insert(new.id, Reel { name: new.name })
     Created(new).respond()
+  })
+}
+
+data PublishedReel is Json { id: Text, name: Name, latest_prototype: Code }
+
+fn list_published(_: Anyone, request: Request, wanted: Wanted) -> Page<PublishedReel> {
+  database.read(request, state => {
+    page = state.reels.all().page(wanted.from, wanted.limit, (id, reel) => {
+      PublishedReel { id, name: reel.name, latest_prototype: try state.latest_prototype(id) }
+    })
+
+    Page { items: page.items, next: page.next }
+  })
+}
+
+// `draft_version` is 0 until the reel has a design.
+data ReelInProgress is Json { id: Text, name: Name, draft_version: Int, latest_prototype: Code? }
+
+fn list_all(_: Designer, request: Request, wanted: Wanted) -> Page<ReelInProgress> {
+  database.read(request, state => {
+    page = state.reels.all().page(wanted.from, wanted.limit, (id, reel) => ReelInProgress {
+      id,
+      name: reel.name,
+      draft_version: state.drafts.read(id, draft => draft.version) else 0,
+      latest_prototype: state.latest_prototype(id),
+    })
+
+    Page { items: page.items, next: page.next }
+  })
+}
+
+// The part as it was in `prototype`, the last release that had it.
+data NumberView is Json { part: format.Flat<Listing>, prototype: Code, is_retired: Bool }
+
+// For a repairer with an old drawing. A number that was never released gets 404.
+fn look_up(_: Anyone, request: Request, reel: Code, number: Number) -> NumberView {
+  database.read(request, state => {
+    var is_retired = false
+    for row in state.releases.all().under(reel).reversed() {
+      release = row.value()
+      if release.drawing.item(number) is some(item) {
+        return NumberView {
+          part: format.Flat(item.listing()),
+          prototype: release.prototype,
+          is_retired,
+        }
+      }
+
+      is_retired = true
+    }
+
+    fail error.not_found()
   })
 }

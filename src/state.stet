@@ -4,7 +4,7 @@ import server/saved_state { Tx }
 import server/store
 import ./access { Role }
 import ./drawing { Drawing }
-import ./names { Name }
+import ./names { Code, Name }
 import ./numbers { Register }
 import ./release { Release }
 
@@ -34,6 +34,10 @@ pub const database = saved_state.Database<State>.new()
 
 // In place of a prototype's name, this means the newest release.
 pub const latest = "latest"
+
+pub fn State.latest_prototype(self, reel: Str) -> Code? {
+  @releases.read((reel, @releases.count_under(reel)), release => release.prototype)
+}
 
 pub fn State.find_release(self, reel: Str, prototype: Str) -> Release? {
   if prototype == latest { return @releases.get((reel, @releases.count_under(reel))) }
