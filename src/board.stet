@@ -17,6 +17,10 @@ const cost_of_obscuring = 500
 const clash_weight = 2
 const hiding_weight = 3
 
+// Roughly how much work these tests are, where comparing two rectangles is 1.
+const work_per_edge = 3
+const work_per_pair = 60
+
 // Lower is better. `trouble` weighs a callout's clashes and the part that its bubble hides, and
 // `cost` only breaks a tie.
 pub data Score { trouble: Int = 0, cost: Int = 0 }
@@ -34,6 +38,8 @@ pub type Board {
   // How much trouble it is for each pair of callouts to clash, and for each bubble to hide a part.
   clash_weights: List<List<Int>>,
   hiding_weights: List<Int>,
+  // How much work has gone into scoring.
+  pub readonly work: Int = 0,
 }
 
 pub fn Board.new(parts: [Part]) -> Board {
@@ -65,23 +71,26 @@ pub fn Board.callouts(self) -> List<Callout> {
 }
 
 pub fn Board.put(edit self, part: Int, take callout: Callout) {
-  @placed[part] = Placed { bounds: bounds_of(callout), hides_part: @hides_part(callout), callout }
+  hides_part = @hides_part(callout)
+  @placed[part] = Placed { bounds: bounds_of(callout), hides_part, callout }
 }
 
 fn bounds_of(callout: Callout) -> Bounds { Bounds.around(callout.anchors + [callout.bubble]) }
 
 // Scores `callout` in place of the one that the part has.
-pub fn Board.score(self, part: Int, callout: Callout) -> Score {
+pub fn Board.score(edit self, part: Int, callout: Callout) -> Score {
   @score_below(part, callout, Score.worst()) else panic("no score is that high")
 }
 
 // The same, but returns none as soon as the score is sure to reach `limit`.
-pub fn Board.score_below(self, part: Int, callout: Callout, limit: Score) -> Score? {
+pub fn Board.score_below(edit self, part: Int, callout: Callout, limit: Score) -> Score? {
   var score = Score { cost: length(callout) }
   bounds = bounds_of(callout)
+  @work += @placed.size
   for index, slot in @placed {
     other = slot else continue
     if index == part or not bounds.meets(other.bounds, 2 * bubble_radius + gap) { continue }
+    @work += work_per_pair
     if callout.clash_with(other.callout) is some(kind) {
       score.trouble += @clash_weights[part][index]
       if kind is not :pointers_cross { score.cost += cost_of_obscuring }
@@ -96,6 +105,7 @@ pub fn Board.score_below(self, part: Int, callout: Callout, limit: Score) -> Sco
   for drawn in @drawn {
     if score >= limit { return none }
     if drawn.part == part or not bounds.meets(drawn.bounds) { continue }
+    @work += work_per_edge * drawn.outline.size
     if callout.anchors.any(anchor => geometry.crosses(drawn.outline, callout.pointer(anchor))) {
       score.cost += cost_of_crossing_a_part
     }
@@ -105,7 +115,7 @@ pub fn Board.score_below(self, part: Int, callout: Callout, limit: Score) -> Sco
 }
 
 // Whether the callout is in no trouble, crowds nothing and crosses no other part.
-pub fn Board.has_clear_way(self, part: Int, callout: Callout) -> Bool {
+pub fn Board.has_clear_way(edit self, part: Int, callout: Callout) -> Bool {
   @score_below(part, callout, Score { cost: length(callout) + 1 }) is not none
 }
 
@@ -139,12 +149,16 @@ pub fn Board.weigh_faults(edit self) -> Faults {
 }
 
 // Crowding an outline counts too. A designer may pin a bubble on top of a part, so that's no fault.
-fn Board.hides_part(self, callout: Callout) -> Bool {
-  bubble = callout.bubble
-  not callout.is_pinned and @drawn.any(drawn => {
-    drawn.bounds.meets(bubble.bounds(), bubble_radius + gap)
-      and geometry.reaches(drawn.outline, bubble_radius + gap, bubble)
-  })
+fn Board.hides_part(edit self, callout: Callout) -> Bool {
+  if callout.is_pinned { return false }
+  @work += @drawn.size
+  for drawn in @drawn {
+    if not drawn.bounds.meets(callout.bubble.bounds(), bubble_radius + gap) { continue }
+    @work += work_per_edge * drawn.outline.size
+    if geometry.reaches(drawn.outline, bubble_radius + gap, callout.bubble) { return true }
+  }
+
+  false
 }
 
 // Whether `a` comes so close to `b`'s bubble or anchors that they're hard to tell apart.

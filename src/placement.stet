@@ -11,10 +11,11 @@ import ./layout { Callout }
 const distances = [55, 80, 110, 150, 200, 260, 330, 410, 500, 650, 850, 1_100, 1_500, 2_000]
 const direction_count = 32
 
-// Untangling gives up at either of these. A search is around one anchor. They count work and not
-// time, so that a design gets the same layout on every machine.
 const max_rounds = 300
-const max_searches = 5_000
+
+// A few seconds' worth. After that, each part that's left takes the first spot that fits the sheet.
+// It counts work and not time, so that a busy machine doesn't change a layout.
+const usual_max_work = 4_000_000_000
 
 // A longer pointer to a further copy would clutter the sheet more than it helps. A designer who
 // wants one can pin the bubble.
@@ -23,15 +24,19 @@ const max_reach_to_copy = 330
 data Direction { across: F64, down: F64 }
 data Choice { callout: Callout, score: Score }
 
-type Placer { design: read Design, homes: List<Homes>, board: Board }
+type Placer { design: read Design, homes: List<Homes>, board: Board, max_work: Int }
 
 // Returns a callout for each part, in the design's order. Each stays where it was, unless that
 // would leave a clash or hide a part.
-pub fn place(design: Design, history: History = History {}) -> List<Callout> {
+pub fn place(
+  design: Design,
+  history: History = History {},
+  max_work: Int = usual_max_work,
+) -> List<Callout> {
   claim result.size == design.parts.size
 
   homes = design.parts.map(part => history.homes(part, design.sheet))
-  var placer = Placer { design, homes, board: Board(design.parts) }
+  var placer = Placer { design, homes, board: Board(design.parts), max_work }
   placer.place_all()
   placer.untangle()
   placer.send_home()
@@ -51,26 +56,27 @@ fn Placer.place_all(edit self) {
   }
 }
 
-fn Placer.free_home(self, part: Int) -> Callout? {
+fn Placer.free_home(edit self, part: Int) -> Callout? {
   @homes[part].callouts.first_where(
     home => @board.score_below(part, home, Score { trouble: 1 }) is not none
   )
 }
 
-fn Placer.score(self, part: Int) -> Score { @board.score(part, @board.callout(part)) }
+fn Placer.score(edit self, part: Int) -> Score { @board.score(part, @board.callout(part)) }
+
+fn Placer.is_spent(self) -> Bool { @board.work >= @max_work }
 
 fn Placer.is_home(self, part: Int) -> Bool { @homes[part].callouts.has(@board.callout(part)) }
 
 // Moves the callouts that are in trouble, round after round, and ends on the best layout it saw.
 fn Placer.untangle(edit self) {
-  var best = @board.callouts(), fewest = @board.weigh_faults(), searches = 0
+  var best = @board.callouts(), fewest = @board.weigh_faults()
   for round in 0..max_rounds {
-    if fewest == Faults {} or searches >= max_searches { break }
+    if fewest == Faults {} or @is_spent() { break }
     for part in 0..@design.parts.size {
-      if round < @homes[part].standing.patience { continue }
+      if round < @homes[part].standing.patience or @is_spent() { continue }
       trouble = @score(part).trouble
       if trouble == 0 { continue }
-      searches += @design.parts[part].shapes.size
       choice = @best_choice(part, round)
       if choice.score.trouble < trouble { @board.put(part, choice.callout) }
     }
@@ -88,7 +94,8 @@ fn Placer.send_home(edit self) {
     var has_moved = false
     for part in 0..@design.parts.size {
       if @is_home(part) { continue }
-      @board.put(part, @free_home(part) else continue)
+      home = @free_home(part) else continue
+      @board.put(part, home)
       has_moved = true
     }
 
@@ -99,7 +106,7 @@ fn Placer.send_home(edit self) {
 // Untangling can leave a bubble farther out than it now has to be.
 fn Placer.tidy(edit self) {
   for part in 0..@design.parts.size {
-    if @is_home(part) { continue }
+    if @is_home(part) or @is_spent() { continue }
     choice = @best_choice(part)
     if choice.score.trouble == 0 and choice.score < @score(part) {
       @board.put(part, choice.callout)
@@ -126,7 +133,7 @@ fn Placer.point_at_copies(edit self) {
   }
 }
 
-fn Placer.best_choice(self, part: Int, round: Int = 0) -> Choice {
+fn Placer.best_choice(edit self, part: Int, round: Int = 0) -> Choice {
   if @homes[part].standing is :pinned { return @best_pointer_from_pin(part) }
 
   directions = directions_in(round)
@@ -136,6 +143,7 @@ fn Placer.best_choice(self, part: Int, round: Int = 0) -> Choice {
     if best is some(found) and found.score <= Score { cost: distance } { break }
     for shape in @design.parts[part].shapes {
       for direction in directions {
+        if @is_spent() and best is some(found) { return found }
         bubble = bubble_at(shape.anchor, direction, distance, @design.sheet) else continue
         callout = Callout { bubble, anchors: [shape.anchor] }
         score = @board.score_below(part, callout, best?.score else Score.worst()) else continue
@@ -147,7 +155,7 @@ fn Placer.best_choice(self, part: Int, round: Int = 0) -> Choice {
   best else panic("even the smallest sheet has room beside an anchor")
 }
 
-fn Placer.best_pointer_from_pin(self, part: Int) -> Choice {
+fn Placer.best_pointer_from_pin(edit self, part: Int) -> Choice {
   choices =
     @homes[part].callouts.map(callout => Choice { callout, score: @board.score(part, callout) })
   choices.min_by(choice => choice.score) else panic("a pin that can't point at its part is dropped")

@@ -174,3 +174,12 @@ test "a bubble leaves white space beside an outline" {
   body = Part { ..part("body", 500, 300), shapes: [square(500, 300, 33)] }
   expect place(design_of([body]))[0].bubble == at(500, 220)
 }
+
+test "when the work runs out, every part still gets a callout, and placing again carries on" {
+  design = scattered(40, 1)
+  hurried = place(design, max_work: 0)
+  expect hurried.map(callout => callout.anchors[0])
+    == design.parts.map(drawn => drawn.shapes[0].anchor)
+  expect not is_readable(design, hurried)
+  expect is_readable(design, place(design, History { draft: by_code(design, hurried) }))
+}
