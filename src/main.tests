@@ -1,6 +1,13 @@
+import json
 import tasks
-import server/scenarios { anonymous, day, kill, start, wait }
-import ./shop { hire, log_in, sign_up, with_server }
+import server/access_test { Customer }
+import server/request_search
+import server/scenarios { Reply, TestClient, anonymous, day, kill, start, wait }
+import ./design { Part }
+import ./samples { design_of, pawl, spool, spring }
+import ./shop {
+  hire, log_in, numbered, open_shop, post_release, publish, put_parts, sign_up, with_server,
+}
 
 with scenarios
 
@@ -61,5 +68,109 @@ test "leads can't demote themselves, or both each other at once" {
       ),
     )
     expect statuses.sorted() == [200, 403]
+  })
+}
+
+fn save_and_release(lead: TestClient) -> List<Reply> {
+  [
+    put_parts(lead.with_header("idempotency-key", "design"), [spool, pawl], "?replaces=1"),
+    post_release(lead.with_header("idempotency-key", "release"), "P2", 2),
+  ]
+}
+
+// `simulate` tries a crash, a power loss, a full disk and a failed sync at each write in turn.
+test "whatever fails, a release is whole or absent, and a retry doesn't repeat it" {
+  with_server(() => {
+    lead = open_shop()
+    publish(lead, "P1", [spool, spring])
+    replies = simulate(() => save_and_release(lead))
+
+    newest = anonymous().get("/reels/trout/releases/latest")
+    if replies[1].end is :status(201) { expect newest.text_at("prototype") == "P2" }
+    expect numbered(newest)
+      == if newest.text_at("prototype") == "P2" { "1 spool, 3 pawl" } else { "1 spool, 2 spring" }
+
+    expect save_and_release(lead).map(reply => reply.status()) == [200, 201]
+    expect lead.get("/reels/trout/draft").int_at("version") == 2
+    expect anonymous().get("/reels/trout/releases").int_at("items.size") == 2
+    expect numbered(anonymous().get("/reels/trout/releases/P2")) == "1 spool, 3 pawl"
+  })
+}
+
+// The whole shop shares its reels, so a "customer" here is a team with a reel of its own.
+fn set_up_team(name: Str) -> Customer {
+  lead = log_in("lead")
+  (designer, visitor) = (hire(lead, name, "designer"), sign_up("{name}-visitor"))
+  expect designer.post("/reels", json.object().put("id", name).put("name", name).finish()).status()
+    == 201
+  for version, parts in [[spool, spring], [spool, Part { ..pawl, revision: "B" }]] {
+    expect designer.put(
+      "/reels/{name}/draft/design?replaces={version}",
+      json.encode(design_of(parts)),
+    ).status() == 200
+    release = json.object().put("prototype", "P{version + 1}").put("draft_version", version + 1)
+    expect lead.post("/reels/{name}/releases", release.finish()).status() == 201
+  }
+
+  expect designer.put("/reels/{name}/draft/pins/1?replaces=2", `{"x":100,"y":100}`).status() == 200
+  expect designer.delete("/reels/{name}/draft/pins/1?replaces=3").status() == 200
+  expect visitor.get("/reels/{name}/releases/P2/changes?since=P1").status() == 200
+  Customer {
+    people: [lead, designer, visitor],
+    refused: [
+      (designer, "POST /reels/:reel/releases"),
+      (designer, "/members/*"),
+      (visitor, "POST PUT DELETE /reels/*"),
+      (visitor, "/reels/:reel/draft/*"),
+      (visitor, "/drafts"),
+      (visitor, "/members/*"),
+    ],
+  }
+}
+
+test "each route refuses the roles that it isn't for" {
+  set_time_limit(5m)
+
+  // Releases are public.
+  access_test.run(with_server, set_up_team, [
+    :shared("/*"),
+    :shared_reply("GET /reels"),
+    :shared_reply("GET /reels/:reel/releases/*"),
+    :shared_reply("GET /reels/:reel/numbers/:number"),
+  ])
+}
+
+// This fails if a generated request breaks a rule in state.stet, panics or gets a 500.
+test "no sequence of requests breaks a rule" (seed: request_search.Seed) {
+  request_search.run(with_server, seed, set_up_team)
+}
+
+// What an outsider is sent by every read, for each reel and number that the scene uses.
+fn seen_by(outsider: TestClient) -> List<(Int, Text)> {
+  var paths: List<Text> = ["/reels", "/reels?limit=1", "/drafts"]
+  for reel in ["trout", "zander"] {
+    for page in [
+      "draft", "draft/design", "draft/drawing.svg", "draft/changes", "releases", "releases/latest",
+      "releases/latest/drawing.svg", "releases/latest/changes?since=P1", "numbers/1", "numbers/2",
+      "numbers/3",
+    ] {
+      paths.push("/reels/{reel}/{page}")
+    }
+  }
+
+  paths.map(path => outsider.get(path)).map(reply => (Int(reply.status()), reply.body))
+}
+
+test "outsiders can't tell that there's a new draft or an unreleased reel" {
+  with_server(() => {
+    lead = open_shop()
+    publish(lead, "P1", [spool, spring])
+    outsider = each(sign_up("bo"), anonymous())
+    before = seen_by(outsider)
+
+    expect put_parts(lead, [spool, pawl]).status() == 200
+    expect lead.post("/reels", `{"id":"zander","name":"Zander"}`).status() == 201
+    expect lead.put("/reels/zander/draft/design", json.encode(design_of([pawl]))).status() == 200
+    expect seen_by(outsider) == before
   })
 }

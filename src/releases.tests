@@ -1,7 +1,7 @@
 import tasks
 import server/scenarios { anonymous }
 import ./design { Part }
-import ./samples { part, pawl, spool, spring }
+import ./samples { part, pawl, spool, spring, square }
 import ./shop { hire, numbered, open_shop, post_release, publish, put_parts, put_pin, with_server }
 
 with scenarios
@@ -137,5 +137,58 @@ test "a release and a draft each come as a picture that says which it is" {
       and image.contains("The spool")
       and not image.contains("The pawl")
     expect lead.get("/reels/trout/draft/drawing.svg").contains("Trout 3, DRAFT 2")
+  })
+}
+
+// How many of each of five parts a prototype has. It always has a spool too.
+type Count = Int where 0 <= it <= 2
+
+fn prototype_with(counts: [Count; 5]) -> List<Part> {
+  var parts: List<Part> = [spool]
+  for index, count in counts {
+    if count == 0 { continue }
+    shapes = List.filled_by(count, copy_index => square(300 + 40 * index, 280 + 40 * copy_index))
+    parts.insert(0, Part { code: "part-{index}", name: "A part", shapes })
+  }
+
+  parts
+}
+
+fn codes_in(reply: scenarios.Reply, list: Str, field: Str = "code") -> List<Text> {
+  List.filled_by(reply.int_at("{list}.size"), i => reply.text_at("{list}.{i}.{field}")).sorted()
+}
+
+test "over any run of prototypes, the published numbers, quantities and changes are right" (
+  run: [[Count; 5]; 4],
+) {
+  with_server(() => {
+    lead = open_shop()
+    var numbers = Map<Text, Int>(), owners = Map<Int, Text>()
+    for step, counts in run {
+      parts = prototype_with(counts)
+      publish(lead, "P{step}", parts)
+      published = anonymous().get("/reels/trout/releases/latest")
+      expect codes_in(published, "parts") == parts.map(listed => listed.code).sorted()
+      for i in 0..parts.size {
+        (number, code) = (published.int_at("parts.{i}.number"), published.text_at("parts.{i}.code"))
+        expect numbers.get_or_insert(code, number) == number
+          and owners.get_or_insert(number, code) == code
+        expect parts.any(
+          listed => listed.code == code
+            and listed.shapes.size == published.int_at("parts.{i}.quantity")
+        )
+      }
+
+      var added = List<Text>(), removed = List<Text>(), changed = List<Text>()
+      for index, was in run[0] {
+        if was == counts[index] { continue }
+        edit list = if was == 0 { added } else if counts[index] == 0 { removed } else { changed }
+        list.push("part-{index}")
+      }
+
+      report = anonymous().get("/reels/trout/releases/latest/changes?since=P0")
+      expect codes_in(report, "added") == added and codes_in(report, "removed") == removed
+      expect codes_in(report, "changed", "now.code") == changed
+    }
   })
 }
