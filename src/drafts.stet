@@ -26,10 +26,12 @@ pub fn add_routes(edit router: http.Router<Text>) {
   router.read("GET /reels/:reel/draft/design", show_design)
   router.read("GET /reels/:reel/draft/drawing.svg", show_image)
   router.read("GET /reels/:reel/draft/changes", show_changes)
-  router.write("PUT /reels/:reel/draft/pins/:number", pin)
-  router.write("DELETE /reels/:reel/draft/pins/:number", unpin)
-  router.with(http.Options { max_body: max_design_bytes }, group => {
+
+  // These lay the sheet out, which takes seconds if it's large and crowded.
+  router.with(http.Options { max_body: max_design_bytes, time_limit: 120s }, group => {
     group.write("PUT /reels/:reel/draft/design", put_design)
+    group.write("PUT /reels/:reel/draft/pins/:number", pin)
+    group.write("DELETE /reels/:reel/draft/pins/:number", unpin)
   })
 }
 

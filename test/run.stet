@@ -2,13 +2,18 @@
 // path in PROGRAM, a free port in PORT, and its address in URL.
 import exec
 import json { Json }
+import math { tau }
 import settings
 import unix
 import web
+import /src/design { Design, Line, max_parts, max_shapes, Part, Shape, Sheet }
+import /src/geometry { Point }
+import /src/numbers { max_number }
 
 data Login is Json { name: Text, password: Text }
 data Session is Json { token: Text }
 data Reel is Json { id: Text, name: Text }
+data Draft is Json { version: Int, clash_count: Int }
 
 // Starts the server, and waits until it says that it's ready.
 fn start() -> exec.Child {
@@ -29,13 +34,84 @@ fn start() -> exec.Child {
   server
 }
 
+fn disc(x: Int, y: Int, corners: Int) -> Shape {
+  outline = List.filled_by(corners, corner => {
+    angle = tau * F64(corner) / F64(corners)
+    Point { x: x + offset(angle.cos()), y: y + offset(angle.sin()) }
+  })
+
+  Shape { outline, anchor: Point { x, y } }
+}
+
+fn offset(fraction: F64) -> Int { (15.0 * fraction).to_int() else panic("it's at most 15") }
+
+// As many parts, shapes and lines as there may be. With 90 corners to a shape, it's nearly as large
+// as a body may be too. With no `spacing`, every pair of callouts clashes.
+fn largest_design(prefix: Str, spacing: Int, corners: Int) -> Design {
+  parts = List.filled_by(max_parts, index => Part {
+    code: "{prefix}-{index}",
+    name: "n".repeat(80),
+    shapes: List.filled_by(max_shapes / max_parts, nth => {
+      disc(1_000 + (index % 25 * 7 + nth) * spacing, 1_000 + index / 25 * 8 * spacing, corners)
+    }),
+  })
+
+  assembly = parts.flat_map(part => part.shapes.map(_ => Line { part: part.code, quantity: 9_999 }))
+  Design { sheet: Sheet { width: 10_000, height: 10_000 }, parts, assembly }
+}
+
+// As many parts, with one triangle each.
+fn simple_design(prefix: Str) -> Design {
+  var design = largest_design(prefix, spacing: 50, corners: 3)
+  for edit part in design.parts { part.shapes.truncate(1) }
+  design
+}
+
+fn send_design(api: web.Client, design: Design) -> web.Response {
+  body = json.encode(design)
+  sent = api.send("/reels/trout/draft/design", web.Request { method: "PUT", body: :json(body) })
+  :response(response) = sent else panic("the server didn't answer")
+  response
+}
+
+fn put_design(api: web.Client, design: Design) -> Draft {
+  response = send_design(api, design)
+  if response.status != 200 { panic("the design got {response.status}") }
+  json.decode<Draft>(response.body)
+}
+
 fn main() {
   url = settings.url("URL") else panic("URL isn't set")
-  var api = web.Client { site: web.site(url) }, server = start()
+  var api = web.Client { site: web.site(url), timeout: 150s }, server = start()
   login = Login { name: "lead", password: "a long password" }
   token = api.post_json<Session>("/login", json.encode(login)).token
   api.auth = web.bearer_from_secret(copy token, url)
   _ = api.post_json<Reel>("/reels", json.encode(Reel { id: "trout", name: "Trout 3" }))
+
+  tangled = put_design(api, largest_design("a", spacing: 0, corners: 90))
+  if tangled.clash_count != max_parts * (max_parts - 1) / 2 { panic("a clash was missed") }
+
+  draft = put_design(api, largest_design("b", spacing: 50, corners: 90))
+  release = json.object().put("prototype", "P1").put("draft_version", draft.version).finish()
+  _ = api.post("/reels/trout/releases", :json(release))
+  image = api.get("/reels/trout/releases/P1/drawing.svg").body
+
+  // The release is really on the disk.
+  _ = exec.stop(server, :kill, 0s)
+  server = start()
+  if api.get("/reels/trout/releases/P1/drawing.svg").body != image { panic("the release is lost") }
+
+  // Use up the reel's numbers. Then new parts are refused, and old ones still have theirs.
+  for batch in 2..max_number / max_parts { _ = put_design(api, simple_design("c{batch}")) }
+
+  if send_design(api, simple_design("d")).status != 409 {
+    panic("the reel has more numbers than it may")
+  }
+
+  _ = put_design(api, largest_design("b", spacing: 50, corners: 90))
+  if api.get("/reels/trout/draft/changes").body != `{"added":[],"removed":[],"changed":[]}`.bytes {
+    panic("the released parts have changed")
+  }
 
   // On Windows, :term is a kill.
   stopped = exec.stop(server, :term, 10s)
