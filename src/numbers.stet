@@ -15,9 +15,7 @@ pub Register is store.Row, Equal
 
 pub fn Register.new() -> Register { Register {} }
 
-pub fn Register.gives(self, number: Number, part: Str) -> Bool {
-  number <= @parts.size and @parts[number - 1] == part
-}
+pub fn Register.gives(self, number: Number, part: Code) -> Bool { @parts.find(part) == number - 1 }
 
 // Whether every number in `earlier` still belongs to the same part.
 pub fn Register.extends(self, earlier: Register) -> Bool { @parts.starts_with(earlier.parts) }
@@ -36,6 +34,18 @@ pub fn Register.number_for(edit self, part: Code) -> Number {
   number = Number.of(position + 1) else fail OutOfNumbers {}
   if position == @parts.size { @parts.push(part) }
   number
+}
+
+// However a register grows, the same part has the same number, and a different part a different
+// one.
+pub proof fn numbers_are_stable(
+  earlier: Register,
+  later: Register,
+  was: (Number, Code),
+  now: (Number, Code),
+) {
+  require later.extends(earlier), earlier.gives(was.0, was.1), later.gives(now.0, now.1)
+  claim (was.0 == now.0) == (was.1 == now.1)
 }
 
 test "a part keeps its number, and a new part gets the next" {
