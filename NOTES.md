@@ -18,3 +18,27 @@
    together, and it never changes afterward.
 6. A tester is told of every part that was added, removed or changed since their prototype.
 7. Only designers and the lead see or change a draft.
+
+## Other rules
+- Numbers belong to one reel, and are given in the design's order when a draft is saved. So a part
+  that's never released still uses one up. A part that comes back gets its old number.
+- Codes are compared exactly, including their case.
+- A design is refused if a listed part isn't drawn, a drawn part isn't listed, more copies are drawn
+  than are listed, an outline leaves the sheet, or an anchor is over 2 units outside its outline.
+- Touching counts as overlapping or crossing. So two parts that can only be pointed at on the same
+  spot clash until an anchor is moved.
+- A bubble that covers a part, or a pointer that crosses one, is avoided but doesn't block release.
+- A bubble stays where it was in the last draft, or failing that in the last release. It moves if
+  it would clash, come within 6 units of an outline, leave the sheet, or need a pointer more than
+  150 units longer. New parts give way first, and then parts that have moved.
+- A pin holds until it's taken out, its part leaves the draft, or a new design puts the bubble off
+  the sheet or over every anchor of its part. Taking one out leaves the bubble there if it may stay.
+- A bubble always points at one copy of its part. It points at each other copy that it has a clear
+  way to, within 330 units unless it's pinned. Its quantity covers all copies, drawn or not.
+- Placing stops after a few seconds' work, and saves what it has. Saving again carries on from there.
+- A draft lists its first 200 clashes, and `clash_count` counts them all.
+- Of two edits to a draft that overlap in time, one may get 409 `draft_changed`.
+- Moving a part on the sheet isn't a change for testers. Turning or mirroring its outline is.
+- A prototype has one release, so a correction needs a new name, such as P2b. None is named `latest`.
+- Reels and releases can't be renamed or deleted. They stay when their author's account is deleted.
+- Leads can't change their own role.

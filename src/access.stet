@@ -20,4 +20,5 @@ pub fn role_at(level: Int) -> Role {
 // A designer or a lead. main.stet sets `staff_role` to a designer's level.
 pub type Designer = http.Staff<Text>
 
+// 2 is a lead's level.
 pub type Lead = verbs.HasRole<Text, 2>
