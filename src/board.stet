@@ -9,6 +9,7 @@ const gap = 6
 // How much longer a pointer may be to avoid each of these.
 const cost_of_crossing_a_part = 120
 const cost_of_crowding = 120
+const cost_of_lining_up = 20
 
 // Where some clash can't be avoided, the numbers should stay legible.
 const cost_of_obscuring = 500
@@ -28,7 +29,7 @@ pub Score is Ordered
 
 pub fn Score.worst() -> Score { Score { trouble: Int.max_value() } }
 
-type Drawn { part: Int, outline: Outline, bounds: Bounds }
+type Drawn { part: Int, outline: Outline, anchor: Point, bounds: Bounds }
 type Placed { callout: Callout, bounds: Bounds, hides_part: Bool }
 
 // A part is known by its position in the design.
@@ -49,6 +50,7 @@ pub fn Board.new(parts: [Part]) -> Board {
       drawn.push(Drawn {
         part: index,
         outline: shape.outline,
+        anchor: shape.anchor,
         bounds: Bounds.around(shape.outline),
       })
     }
@@ -104,7 +106,13 @@ pub fn Board.score_below(edit self, part: Int, callout: Callout, limit: Score) -
   if @hides_part(callout) { score.trouble += @hiding_weights[part] }
   for drawn in @drawn {
     if score >= limit { return none }
-    if drawn.part == part or not bounds.meets(drawn.bounds) { continue }
+    if drawn.part == part {
+      @work += work_per_pair
+      if lines_up(callout, drawn.anchor) { score.cost += cost_of_lining_up }
+      continue
+    }
+
+    if not bounds.meets(drawn.bounds) { continue }
     @work += work_per_edge * drawn.outline.size
     if callout.anchors.any(anchor => geometry.crosses(drawn.outline, callout.pointer(anchor))) {
       score.cost += cost_of_crossing_a_part
@@ -167,5 +175,14 @@ fn crowds(a: Callout, b: Callout) -> Bool {
     pointer = a.pointer(anchor)
     pointer.passes_within(bubble_radius + gap, b.bubble)
       or b.anchors.any(end => pointer.passes_within(gap, end))
+  })
+}
+
+// Whether a pointer to another copy of the same part would run along one of the callout's.
+fn lines_up(callout: Callout, other: Point) -> Bool {
+  callout.anchors.any(anchor => {
+    anchor != other
+      and (callout.pointer(other).passes_within(gap, anchor)
+        or callout.pointer(anchor).passes_within(gap, other))
   })
 }

@@ -183,3 +183,9 @@ test "when the work runs out, every part still gets a callout, and placing again
   expect not is_readable(design, hurried)
   expect is_readable(design, place(design, History { draft: by_code(design, hurried) }))
 }
+
+test "pointers to copies that are in a column fan out" {
+  copies = [at(500, 300), at(500, 360)]
+  callout = place(design_of([screws(copies)]))[0]
+  expect callout.anchors.sorted() == copies and callout.bubble.x != 500
+}
