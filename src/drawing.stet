@@ -74,7 +74,12 @@ pub fn Drawing.design(self) -> Design {
   Design { sheet: @sheet, parts: @items.map(item => item.part), assembly: @assembly }
 }
 
-pub fn Drawing.callouts(self) -> List<Callout> { @items.map(item => item.callout) }
+pub fn Drawing.callouts(self) -> List<Callout> {
+  // A release's claim looks for clashes among these, so none may be left out.
+  claim result.size == @items.size and every i, item in @items { result[i] == item.callout }
+
+  @items.map(item => item.callout)
+}
 
 pub fn Drawing.callouts_by_part(self) -> Map<Text, Callout> {
   Map.of(@items, item => (item.part.code, item.callout))
