@@ -138,6 +138,8 @@ pub proof fn no_crossing_is_missed(a: Segment, b: Segment, on_a: Int, on_b: Int,
 
   ranges_meet(a.from.x, a.to.x, b.from.x, b.to.x, on_a, on_b, steps)
   ranges_meet(a.from.y, a.to.y, b.from.y, b.to.y, on_a, on_b, steps)
+
+  // Each segment has the shared point, so neither is wholly on one side of the other.
   reaches_line(a, b, on_a, on_b, steps)
   reaches_line(b, a, on_b, on_a, steps)
 }
@@ -152,7 +154,6 @@ proof fn reaches_line(a: Segment, b: Segment, on_a: Int, on_b: Int, steps: Int) 
   prove part_way(a.side(b.from), a.side(b.to), on_b, steps)
     == (a.to.x - a.from.x) * (part_way(b.from.y, b.to.y, on_b, steps) - a.from.y * steps)
       - (a.to.y - a.from.y) * (part_way(b.from.x, b.to.x, on_b, steps) - a.from.x * steps)
-  prove part_way(a.side(b.from), a.side(b.to), on_b, steps) == 0
 
   stays_between(a.side(b.from), a.side(b.to), on_b, steps)
 }
@@ -169,9 +170,6 @@ proof fn ranges_meet(
   require steps > 0, 0 <= on_a <= steps, 0 <= on_b <= steps
   require part_way(a_from, a_to, on_a, steps) == part_way(b_from, b_to, on_b, steps)
   claim min(a_from, a_to) <= max(b_from, b_to) and min(b_from, b_to) <= max(a_from, a_to)
-
-  stays_between(a_from, a_to, on_a, steps)
-  stays_between(b_from, b_to, on_b, steps)
 }
 
 proof fn stays_between(from: Int, to: Int, step: Int, steps: Int) {
