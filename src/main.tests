@@ -114,6 +114,10 @@ fn set_up_team(name: Str) -> Customer {
 
   expect designer.put("/reels/{name}/draft/pins/1?replaces=2", `{"x":100,"y":100}`).status() == 200
   expect designer.delete("/reels/{name}/draft/pins/1?replaces=3").status() == 200
+
+  // The test of access needs to see the draft read, or it finds no `replaces` that a design can
+  // have.
+  expect designer.get("/reels/{name}/draft").int_at("version") == 4
   expect visitor.get("/reels/{name}/releases/P2/changes?since=P1").status() == 200
   Customer {
     people: [lead, designer, visitor],
