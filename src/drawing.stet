@@ -4,7 +4,7 @@ import server/store
 import ./design { Assembly, Design, max_parts, Part, Sheet }
 import ./layout { Callout, Clash }
 import ./names { Code, Name }
-import ./numbers { Number, Register }
+import ./numbers { max_number, Number, Register }
 
 pub data Item { number: Number, part: Part, quantity: Int, callout: Callout }
   where callout.anchors.all(anchor => part.shapes.any(shape => shape.anchor == anchor))
@@ -45,10 +45,27 @@ pub fn Drawing.new(design: Design, callouts: [Callout], edit register: Register)
   require callouts.size == design.parts.size
   claim register.extends(old register)
   claim if succeeds { result.is_numbered_by(register) }
-  claim if succeeds { result.assembly == design.assembly }
+  claim if succeeds {
+    result.assembly == design.assembly and result.sheet == design.sheet
+  }
+
+  // Each item is the design's own part, with its name, revision and shapes, and has its callout.
+  claim if succeeds {
+    result.items.size == design.parts.size and every i, item in result.items {
+      item.part == design.parts[i] and item.callout == callouts[i]
+    }
+  }
+
+  // It's only refused for want of numbers.
+  claim if (old register).parts.size + design.parts.size <= max_number { succeeds }
 
   var items = List<Item>()
   for index, part in design.parts {
+    // The numbers differ because the codes do, and one register gives them all.
+    invariant items.size == index and every i, item in items {
+      item.part == design.parts[i] and register.gives(item.number, item.part.code)
+    }
+
     items.push(Item {
       number: register.number_for(part.code),
       part,
@@ -65,11 +82,20 @@ pub fn Drawing.is_numbered_by(self, register: Register) -> Bool {
 }
 
 pub fn Drawing.item(self, number: Number) -> Item? {
+  claim if result is some(found) {
+    found.number == number and @items.has(found)
+  } else {
+    every item in @items { item.number != number }
+  }
+
   @items.first_where(item => item.number == number)
 }
 
 pub fn Drawing.design(self) -> Design {
   claim result.is_consistent()
+  claim result.sheet == @sheet and result.assembly == @assembly
+  claim result.parts.size == @items.size
+    and every i, item in @items { result.parts[i] == item.part }
 
   Design { sheet: @sheet, parts: @items.map(item => item.part), assembly: @assembly }
 }
@@ -91,7 +117,17 @@ pub fn Drawing.clashes(self) -> List<Clash> { layout.clashes(@callouts()) }
 pub data Listing { number: Number, code: Code, name: Name, revision: Code?, quantity: Int }
 pub Listing is Json
 
+pub spec fn Listing.describes(self, item: Item) -> Bool {
+  @number == item.number
+    and @code == item.part.code
+    and @name == item.part.name
+    and @revision == item.part.revision
+    and @quantity == item.quantity
+}
+
 pub fn Item.listing(self) -> Listing {
+  claim result.describes(self)
+
   Listing {
     number: @number,
     code: @part.code,
@@ -113,9 +149,18 @@ pub data Row {
 
 pub Row is Json
 
-// In the order of the numbers.
+pub spec fn Row.describes(self, item: Item) -> Bool {
+  @number == item.number
+    and @code == item.part.code
+    and @name == item.part.name
+    and @revision == item.part.revision
+    and @quantity == item.quantity
+    and @callout == item.callout
+}
+
 pub fn Drawing.parts_list(self) -> List<Row> {
   claim result.size == @items.size
+  claim every i in 1..result.size { result[i - 1].number < result[i].number }
   claim every line in @assembly {
     any row in result { row.code == line.part }
   }
@@ -125,9 +170,7 @@ pub fn Drawing.parts_list(self) -> List<Row> {
   }
 
   claim every row in result {
-    any item in @items {
-      (item.number, item.part.code, item.callout) == (row.number, row.code, row.callout)
-    }
+    any item in @items { row.describes(item) }
   }
 
   @items.map(item => item.row()).sorted_by(row => row.number)
