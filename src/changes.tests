@@ -1,6 +1,6 @@
-import ./design { Design, Line }
+import ./design { Design, Line, max_shapes, Shape }
 import ./numbers { Register }
-import ./samples { design_of, drawing_of, part, pawl, spool, spring, square }
+import ./samples { at, design_of, drawing_of, part, pawl, spool, spring, square }
 
 // Edits a design that has a spool and a spring.
 fn changes_from(make_edit: fn(edit Design)) -> Changes {
@@ -44,4 +44,58 @@ test "a second copy changes only the quantity" {
 
   expect changes.changed.map(change => (change.was.quantity, change.now.quantity)) == [(1, 2)]
   expect changes.changed[0].differences == [:quantity]
+}
+
+// No two of these have the same form, though most are the first one turned, mirrored or stretched.
+table Figure | corners: List<(Int, Int)> {
+  hook       | [(0, 0), (20, 0), (20, 10), (10, 10), (10, 30), (0, 30)]
+  mirrored   | [(20, 0), (0, 0), (0, 10), (10, 10), (10, 30), (20, 30)]
+  turned     | [(20, 30), (0, 30), (0, 20), (10, 20), (10, 0), (20, 0)]
+  longer     | [(0, 0), (20, 0), (20, 10), (10, 10), (10, 31), (0, 31)]
+  rejoined   | [(0, 0), (20, 0), (20, 10), (10, 30), (10, 10), (0, 30)]
+}
+
+type Position = Int where 0 <= it <= 500
+type Corner = Int where 0 <= it < 6
+
+// One copy of a part. Only its figure should matter to a tester.
+data Sketch { figure: Figure, x: Position, y: Position, first: Corner, is_reversed: Bool }
+type Sketches = List<Sketch> where 1 <= it.size <= 4
+
+fn Sketch.shape(self) -> Shape {
+  corners = @figure.corners.map(((x, y)) => at(@x + x, @y + y))
+  outline = corners[@first..] + corners[..@first]
+  Shape { outline: if @is_reversed { outline.reversed() } else { outline }, anchor: outline[0] }
+}
+
+fn redrawn(was: [Shape], now: [Shape]) -> List<Difference> {
+  var design = design_of([spool, spring]), register = Register()
+  design.assembly[1].quantity = max_shapes
+  design.parts[1].shapes = copy was
+  before = drawing_of(design, edit register)
+  design.parts[1].shapes = copy now
+  between(before, drawing_of(design, edit register)).changed.flat_map(change => change.differences)
+}
+
+test "an outline has changed just when the figures that are drawn have" (
+  was: Sketches,
+  now: Sketches,
+) {
+  is_same =
+    Set.of(was.map(sketch => sketch.figure.name)) == Set.of(now.map(sketch => sketch.figure.name))
+  differences = redrawn(was.map(sketch => sketch.shape()), now.map(sketch => sketch.shape()))
+  expect differences == if is_same { [] } else { [Difference.outline] }
+}
+
+test "a figure is the same wherever it is, and whichever way it's traced" (sketch: Sketch) {
+  plain = Sketch { figure: sketch.figure, x: 0, y: 0, first: 0, is_reversed: false }
+  expect redrawn([plain.shape()], [sketch.shape()]).is_empty()
+}
+
+test "a change to any one copy's outline is reported" {
+  copies = List.filled_by(3, nth => square(400 + 50 * nth, 300))
+  var changed = copy copies
+  nth = each(0..3)
+  changed[nth] = square(400 + 50 * nth, 300, each(9, 11))
+  expect redrawn(copies, changed) == [:outline] and redrawn(changed, copies) == [:outline]
 }
