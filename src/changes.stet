@@ -7,12 +7,45 @@ import ./geometry { Bounds, Outline, Point }
 pub type Difference = name | revision | quantity | outline
 pub data Changed { differences: List<Difference>, was: Listing, now: Listing }
 
-// Each list is in the order of the numbers.
 pub data Changes { added: List<Listing>, removed: List<Listing>, changed: List<Changed> }
 pub Changes is Json
 
 spec fn lists(drawing: Drawing, code: Str) -> Bool {
   any line in drawing.assembly { line.part == code }
+}
+
+spec fn differs_in(difference: Difference, was: Item, now: Item) -> Bool {
+  match difference {
+    :name => was.part.name != now.part.name
+    :revision => was.part.revision != now.part.revision
+    :quantity => was.quantity != now.quantity
+    :outline => not (has_forms_of(was.part, now.part) and has_forms_of(now.part, was.part))
+  }
+}
+
+// Whether each copy of `other` has the form of some copy of `part`.
+spec fn has_forms_of(part: Part, other: Part) -> Bool {
+  every theirs in other.shapes {
+    any mine in part.shapes { form_of(mine.outline) == form_of(theirs.outline) }
+  }
+}
+
+spec fn has_changed(was: Item, now: Item) -> Bool {
+  differs_in(:name, was, now)
+    or differs_in(:revision, was, now)
+    or differs_in(:quantity, was, now)
+    or differs_in(:outline, was, now)
+}
+
+// It shows one part as it was and as it is, and names just the ways in which the two differ.
+spec fn Changed.describes(self, was: Item, now: Item) -> Bool {
+  was.part.code == now.part.code
+    and has_changed(was, now)
+    and @was.describes(was)
+    and @now.describes(now)
+    and every difference: Difference {
+      @differences.count_of(difference) == if differs_in(difference, was, now) { 1 } else { 0 }
+    }
 }
 
 pub fn between(before: Drawing, after: Drawing) -> Changes {
@@ -26,35 +59,59 @@ pub fn between(before: Drawing, after: Drawing) -> Changes {
   }
 
   claim every listing in result.added {
-    lists(after, listing.code) and not lists(before, listing.code)
+    not lists(before, listing.code) and any item in after.items { listing.describes(item) }
   }
 
   claim every listing in result.removed {
-    lists(before, listing.code) and not lists(after, listing.code)
+    not lists(after, listing.code) and any item in before.items { listing.describes(item) }
   }
 
-  // So is every part whose name, revision or quantity changed.
+  // So is every part that changed, and no other.
   claim every was in before.items {
     every now in after.items {
-      if was.part.code == now.part.code
-          and (was.part.name != now.part.name
-            or was.part.revision != now.part.revision
-            or was.quantity != now.quantity) {
+      if was.part.code == now.part.code and has_changed(was, now) {
         any change in result.changed { change.now.code == now.part.code }
       }
     }
   }
 
+  claim every change in result.changed {
+    any was in before.items {
+      any now in after.items { change.describes(was, now) }
+    }
+  }
+
+  // Each list is in the order of the numbers, and has no part twice.
+  claim every i in 1..result.added.size { result.added[i - 1].number < result.added[i].number }
+  claim every i in 1..result.removed.size {
+    result.removed[i - 1].number < result.removed[i].number
+  }
+
+  claim every i in 1..result.changed.size {
+    result.changed[i - 1].now.number < result.changed[i].now.number
+  }
+
   Changes {
     added: only_in(after, before),
     removed: only_in(before, after),
-    changed: after.items
-      .filter_map(now => change_to(now, before))
-      .sorted_by(change => change.now.number),
+    changed: changed_in(after, before),
   }
 }
 
+fn changed_in(after: Drawing, before: Drawing) -> List<Changed> {
+  claim every i in 1..result.size { result[i - 1].now.number < result[i].now.number }
+
+  found = after.items.filter_map(now => change_to(now, before))
+  prove every i in 0..found.size {
+    every j in 0..i { found[j].now.number != found[i].now.number }
+  }
+
+  found.sorted_by(change => change.now.number)
+}
+
 fn only_in(drawing: Drawing, other: Drawing) -> List<Listing> {
+  claim every i in 1..result.size { result[i - 1].number < result[i].number }
+
   drawing.items
     .filter(item => not other.items.any(theirs => theirs.part.code == item.part.code))
     .map(item => item.listing())
@@ -62,12 +119,21 @@ fn only_in(drawing: Drawing, other: Drawing) -> List<Listing> {
 }
 
 fn change_to(now: Item, before: Drawing) -> Changed? {
+  claim if result is some(change) { change.now.number == now.number }
+  claim if result is some(change) {
+    any earlier in before.items { change.describes(earlier, now) }
+  } else {
+    every earlier in before.items {
+      earlier.part.code != now.part.code or not has_changed(earlier, now)
+    }
+  }
+
   was = try before.items.first_where(item => item.part.code == now.part.code)
   var differences = List<Difference>()
   if was.part.name != now.part.name { differences.push(:name) }
   if was.part.revision != now.part.revision { differences.push(:revision) }
   if was.quantity != now.quantity { differences.push(:quantity) }
-  if forms(was.part) != forms(now.part) { differences.push(:outline) }
+  if not have_same_forms(was.part, now.part) { differences.push(:outline) }
   if differences.is_empty() { return none }
   Changed { differences, was: was.listing(), now: now.listing() }
 }
@@ -77,10 +143,19 @@ fn change_to(now: Item, before: Drawing) -> Changed? {
 type Form = List<(Point, Point)>
 
 // Drawing one more copy of the same form isn't a change to the part.
-fn forms(part: Part) -> List<Form> {
-  var distinct = part.shapes.map(shape => form_of(shape.outline)).sorted()
-  distinct.dedup()
-  distinct
+fn have_same_forms(a: Part, b: Part) -> Bool {
+  claim result == (has_forms_of(a, b) and has_forms_of(b, a))
+
+  forms(a) == forms(b)
+}
+
+fn forms(part: Part) -> Set<Form> {
+  claim every shape in part.shapes { result.has(form_of(shape.outline)) }
+  claim every form in result {
+    any shape in part.shapes { form == form_of(shape.outline) }
+  }
+
+  Set.of(part.shapes.map(shape => form_of(shape.outline)))
 }
 
 fn form_of(outline: Outline) -> Form {
