@@ -158,7 +158,30 @@ fn forms(part: Part) -> Set<Form> {
   Set.of(part.shapes.map(shape => form_of(shape.outline)))
 }
 
+spec fn is_moved(from: Point, to: Point, across: Int, down: Int) -> Bool {
+  to.x == from.x + across and to.y == from.y + down
+}
+
+// Whether the outline's edge from corner `index` would join the two ends, if it were moved.
+spec fn joins(outline: [Point], index: Int, ends: (Point, Point), across: Int, down: Int) -> Bool {
+  from = outline.get(index) else return false
+  to = outline.get(index + 1) else outline[0]
+  (is_moved(from, ends.0, across, down) and is_moved(to, ends.1, across, down))
+    or (is_moved(from, ends.1, across, down) and is_moved(to, ends.0, across, down))
+}
+
 fn form_of(outline: Outline) -> Form {
+  // It's the outline's own edges, all moved together. So two outlines that have one form differ
+  // only in where they are.
+  spec box = Bounds.around(outline)
+  claim every index in 0..outline.size {
+    any ends in result { joins(outline, index, ends, -box.left, -box.top) }
+  }
+
+  claim every ends in result {
+    any index in 0..outline.size { joins(outline, index, ends, -box.left, -box.top) }
+  }
+
   bounds = Bounds.around(outline)
   moved: Outline =
     outline.map(corner => Point { x: corner.x - bounds.left, y: corner.y - bounds.top })
