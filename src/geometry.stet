@@ -1,5 +1,7 @@
 // Points, segments and outlines. All of the arithmetic is on whole numbers, so no answer depends on
 // rounding. As in SVG, x runs to the right and y runs down.
+part proofs/nearness
+
 import json { Json }
 
 pub const max_coordinate = 10_000
