@@ -1,6 +1,6 @@
 // Points, segments and outlines. All of the arithmetic is on whole numbers, so no answer depends on
 // rounding. As in SVG, x runs to the right and y runs down.
-part proofs/nearness
+part proofs/crossing, proofs/nearness
 
 import json { Json }
 
@@ -118,63 +118,4 @@ pub fn crosses(outline: Outline, line: Segment) -> Bool {
   }
 
   false
-}
-
-// A coordinate of the point that's `step` of `steps` along a segment, multiplied by `steps`.
-spec fn part_way(from: Int, to: Int, step: Int, steps: Int) -> Int {
-  from * (steps - step) + to * step
-}
-
-spec fn share_point(a: Segment, b: Segment, on_a: Int, on_b: Int, steps: Int) -> Bool {
-  steps > 0
-    and 0 <= on_a <= steps
-    and 0 <= on_b <= steps
-    and part_way(a.from.x, a.to.x, on_a, steps) == part_way(b.from.x, b.to.x, on_b, steps)
-    and part_way(a.from.y, a.to.y, on_a, steps) == part_way(b.from.y, b.to.y, on_b, steps)
-}
-
-// If some point is on both segments, `meets` says so.
-pub proof fn no_crossing_is_missed(a: Segment, b: Segment, on_a: Int, on_b: Int, steps: Int) {
-  require share_point(a, b, on_a, on_b, steps)
-  claim a.meets(b)
-
-  ranges_meet(a.from.x, a.to.x, b.from.x, b.to.x, on_a, on_b, steps)
-  ranges_meet(a.from.y, a.to.y, b.from.y, b.to.y, on_a, on_b, steps)
-
-  // Each segment has the shared point, so neither is wholly on one side of the other.
-  reaches_line(a, b, on_a, on_b, steps)
-  reaches_line(b, a, on_b, on_a, steps)
-}
-
-proof fn reaches_line(a: Segment, b: Segment, on_a: Int, on_b: Int, steps: Int) {
-  require share_point(a, b, on_a, on_b, steps)
-  claim not a.has_on_one_side(b)
-
-  // `side` changes evenly along b, and is 0 at the shared point.
-  prove part_way(b.from.x, b.to.x, on_b, steps) - a.from.x * steps == (a.to.x - a.from.x) * on_a
-  prove part_way(b.from.y, b.to.y, on_b, steps) - a.from.y * steps == (a.to.y - a.from.y) * on_a
-  prove part_way(a.side(b.from), a.side(b.to), on_b, steps)
-    == (a.to.x - a.from.x) * (part_way(b.from.y, b.to.y, on_b, steps) - a.from.y * steps)
-      - (a.to.y - a.from.y) * (part_way(b.from.x, b.to.x, on_b, steps) - a.from.x * steps)
-
-  stays_between(a.side(b.from), a.side(b.to), on_b, steps)
-}
-
-proof fn ranges_meet(
-  a_from: Int,
-  a_to: Int,
-  b_from: Int,
-  b_to: Int,
-  on_a: Int,
-  on_b: Int,
-  steps: Int,
-) {
-  require steps > 0, 0 <= on_a <= steps, 0 <= on_b <= steps
-  require part_way(a_from, a_to, on_a, steps) == part_way(b_from, b_to, on_b, steps)
-  claim min(a_from, a_to) <= max(b_from, b_to) and min(b_from, b_to) <= max(a_from, a_to)
-}
-
-proof fn stays_between(from: Int, to: Int, step: Int, steps: Int) {
-  require steps > 0, 0 <= step <= steps
-  claim min(from, to) * steps <= part_way(from, to, step, steps) <= max(from, to) * steps
 }
