@@ -49,9 +49,25 @@ pub spec fn Design.is_consistent(self) -> Bool {
     }
 }
 
+spec fn Shape.fits(self, sheet: Sheet) -> Bool {
+  every corner in @outline { corner.x <= sheet.width and corner.y <= sheet.height }
+    and @anchor.x <= sheet.width
+    and @anchor.y <= sheet.height
+    and geometry.reaches(@outline, anchor_tolerance, @anchor)
+}
+
+// There aren't too many shapes, no part is drawn more often than it's listed, and each shape is on
+// the sheet with its anchor on it.
+spec fn Design.is_well_drawn(self) -> Bool {
+  @parts.sum(part => part.shapes.size) <= max_shapes and every part in @parts {
+    part.shapes.size <= @assembly.filter(line => line.part == part.code).sum(line => line.quantity)
+      and every shape in part.shapes { shape.fits(@sheet) }
+  }
+}
+
 // Fails with a 400 that names the first field at fault.
 pub fn Design.validate(self) {
-  claim if succeeds { @is_consistent() }
+  claim succeeds == (@is_consistent() and @is_well_drawn())
 
   if @parts.sum(part => part.shapes.size) > max_shapes {
     fail invalid("parts", "have more than {max_shapes} shapes in all")
@@ -83,6 +99,8 @@ pub fn Design.validate(self) {
 }
 
 fn Shape.validate(self, sheet: Sheet, field: Str) {
+  claim succeeds == @fits(sheet)
+
   if not @outline.all(corner => sheet.has(corner)) {
     fail invalid("{field}.outline", "runs off the sheet")
   }

@@ -73,6 +73,19 @@ pub data Clash { kind: ClashKind, first: Int, second: Int }
 pub fn clashes(callouts: [Callout]) -> List<Clash> {
   claim result.is_empty() == is_clear(callouts)
 
+  // A designer is shown every pair that they have to resolve, and no other.
+  claim every clash in result {
+    0 <= clash.first < clash.second < callouts.size
+      and not are_apart(callouts[clash.first], callouts[clash.second])
+  }
+
+  claim every j in 0..callouts.size {
+    every i in 0..j {
+      are_apart(callouts[i], callouts[j])
+        or any clash in result { clash.first == i and clash.second == j }
+    }
+  }
+
   var found = List<Clash>()
   for second in 0..callouts.size {
     for first in 0..second {
