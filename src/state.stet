@@ -72,6 +72,14 @@ pub State is saved_state.Stored {
     kept_numbers_last = tx.keeps_rule("a number is never taken from its part", numbers_last)
     proved require kept_numbers_last
 
+    // A release shows its reel's name, so a new one would change what had gone out.
+    names_last = reels.all_changes(before.reels, (_, old_reel, new_reel) => {
+      old_reel is none or new_reel?.name == old_reel?.name
+    })
+
+    kept_names_last = tx.keeps_rule("a reel keeps its name", names_last)
+    proved require kept_names_last
+
     uses_register = drafts.all_changes(before.drafts, (id, _, new_draft) => {
       new_draft is some(draft)
         and reels.get(id) is some(reel)
@@ -104,5 +112,13 @@ pub State is saved_state.Stored {
 
     kept_is_the_draft = tx.keeps_rule("a release is its reel's draft", is_the_draft)
     proved require kept_is_the_draft
+
+    // `latest` is found by counting a reel's releases, so a gap would hide the newest.
+    is_newest = releases.all_changes(before.releases, ((id, place), _, new_release) => {
+      place == before.releases.count_under(id) + 1 and new_release?.prototype != latest
+    })
+
+    kept_is_newest = tx.keeps_rule("a new release is the one that's called latest", is_newest)
+    proved require kept_is_newest
   }
 }

@@ -49,6 +49,12 @@ test "a register can't be removed, shortened or reordered" {
   expect broken_rule(with_draft(), :lead, state => state.reels.remove("trout")) == rule
 }
 
+test "a reel can't be renamed" {
+  renamed = Reel { ..with_draft().reel("trout"), name: "Bass" }
+  expect broken_rule(with_draft(), :lead, state => state.reels.put("trout", renamed))
+    == "a reel keeps its name"
+}
+
 test "a draft can't be numbered from another register" {
   var register = Register()
   draft = Draft { version: 2, drawing: drawing_of(design_of([pawl]), edit register) }
@@ -80,4 +86,11 @@ test "a release can't be replaced or removed" {
     == "a release never changes"
   expect broken_rule(released, :lead, state => state.releases.remove(("trout", 1)))
     == "a release never changes"
+}
+
+test "a release has to come next, and can't take the name latest" {
+  (place, prototype) = each((0, "P1"), (2, "P1"), (1, "latest"))
+  release = Release(prototype, Moment.epoch(), 1, with_draft().draft("trout").drawing)
+  expect broken_rule(with_draft(), :lead, state => state.releases.put(("trout", place), release))
+    == "a new release is the one that's called latest"
 }
