@@ -49,28 +49,49 @@ fn view(state: State, reel: Code, release: Release) -> ReleaseView {
 data NewRelease is Json { prototype: Code, draft_version: Int }
 
 fn create(lead: Lead, request: Request, reel: Code, new: NewRelease) -> Response {
+  database.write(request, lead.caller, (state, tx) => {
+    release = release_draft(edit state, reel, new, tx.now)
+    Created(view(state, reel, release)).respond()
+  })
+}
+
+fn release_draft(edit state: State, reel: Code, new: NewRelease, now: Moment) -> Release {
+  // Just the drafts that may go out do.
+  claim succeeds
+    == ((old state).drafts.row(reel) is some(draft)
+      and draft.version == new.draft_version
+      and layout.is_clear(draft.drawing.callouts())
+      and new.prototype != latest
+      and every place: Int {
+        (old state).releases.row((reel, place))?.prototype != new.prototype
+      })
+
+  // What goes out is the version that the lead named, under the name that they gave it.
+  claim if succeeds {
+    (old state).drafts.row(reel) == Draft { version: new.draft_version, drawing: result.drawing }
+      and result.prototype == new.prototype
+      and state.releases.row((reel, (old state).releases.count_in(:under(reel)) + 1)) == result
+  }
+
   if new.prototype == latest {
     fail error.with_field(error.bad_request("always means the newest release"), "prototype")
   }
 
-  database.write(request, lead.caller, (state, tx) => {
-    Draft { version, drawing } = state.draft(reel)
-    if version != new.draft_version {
-      fail error.conflict("the draft is now at version {version}", code: "draft_changed")
-    }
+  Draft { version, drawing } = state.draft(reel)
+  if version != new.draft_version {
+    fail error.conflict("the draft is now at version {version}", code: "draft_changed")
+  }
 
-    release = Release(new.prototype, tx.now, version, drawing) catch Blocked(blocked) {
-      fail error.conflict("pairs of callouts that clash: {blocked.clash_count}", code: "blocked")
-    }
+  release = Release(new.prototype, now, version, drawing) catch Blocked(blocked) {
+    fail error.conflict("pairs of callouts that clash: {blocked.clash_count}", code: "blocked")
+  }
 
-    key = (reel, state.releases.count_under(reel) + 1)
-    if state.releases.has_conflict(key, release) {
-      fail error.conflict("that prototype already has a release", code: "taken")
-    }
+  if state.find_release(reel, new.prototype) is not none {
+    fail error.conflict("that prototype already has a release", code: "taken")
+  }
 
-    state.releases.insert(key, release)
-    Created(view(state, reel, release)).respond()
-  })
+  state.releases.insert((reel, state.releases.count_under(reel) + 1), release)
+  release
 }
 
 data Summary is Json { prototype: Code, released_at: Moment }

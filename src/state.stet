@@ -40,6 +40,14 @@ pub fn State.latest_prototype(self, reel: Str) -> Code? {
 }
 
 pub fn State.find_release(self, reel: Str, prototype: Str) -> Release? {
+  claim if prototype == latest {
+    result == @releases.row((reel, @releases.count_in(:under(reel))))
+  } else if result is some(found) {
+    found.prototype == prototype and any place: Int { @releases.row((reel, place)) == found }
+  } else {
+    every place: Int { @releases.row((reel, place))?.prototype != prototype }
+  }
+
   if prototype == latest { return @releases.get((reel, @releases.count_under(reel))) }
   (_, release) = try @releases.find(it => it.prototype, (reel, prototype))
   release
