@@ -183,18 +183,48 @@ fn lay_out(
 
   callouts = request.compute(() => placement.place(design, base.history))
   database.write(request, caller, (state, _) => {
-    version = state.drafts.get(reel)?.version else 0
-    if version != base.version or version != (expected.replaces else version) {
-      fail error.conflict("the draft is now at version {version}", code: "draft_changed")
-    }
-
-    var saved = state.reel(reel)
-    drawing = Drawing(design, callouts, edit saved.register) catch OutOfNumbers(_) {
-      fail error.conflict("a reel has only {max_number} numbers to give", code: "out_of_numbers")
-    }
-
-    state.reels.put(reel, saved)
-    state.drafts.put(reel, Draft { version: version + 1, drawing })
+    save(edit state, reel, base.version, expected, design, callouts)
     http.json_of(200, view(state, reel))
   })
+}
+
+// `base_version` is the version that the callouts were worked out from.
+fn save(
+  edit state: State,
+  reel: Code,
+  base_version: Int,
+  expected: Expected,
+  design: Design,
+  callouts: [Callout],
+) {
+  proved require design.is_consistent()
+  require callouts.size == design.parts.size
+
+  // No edit overwrites one that it hasn't seen, and nothing else stops it while there are numbers.
+  spec current = (old state).drafts.row(reel)?.version else 0
+  spec is_current = current == base_version and current == (expected.replaces else current)
+  claim if succeeds { is_current }
+  claim if is_current
+      and (old state).reels.row(reel) is some(earlier)
+      and earlier.register.parts.size + design.parts.size <= max_number {
+    succeeds
+  }
+
+  // The draft is then the design that was sent.
+  claim if succeeds {
+    state.drafts.row(reel) is some(draft) and draft.drawing.shows(design, callouts)
+  }
+
+  version = state.drafts.get(reel)?.version else 0
+  if version != base_version or version != (expected.replaces else version) {
+    fail error.conflict("the draft is now at version {version}", code: "draft_changed")
+  }
+
+  var saved = state.reel(reel)
+  drawing = Drawing(design, callouts, edit saved.register) catch OutOfNumbers(_) {
+    fail error.conflict("a reel has only {max_number} numbers to give", code: "out_of_numbers")
+  }
+
+  state.reels.put(reel, saved)
+  state.drafts.put(reel, Draft { version: version + 1, drawing })
 }

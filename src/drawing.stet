@@ -39,22 +39,21 @@ pub type Drawing {
 
 pub Drawing is store.Row, Equal
 
+// Each item is the design's own part, with its name, revision and shapes, and has its callout.
+pub spec fn Drawing.shows(self, design: Design, callouts: [Callout]) -> Bool {
+  @sheet == design.sheet
+    and @assembly == design.assembly
+    and @items.size == design.parts.size == callouts.size
+    and every i, item in @items { item.part == design.parts[i] and item.callout == callouts[i] }
+}
+
 // `callouts` has one for each of the design's parts. Parts that are new are added to `register`.
 pub fn Drawing.new(design: Design, callouts: [Callout], edit register: Register) -> Drawing {
   proved require design.is_consistent()
   require callouts.size == design.parts.size
   claim register.extends(old register)
   claim if succeeds { result.is_numbered_by(register) }
-  claim if succeeds {
-    result.assembly == design.assembly and result.sheet == design.sheet
-  }
-
-  // Each item is the design's own part, with its name, revision and shapes, and has its callout.
-  claim if succeeds {
-    result.items.size == design.parts.size and every i, item in result.items {
-      item.part == design.parts[i] and item.callout == callouts[i]
-    }
-  }
+  claim if succeeds { result.shows(design, callouts) }
 
   // It's only refused for want of numbers.
   claim if (old register).parts.size + design.parts.size <= max_number { succeeds }
