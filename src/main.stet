@@ -12,6 +12,7 @@ import server/saved_state
 import ./access { Role }
 import ./accounts
 import ./drafts
+import ./privacy
 import ./reels
 import ./releases
 import ./state { database }

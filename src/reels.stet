@@ -9,7 +9,7 @@ import ./drawing { Listing }
 import ./names { Code, Name }
 import ./numbers { Number }
 import ./paging { Page, Wanted }
-import ./state { database, Reel }
+import ./state { database, Reel, State }
 
 pub fn add_routes(edit router: http.Router<Text>) {
   router.write("POST /reels", create)
@@ -28,16 +28,31 @@ fn create(caller: Designer, request: Request, new: ReelView) -> Response {
   })
 }
 
-data PublishedReel is Json { id: Text, name: Name, latest_prototype: Code }
+pub data PublishedReel is Json { id: Text, name: Name, latest_prototype: Code }
 
 fn list_published(_: Anyone, request: Request, wanted: Wanted) -> Page<PublishedReel> {
-  database.read(request, state => {
-    page = state.reels.all().page(wanted.from, wanted.limit, (id, reel) => {
-      PublishedReel { id, name: reel.name, latest_prototype: try state.latest_prototype(id) }
-    })
+  database.read(request, state => published(state, wanted))
+}
 
-    Page { items: page.items, next: page.next }
+pub fn published(state: State, wanted: Wanted) -> Page<PublishedReel> {
+  page = latest_prototypes(state, wanted)
+  items = page.items.map(((id, latest_prototype)) => {
+    name = state.reels.get(id)?.name else panic("a reel is never removed")
+    PublishedReel { id, name, latest_prototype }
   })
+
+  Page { items, next: page.next }
+}
+
+// This goes by the releases, so that the public's list never looks at a reel that has none.
+fn latest_prototypes(state: State, wanted: Wanted) -> Page<(Text, Code)> {
+  claim every item in result.items { state.releases.count_in(:under(item.0)) > 0 }
+
+  page = state.releases
+    .all_by(it => it.first)
+    .page(wanted.from, wanted.limit, ((id, _), _) => { (id, try state.latest_prototype(id)) })
+
+  Page { items: page.items, next: page.next }
 }
 
 // `draft_version` is 0 until the reel has a design.
@@ -57,25 +72,27 @@ fn list_all(_: Designer, request: Request, wanted: Wanted) -> Page<ReelInProgres
 }
 
 // The part as it was in `prototype`, the last release that had it.
-data NumberView is Json { part: format.Flat<Listing>, prototype: Code, is_retired: Bool }
+pub data NumberView is Json { part: format.Flat<Listing>, prototype: Code, is_retired: Bool }
+
+fn look_up(_: Anyone, request: Request, reel: Code, number: Number) -> NumberView {
+  database.read(request, state => part_numbered(state, reel, number))
+}
 
 // For a repairer with an old drawing. A number that was never released gets 404.
-fn look_up(_: Anyone, request: Request, reel: Code, number: Number) -> NumberView {
-  database.read(request, state => {
-    var is_retired = false
-    for row in state.releases.all().under(reel).reversed() {
-      release = row.value()
-      if release.drawing.item(number) is some(item) {
-        return NumberView {
-          part: format.Flat(item.listing()),
-          prototype: release.prototype,
-          is_retired,
-        }
+pub fn part_numbered(state: State, reel: Code, number: Number) -> NumberView {
+  var is_retired = false
+  for row in state.releases.all().under(reel).reversed() {
+    release = row.value()
+    if release.drawing.item(number) is some(item) {
+      return NumberView {
+        part: format.Flat(item.listing()),
+        prototype: release.prototype,
+        is_retired,
       }
-
-      is_retired = true
     }
 
-    fail error.not_found()
-  })
+    is_retired = true
+  }
+
+  fail error.not_found()
 }

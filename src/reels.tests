@@ -1,6 +1,6 @@
 import server/scenarios { anonymous }
-import ./samples { pawl, spool, spring }
-import ./shop { open_shop, publish, put_parts, with_server }
+import ./samples { design_of, pawl, spool, spring }
+import ./shop { log_in, open_shop, publish, put_parts, with_server }
 
 with scenarios
 
@@ -13,6 +13,28 @@ test "the public's list has only reels with a release, and the designers' has th
       == `{"items":[{"id":"trout","name":"Trout 3","latest_prototype":"P1"}],"next":null}`
     expect lead.get("/drafts").json_at("items.0") == `{"id":"bass","name":"Bass","draft_version":0}`
     expect lead.get("/drafts").int_at("items.1.draft_version") == 1
+  })
+}
+
+test "the public's list has each released reel once, in the order of their ids" {
+  with_server(() => {
+    lead = log_in("lead")
+    for (id, release_count) in [("zander", 1), ("perch", 0), ("bass", 3), ("trout", 2)] {
+      expect lead.post("/reels", json.object().put("id", id).put("name", "A {id}").finish())
+          .status()
+        == 201
+      expect lead.put("/reels/{id}/draft/design", json.encode(design_of([spool]))).status() == 200
+      for nth in 1..=release_count {
+        release = json.object().put("prototype", "P{nth}").put("draft_version", 1).finish()
+        expect lead.post("/reels/{id}/releases", release).status() == 201
+      }
+    }
+
+    first = anonymous().get("/reels?limit=2")
+    expect first.json_at("items")
+      == `[{"id":"bass","name":"A bass","latest_prototype":"P3"},{"id":"trout","name":"A trout","latest_prototype":"P2"}]`
+    expect anonymous().get("/reels?from={first.text_at("next")}").body
+      == `{"items":[{"id":"zander","name":"A zander","latest_prototype":"P1"}],"next":null}`
   })
 }
 

@@ -23,7 +23,7 @@ pub fn add_routes(edit router: http.Router<Text>) {
   router.read("GET /reels/:reel/releases/:prototype/changes", show_changes)
 }
 
-data ReleaseView is Json {
+pub data ReleaseView is Json {
   reel: Code,
   name: Name,
   prototype: Code,
@@ -94,36 +94,23 @@ fn release_draft(edit state: State, reel: Code, new: NewRelease, now: Moment) ->
   release
 }
 
-data Summary is Json { prototype: Code, released_at: Moment }
+pub data Summary is Json { prototype: Code, released_at: Moment }
 
-// Newest first. To the public, a reel with no release doesn't exist yet.
+// These routes are public. Each only passes its inputs to a function that src/privacy.stet covers,
+// so put any new logic there.
 fn list(_: Anyone, request: Request, reel: Code, wanted: Wanted) -> Page<Summary> {
-  database.read(request, state => {
-    if state.releases.count_under(reel) == 0 { fail error.not_found() }
-    page = state.releases.all()
-      .under(reel)
-      .reversed()
-      .page(wanted.from, wanted.limit, (_, release) => {
-        Summary { prototype: release.prototype, released_at: release.released_at }
-      })
-
-    Page { items: page.items, next: page.next }
-  })
+  database.read(request, state => summaries(state, reel, wanted))
 }
 
 fn show(_: Anyone, request: Request, reel: Code, prototype: Code) -> ReleaseView {
-  database.read(request, state => view(state, reel, state.release(reel, prototype)))
+  database.read(request, state => view_of(state, reel, prototype))
 }
 
 fn show_image(_: Anyone, request: Request, reel: Code, prototype: Code) -> Response {
-  svg.respond(database.read(request, state => {
-    release = state.release(reel, prototype)
-    svg.render(release.drawing, "{state.reel(reel).name}, prototype {release.prototype}")
-  }))
+  svg.respond(database.read(request, state => image_of(state, reel, prototype)))
 }
 
 data Since is http.Query { since: Code }
-data ChangesView is Json { since: Code, prototype: Code, changes: format.Flat<Changes> }
 
 fn show_changes(
   _: Anyone,
@@ -132,12 +119,38 @@ fn show_changes(
   prototype: Code,
   query: Since,
 ) -> ChangesView {
-  database.read(request, state => {
-    (before, after) = (state.release(reel, query.since), state.release(reel, prototype))
-    ChangesView {
-      since: before.prototype,
-      prototype: after.prototype,
-      changes: format.Flat(changes.between(before.drawing, after.drawing)),
-    }
-  })
+  database.read(request, state => changes_since(state, reel, query.since, prototype))
+}
+
+// Newest first. To the public, a reel with no release doesn't exist yet.
+pub fn summaries(state: State, reel: Code, wanted: Wanted) -> Page<Summary> {
+  if state.releases.count_under(reel) == 0 { fail error.not_found() }
+  page = state.releases.all()
+    .under(reel)
+    .reversed()
+    .page(wanted.from, wanted.limit, (_, release) => {
+      Summary { prototype: release.prototype, released_at: release.released_at }
+    })
+
+  Page { items: page.items, next: page.next }
+}
+
+pub fn view_of(state: State, reel: Code, prototype: Code) -> ReleaseView {
+  view(state, reel, state.release(reel, prototype))
+}
+
+pub fn image_of(state: State, reel: Code, prototype: Code) -> Text {
+  release = state.release(reel, prototype)
+  svg.render(release.drawing, "{state.reel(reel).name}, prototype {release.prototype}")
+}
+
+pub data ChangesView is Json { since: Code, prototype: Code, changes: format.Flat<Changes> }
+
+pub fn changes_since(state: State, reel: Code, since: Code, prototype: Code) -> ChangesView {
+  (before, after) = (state.release(reel, since), state.release(reel, prototype))
+  ChangesView {
+    since: before.prototype,
+    prototype: after.prototype,
+    changes: format.Flat(changes.between(before.drawing, after.drawing)),
+  }
 }

@@ -13,11 +13,13 @@ pub data Reel { name: Name, register: Register = Register() }
 // `version` counts the edits, from 1.
 pub data Draft { version: Int, drawing: Drawing }
 
-pub data ReleaseIndexes { prototype: store.Index<(Text, Text)> }
+// `first` has each reel's first release, under the reel's id.
+pub data ReleaseIndexes { prototype: store.Index<(Text, Text)>, first: store.Index<Text> }
 
 pub ReleaseIndexes is store.Indexes<(Text, Int), Release> {
   fn add_keys(edit self, key: (Text, Int), release: Release) {
     @prototype.add_unique((key.0, release.prototype))
+    if key.1 == 1 { @first.add(key.0) }
   }
 }
 
