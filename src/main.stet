@@ -17,7 +17,34 @@ import ./reels
 import ./releases
 import ./state { database }
 
+// The routes that need no role. Give a new one that reads the stored data a case in privacy.stet.
+const open_routes: List<Text> = [
+  "GET /reels",
+  "GET /reels/:reel/numbers/:number",
+  "GET /reels/:reel/releases",
+  "GET /reels/:reel/releases/:prototype",
+  "GET /reels/:reel/releases/:prototype/drawing.svg",
+  "GET /reels/:reel/releases/:prototype/changes",
+  "POST /join",
+  "POST /login",
+  "POST /logout",
+  "DELETE /me",
+  "GET /healthz",
+]
+
+// A claim can't see which role these ask for, so main.tests tries them as a designer and a visitor.
+const lead_routes: List<Text> = [
+  "POST /reels/:reel/releases",
+  "GET /members",
+  "PUT /members/:name/role",
+]
+
 fn add_routes(edit router: http.Router<Text>) {
+  // Any other route, including one that's added later, is closed to strangers and visitors.
+  claim before http.Router.adds(_, route, _) {
+    route.entry is :staff or open_routes.has(route.text) or lead_routes.has(route.text)
+  }
+
   accounts.add_routes(edit router)
   reels.add_routes(edit router)
   drafts.add_routes(edit router)

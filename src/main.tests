@@ -3,6 +3,7 @@ import tasks
 import server/access_test { Customer }
 import server/request_search
 import server/scenarios { Reply, TestClient, anonymous, day, kill, start, wait }
+import server/two_worlds
 import ./design { Part }
 import ./samples { design_of, pawl, spool, spring }
 import ./shop {
@@ -176,5 +177,18 @@ test "outsiders can't tell that there's a new draft or an unreleased reel" {
     expect lead.post("/reels", `{"id":"zander","name":"Zander"}`).status() == 201
     expect lead.put("/reels/zander/draft/design", json.encode(design_of([pawl]))).status() == 200
     expect seen_by(outsider) == before
+  })
+}
+
+test "no request tells an outsider what's in a draft" {
+  set_time_limit(5m)
+  two_worlds.run(with_server, worlds => {
+    lead = open_shop()
+    publish(lead, "P1", [spool])
+    _ = worlds.secretly(
+      owner: lead,
+      outsiders: [sign_up("bo"), anonymous()],
+      () => put_parts(lead, [pawl]),
+    )
   })
 }
