@@ -1,0 +1,186 @@
+// Runs generated days of work on the real server, and compares all that it publishes with a plain
+// list of the designs that were released.
+import json { Json }
+import server/scenarios { TestClient, anonymous, kill, start }
+import ./design { Design, Line, Part }
+import ./drawing { Listing, Row }
+import ./geometry { Point, Segment }
+import ./printed { Printed }
+import ./samples { at, design_of, square }
+import ./shop { open_shop, post_release, put_pin, with_server }
+
+with scenarios
+
+type Few = Int where 0 <= it <= 2
+
+// With so few choices, parts often come back, and land on each other or on a pinned bubble.
+data Sketch { code: Few, column: Few, extra_copies: Few, undrawn: Few, is_revised: Bool }
+type Sketches = List<Sketch> where 1 <= it.size <= 4
+type Action = save(Sketches) | pin(index: Few, column: Few) | unpin(index: Few) | release | crash
+type Actions = List<Action> where it.size <= 12
+
+fn design_from(sketches: [Sketch]) -> Design {
+  var parts = List<Part>(), undrawn = List<Line>()
+  for sketch in sketches {
+    code = "part-{sketch.code}"
+    if parts.any(earlier => earlier.code == code) { continue }
+    parts.push(Part {
+      code,
+      name: "A {code}",
+      revision: if sketch.is_revised { "B" } else { none },
+      shapes: List.filled_by(
+        1 + sketch.extra_copies,
+        nth => square(300 + 100 * sketch.column, 300 + 60 * nth),
+      ),
+    })
+
+    if sketch.undrawn > 0 { undrawn.push(Line { part: code, quantity: sketch.undrawn }) }
+  }
+
+  var design = design_of(parts)
+  design.assembly.append(undrawn)
+  design
+}
+
+// `codes` has every part that was ever saved, in the order of their numbers.
+type Model {
+  codes: List<Text> = [],
+  version: Int = 0,
+  draft: Design? = none,
+  pins: Map<Int, Point> = Map(),
+  releases: List<Published> = [],
+}
+
+data Published { design: Design, body: Text, image: Text }
+
+fn Model.parts_list(self, design: Design) -> List<Listing> {
+  var listings = List<Listing>()
+  for index, code in @codes {
+    Part { name, revision, .. } = design.parts.first_where(part => part.code == code) else continue
+    quantity = design.assembly.filter(line => line.part == code).sum(line => line.quantity)
+    listings.push(Listing { number: index + 1, code, name, revision, quantity })
+  }
+
+  listings
+}
+
+fn Model.has_in_draft(self, number: Int) -> Bool {
+  @draft is some(design) and @parts_list(design).any(listing => listing.number == number)
+}
+
+fn Model.act(edit self, lead: TestClient, action: Action) {
+  match action {
+    :save(sketches) => {
+      design = design_from(sketches)
+      expect lead.put("/reels/trout/draft/design", json.encode(design)).status() == 200
+      for part in design.parts { @codes.push_unique(part.code) }
+      (@draft, @version) = (design, @version + 1)
+      for number in @pins.keys() {
+        if not @has_in_draft(number) { _ = @pins.swap_remove(number) }
+      }
+    }
+    :pin(index, column) => {
+      bubble = at(300 + 100 * column, 100)
+      if @is_accepted(index + 1, put_pin(lead, index + 1, bubble.x, bubble.y)) {
+        @pins[index + 1] = bubble
+      }
+    }
+    :unpin(index) => {
+      if @is_accepted(index + 1, lead.delete("/reels/trout/draft/pins/{index + 1}")) {
+        _ = @pins.swap_remove(index + 1)
+      }
+    }
+    :release => @release(lead)
+    :crash => {
+      kill()
+      start([])
+    }
+  }
+}
+
+fn Model.is_accepted(edit self, number: Int, reply: scenarios.Reply) -> Bool {
+  is_there = @has_in_draft(number)
+  expect reply.status() == if is_there { 200 } else { 404 }
+  if is_there { @version += 1 }
+  is_there
+}
+
+fn Model.release(edit self, lead: TestClient) {
+  prototype = "P{@releases.size}"
+  reply = post_release(lead, prototype, @version)
+  design = @draft else {
+    expect reply.status() == 404
+    return
+  }
+
+  draft = lead.get("/reels/trout/draft")
+  expect reply.status() == if draft.int_at("clash_count") == 0 { 201 } else { 409 }
+  if reply.status() != 201 { return }
+  expect reply.json_at("parts") == draft.json_at("parts")
+  image = anonymous().get("/reels/trout/releases/{prototype}/drawing.svg").body
+  @expect_shown(design, reply.body, image)
+  @releases.push(Published { design, body: reply.body, image })
+}
+
+data Shown is Json { parts: List<Row> }
+
+// The JSON and the image both have the design's parts list, and they have the same callouts.
+fn Model.expect_shown(self, design: Design, body: Str, image: Str) {
+  (rows, printed) = (json.decode<Shown>(body).parts, Printed(image))
+  expect printed.parts_list() == @parts_list(design)
+  expect json.decode<List<Listing>>(json.encode(rows)) == @parts_list(design)
+  expect printed.polygons.map(polygon => polygon.corners)
+    == design.parts.flat_map(part => part.shapes.map(shape => copy shape.outline[..]))
+  expect printed.bubbles.size == rows.size
+  expect printed.pointers.size == rows.sum(row => row.callout.anchors.size)
+  for Row { number, callout, .. } in rows {
+    expect printed.bubbles.any(
+      bubble => bubble.center == callout.bubble and bubble.labels[0] == "{number}"
+    )
+    expect callout.anchors.all(to => printed.pointers.has(Segment { from: callout.bubble, to }))
+    expect @pins.get(number) == if callout.is_pinned { some(callout.bubble) } else { none }
+  }
+}
+
+fn Model.expect_served(self, lead: TestClient) {
+  if @draft is some(design) {
+    draft = lead.get("/reels/trout/draft")
+    expect draft.int_at("version") == @version
+    @expect_shown(design, draft.body, lead.get("/reels/trout/draft/drawing.svg").body)
+  }
+
+  for index, published in @releases {
+    path = "/reels/trout/releases/P{index}"
+    expect anonymous().get(path).body == published.body
+    expect anonymous().get("{path}/drawing.svg").body == published.image
+  }
+
+  for number in 1..=3 { @expect_found(number) }
+}
+
+fn Model.expect_found(self, number: Int) {
+  reply = anonymous().get("/reels/trout/numbers/{number}")
+  for index, published in reverse @releases {
+    listing = @parts_list(published.design).first_where(row => row.number == number) else continue
+    expect json.decode<Listing>(reply.body) == listing and reply.text_at("prototype") == "P{index}"
+    expect reply.json_at("is_retired") == "{index < @releases.size - 1}"
+    return
+  }
+
+  expect reply.status() == 404
+}
+
+test "over any day's work, the server publishes what a plain list of designs says" (
+  first: Sketches,
+  actions: Actions,
+) {
+  set_time_limit(120s)
+  with_server(() => {
+    lead = open_shop()
+    var model = Model {}
+    for action in [Action.save(first), :release] + actions + [Action.release] {
+      model.act(lead, action)
+      model.expect_served(lead)
+    }
+  })
+}
