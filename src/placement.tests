@@ -189,3 +189,42 @@ test "pointers to copies that are in a column fan out" {
   callout = place(design_of([screws(copies)]))[0]
   expect callout.anchors.sorted() == copies and callout.bubble.x != 500
 }
+
+type SmallPoint = (OnSmallSheet, OnSmallSheet)
+type Copies = List<SmallPoint> where 1 <= it.size <= 3
+
+// A part, and where its bubble was in the last draft and the last release.
+data Veteran { copies: Copies, in_draft: SmallPoint?, is_pinned: Bool, in_release: SmallPoint? }
+type Veterans = List<Veteran> where 1 <= it.size <= 4
+
+test "whatever came before, each callout is on the sheet, points at its part and keeps its pin" (
+  veterans: Veterans,
+) {
+  var parts = List<Part>(), history = History {}
+  for index, Veteran { copies, in_draft, is_pinned, in_release } in veterans {
+    code = "part-{index}"
+    parts.push(Part { code, name: "A part", shapes: copies.map(((x, y)) => square(x, y, 0)) })
+    if in_draft is some((x, y)) {
+      history.draft[code] = Callout { bubble: at(x, y), anchors: [at(100, 100)], is_pinned }
+    }
+
+    if in_release is some((x, y)) {
+      history.release[code] = Callout { bubble: at(x, y), anchors: [at(0, 0)], is_pinned: true }
+    }
+  }
+
+  design = Design { ..design_of(parts), sheet: Sheet { width: 200, height: 200 } }
+  for index, Callout { bubble, anchors, is_pinned } in place(design, history) {
+    own = parts[index].shapes.map(shape => shape.anchor)
+    expect 20 <= bubble.x <= 180 and 20 <= bubble.y <= 180
+    expect anchors.all(anchor => own.has(anchor) and anchor.squared_distance(bubble) > 20 * 20)
+
+    holds_pin = history.draft.get(parts[index].code) is some(earlier)
+      and earlier.is_pinned
+      and 20 <= earlier.bubble.x <= 180
+      and 20 <= earlier.bubble.y <= 180
+      and own.any(anchor => anchor.squared_distance(earlier.bubble) > 20 * 20)
+    expect is_pinned == holds_pin
+    if holds_pin { expect bubble == history.draft[parts[index].code].bubble }
+  }
+}
