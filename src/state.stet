@@ -63,6 +63,36 @@ pub fn State.release(self, reel: Str, prototype: Str) -> Release {
   error.found(@find_release(reel, prototype))
 }
 
+spec fn State.gives_numbers_to(self, id: Text, drawing: Drawing) -> Bool {
+  @reels.row(id) is some(reel) and drawing.is_numbered_by(reel.register)
+}
+
+// Every draft and every release, however old, shows the numbers that its reel has today.
+pub spec fn State.has_stable_numbers(self) -> Bool {
+  every id: Text {
+    if @drafts.row(id) is some(draft) { @gives_numbers_to(id, draft.drawing) }
+  }
+    and every key: (Text, Int) {
+      if @releases.row(key) is some(release) { @gives_numbers_to(key.0, release.drawing) }
+    }
+}
+
+pub proof fn a_new_shop_has_stable_numbers() { claim State {}.has_stable_numbers() }
+
+// So whichever release a repairer orders from, a number means the same part, and a part has the
+// same number.
+pub proof fn releases_agree(state: State, reel: Text, first: Int, second: Int) {
+  require state.has_stable_numbers()
+  claim if state.releases.row((reel, first)) is some(a)
+      and state.releases.row((reel, second)) is some(b) {
+    every was in a.drawing.items {
+      every now in b.drawing.items {
+        (was.number == now.number) == (was.part.code == now.part.code)
+      }
+    }
+  }
+}
+
 pub State is saved_state.Stored {
   keeps_members = true
 
@@ -130,5 +160,9 @@ pub State is saved_state.Stored {
 
     kept_is_newest = tx.keeps_rule("a new release is the one that's called latest", is_newest)
     proved require kept_is_newest
+
+    if not tx.skips_proof {
+      proved require if before.has_stable_numbers() { after.has_stable_numbers() }
+    }
   }
 }
