@@ -95,6 +95,9 @@ fn main() {
   release = json.object().put("prototype", "P1").put("draft_version", draft.version).finish()
   _ = api.post("/reels/trout/releases", :json(release))
   image = api.get("/reels/trout/releases/P1/drawing.svg").body
+  text = image.utf8() else panic("the image isn't text")
+  if text.count("<polygon ") != max_shapes { panic("the image lacks an outline") }
+  if text.count("  {"n".repeat(80)}</text>") != max_parts { panic("the parts list lacks a row") }
 
   // The release is really on the disk.
   _ = exec.stop(server, :kill, 0s)
