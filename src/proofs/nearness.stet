@@ -23,10 +23,6 @@ pub proof fn no_near_pass_is_missed(
 
   (run, rise) = (segment.to.x - segment.from.x, segment.to.y - segment.from.y)
   (x, y) = (point.x - segment.from.x, point.y - segment.from.y)
-  prove part_way(segment.from.x, segment.to.x, step, steps) - point.x * steps
-    == run * step - x * steps
-  prove part_way(segment.from.y, segment.to.y, step, steps) - point.y * steps
-    == rise * step - y * steps
   if run * x + rise * y <= 0 {
     start_is_nearest(run, rise, x, y, step, steps, distance)
   } else if run * x + rise * y >= norm(run, rise) {
@@ -54,7 +50,6 @@ pub proof fn no_near_pass_is_invented(segment: Segment, distance: Coordinate, po
     across = part_way(segment.from.x, segment.to.x, along, whole) - point.x * whole
     down = part_way(segment.from.y, segment.to.y, along, whole) - point.y * whole
     level_point_is_near(run, rise, side, across, down, whole, distance)
-    prove is_near_at(segment, along, whole, distance, point)
   }
 }
 
@@ -72,14 +67,6 @@ proof fn start_is_nearest(
   require norm(run * step - x * steps, rise * step - y * steps)
     <= distance * distance * steps * steps
   claim norm(x, y) <= distance * distance
-
-  prove norm(run * step - x * steps, rise * step - y * steps)
-    == norm(x, y) * steps * steps
-      + norm(run * step, rise * step)
-      - 2 * step * steps * (run * x + rise * y)
-  prove step * steps * (run * x + rise * y) <= 0
-  prove norm(run * step, rise * step) >= 0
-  prove norm(x, y) * steps * steps <= distance * distance * steps * steps
 }
 
 proof fn line_is_as_near(
@@ -98,10 +85,10 @@ proof fn line_is_as_near(
 
   (across, down) = (run * step - x * steps, rise * step - y * steps)
   side = run * y - rise * x
+
+  // The way to the near point has a part that's square to the line, and a part that's along it.
   prove norm(across, down) * norm(run, rise) == norm(side * steps, run * across + rise * down)
-  prove norm(run, rise) >= 0
   hypotenuse_is_longest(side, steps, run * across + rise * down)
-  prove side * side * steps * steps <= norm(across, down) * norm(run, rise)
   prove norm(across, down) * norm(run, rise)
     <= distance * distance * steps * steps * norm(run, rise)
 }
@@ -122,6 +109,4 @@ proof fn level_point_is_near(
   require across == rise * side, down == -run * side, whole == norm(run, rise), whole > 0
   require side * side <= distance * distance * whole
   claim norm(across, down) <= distance * distance * whole * whole
-
-  prove norm(across, down) == side * side * whole
 }
