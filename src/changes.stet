@@ -171,6 +171,8 @@ spec fn joins(outline: [Point], index: Int, ends: (Point, Point), across: Int, d
 }
 
 fn form_of(outline: Outline) -> Form {
+  claim never panics
+
   // It's the outline's own edges, all moved together. So two outlines that have one form differ
   // only in where they are.
   spec box = Bounds.around(outline)
