@@ -72,6 +72,14 @@ test "leads can't demote themselves, or both each other at once" {
   })
 }
 
+test "the only lead can't leave" {
+  with_server(() => {
+    lead = open_shop()
+    expect lead.delete("/me").status() == 409
+    publish(lead, "P1", [spool])
+  })
+}
+
 fn save_and_release(lead: TestClient) -> List<Reply> {
   [
     put_parts(lead.with_header("idempotency-key", "design"), [spool, pawl], "?replaces=1"),
