@@ -4,6 +4,7 @@ import server/access_test { Customer }
 import server/request_search
 import server/scenarios { Reply, TestClient, anonymous, day, kill, start, wait }
 import server/two_worlds
+import ./access { Role }
 import ./design { Part }
 import ./samples { design_of, pawl, spool, spring }
 import ./shop {
@@ -77,6 +78,35 @@ test "the only lead can't leave" {
     lead = open_shop()
     expect lead.delete("/me").status() == 409
     publish(lead, "P1", [spool])
+  })
+}
+
+type Person = lead | ann | bo
+type Step = leave(Person) | give_role(by: Person, to: Person, role: Role)
+
+// The steps of a round are sent at the same time.
+type Round = List<Step> where 1 <= it.size <= 3
+type Rounds = List<Round> where 1 <= it.size <= 4
+
+fn send(people: [TestClient], step: Step) -> Reply {
+  match step {
+    :leave(person) => people[Int(person)].delete("/me")
+    :give_role(by, to, role) =>
+      people[Int(by)].put("/members/{to.name}/role", json.object().put("role", role.name).finish())
+  }
+}
+
+test "whoever leaves or changes a role, the shop still has a lead" (rounds: Rounds) {
+  with_server(() => {
+    lead = log_in("lead")
+    people = [lead, hire(lead, "ann", "lead"), hire(lead, "bo", "designer")]
+    simulate(only: [], () => {
+      for round in rounds {
+        replies = tasks.map(round, step => send(people, step))
+        expect replies.all(reply => reply.status() < 500)
+        expect people.any(person => person.get("/members").status() == 200)
+      }
+    })
   })
 }
 
