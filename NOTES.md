@@ -21,6 +21,7 @@
    together, and it never changes afterward.
 6. A tester is told of every part that was added, removed or changed since their prototype.
 7. Only designers and the lead see or change a draft.
+8. The shop is never left without a lead.
 
 ## Other rules
 - Numbers belong to one reel, and are given in the design's order when a draft is saved. So a part
@@ -45,4 +46,5 @@
   What's compared is which outlines its copies have, and not how many have each.
 - A prototype has one release, so a correction needs a new name, such as P2b. None is named `latest`.
 - Reels and releases can't be renamed or deleted. They stay when their author's account is deleted.
-- Leads can't change their own role.
+- Leads can't change their own role or delete their own account. Another lead has to change their
+  role first.

@@ -38,7 +38,16 @@ fn log_out(caller: SignedIn<Text>, request: Request) -> Response {
 // Ten minutes after logging in, a member has to send their password to do this.
 fn leave(caller: SignedIn<Text>, request: Request) -> Response {
   password = account.password_if_sent(request)
-  members.delete_account(request, caller, password, database, password_grace: 600s)
+  members.confirm_caller(request, caller, password, database, grace: 600s)
+  database.write(request, caller, (_, tx) => {
+    // As in `set_role`, only another lead can end someone's time as a lead.
+    if tx.members.get(tx.user_id)?.role == Role.lead.level {
+      fail error.conflict("another lead has to change your role first", code: "own_role")
+    }
+
+    members.remove_account(edit tx, tx.user_id, members.as_self(), database)
+    http.empty(204)
+  })
 }
 
 data MemberView is Json { name: Text, role: Role }

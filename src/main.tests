@@ -81,6 +81,18 @@ test "the only lead can't leave" {
   })
 }
 
+test "a lead can leave once another has changed their role" {
+  with_server(() => {
+    lead = log_in("lead")
+    ann = hire(lead, "ann", "lead")
+    expect lead.delete("/me").text_at("error") == "own_role"
+    expect ann.put("/members/lead/role", `{"role":"designer"}`).status() == 200
+    expect lead.delete("/me").status() == 204
+    expect lead.get("/drafts").status() == 401
+    expect ann.get("/members").json_at("items") == `[{"name":"ann","role":"lead"}]`
+  })
+}
+
 type Person = lead | ann | bo
 type Step = leave(Person) | give_role(by: Person, to: Person, role: Role)
 
