@@ -1,7 +1,8 @@
 import tasks
-import server/scenarios { anonymous }
-import ./design { Part }
-import ./samples { part, pawl, spool, spring, square }
+import server/scenarios { TestClient, anonymous }
+import ./design { Design, Part, Sheet }
+import ./geometry { Coordinate }
+import ./samples { design_of, part, pawl, spool, spring, square }
 import ./shop { hire, numbered, open_shop, post_release, publish, put_parts, put_pin, with_server }
 
 with scenarios
@@ -90,6 +91,37 @@ test "a mistaken draft doesn't cost a bubble its released place" {
     expect post_release(lead, "P1", 3).status() == 201
     expect put_parts(lead, [part("spool", 900, 100)]).json_at("parts.0.callout.bubble") != released
     expect put_parts(lead, [spool]).json_at("parts.0.callout.bubble") == released
+  })
+}
+
+// On the smallest sheet, there often isn't room for every bubble to be clear of the parts.
+fn crowded_design(squares: [(Coordinate, Coordinate, Coordinate)]) -> Design {
+  parts = List.filled_by(squares.size, index => {
+    (x, y, half) = squares[index]
+    Part { code: "part-{index}", name: "A part", shapes: [square(x, y, half)] }
+  })
+
+  Design { ..design_of(parts), sheet: Sheet { width: 200, height: 200 } }
+}
+
+fn put_design(client: TestClient, design: Design) -> scenarios.Reply {
+  client.put("/reels/trout/draft/design", json.encode(design))
+}
+
+fn bubbles_in(reply: scenarios.Reply) -> Map<Text, Text> {
+  Map.of_pairs(List.filled_by(reply.int_at("parts.size"), i => {
+    (reply.text_at("parts.{i}.code"), reply.json_at("parts.{i}.callout.bubble"))
+  }))
+}
+
+test "changing a quantity moves no bubble, even on a crowded sheet" {
+  with_server(() => {
+    lead = open_shop()
+    var design = crowded_design([(100, 150, 20), (160, 80, 40), (50, 110, 20), (50, 50, 20)])
+    _ = put_design(lead, design)
+    released = post_release(lead, "P1", 1)
+    design.assembly[0].quantity = 2
+    expect bubbles_in(put_design(lead, design)) == bubbles_in(released)
   })
 }
 
