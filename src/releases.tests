@@ -1,3 +1,4 @@
+import random
 import tasks
 import server/scenarios { TestClient, anonymous }
 import ./design { Design, Part, Sheet }
@@ -122,6 +123,35 @@ test "changing a quantity moves no bubble, even on a crowded sheet" {
     released = post_release(lead, "P1", 1)
     design.assembly[0].quantity = 2
     expect bubbles_in(put_design(lead, design)) == bubbles_in(released)
+  })
+}
+
+// The seed shuffles the parts, and chooses which are left out.
+fn selection_from(design: Design, seed: u64) -> Design {
+  var parts = copy design.parts[..], rng = random.new(seed)
+  rng.shuffle(edit parts)
+  Design { ..design_of(parts[rng.below(3)..]), sheet: design.sheet }
+}
+
+test "while no part is new or redrawn, every bubble stays where it was released" (
+  seed: u64,
+  edits: [u64; 3],
+) {
+  set_time_limit(120s)
+  var rng = random.new(seed)
+  design = crowded_design(
+    List.filled_by(5, _ => (40 + rng.below(121), 40 + rng.below(121), 10 + rng.below(31)))
+  )
+
+  with_server(() => {
+    lead = open_shop()
+    if put_design(lead, design).int_at("clash_count") > 0 { return }
+    released = bubbles_in(post_release(lead, "P1", 1))
+    for edit_seed in edits {
+      draft = put_design(lead, selection_from(design, edit_seed))
+      expect draft.int_at("clash_count") == 0
+      for code, bubble in bubbles_in(draft) { expect bubble == released[code] }
+    }
   })
 }
 
