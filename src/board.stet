@@ -1,6 +1,7 @@
 // A layout in progress, and how good a callout would be on it.
 import ./design { Part }
 import ./geometry { Bounds, Outline, Point }
+import ./history { History }
 import ./layout { bubble_radius, Callout, Clash }
 
 // The white space that a bubble should have around it.
@@ -29,13 +30,15 @@ pub Score is Ordered
 
 pub fn Score.worst() -> Score { Score { trouble: Int.max_value() } }
 
-type Drawn { part: Int, outline: Outline, anchor: Point, bounds: Bounds }
+// `is_released` means that the last release had this outline in the same place.
+type Drawn { part: Int, outline: Outline, anchor: Point, bounds: Bounds, is_released: Bool }
 type Placed { callout: Callout, bounds: Bounds, hides_part: Bool }
 
 // A part is known by its position in the design.
 pub type Board {
   drawn: List<Drawn>,
   placed: List<Placed?>,
+  released_bubbles: Set<Point>,
   // How much trouble it is for each pair of callouts to clash, and for each bubble to hide a part.
   clash_weights: List<List<Int>>,
   hiding_weights: List<Int>,
@@ -43,7 +46,7 @@ pub type Board {
   pub readonly work: Int = 0,
 }
 
-pub fn Board.new(parts: [Part]) -> Board {
+pub fn Board.new(parts: [Part], history: History) -> Board {
   var drawn = List<Drawn>()
   for index, part in parts {
     for shape in part.shapes {
@@ -52,6 +55,7 @@ pub fn Board.new(parts: [Part]) -> Board {
         outline: shape.outline,
         anchor: shape.anchor,
         bounds: Bounds.around(shape.outline),
+        is_released: history.released_outlines.has(shape.outline),
       })
     }
   }
@@ -59,6 +63,7 @@ pub fn Board.new(parts: [Part]) -> Board {
   Board {
     drawn,
     placed: List.filled(parts.size, none),
+    released_bubbles: history.released_bubbles(),
     clash_weights: List.filled(parts.size, List.filled(parts.size, clash_weight)),
     hiding_weights: List.filled(parts.size, hiding_weight),
   }
@@ -157,11 +162,13 @@ pub fn Board.weigh_faults(edit self) -> Faults {
 }
 
 // Crowding an outline counts too. A designer may pin a bubble on top of a part, so that's no fault.
+// Nor is one that was released that way, since curing it would move bubbles that repairers know.
 fn Board.hides_part(edit self, callout: Callout) -> Bool {
   if callout.is_pinned { return false }
   @work += @drawn.size
   for drawn in @drawn {
     if not drawn.bounds.meets(callout.bubble.bounds(), bubble_radius + gap) { continue }
+    if drawn.is_released and @released_bubbles.has(callout.bubble) { continue }
     @work += work_per_edge * drawn.outline.size
     if geometry.reaches(drawn.outline, bubble_radius + gap, callout.bubble) { return true }
   }

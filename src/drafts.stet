@@ -164,8 +164,12 @@ data Base { version: Int, history: History }
 fn base_of(state: State, reel: Code) -> Base {
   _ = state.reel(reel)
   draft = state.drafts.get(reel) else return Base { version: 0, history: History {} }
-  released = state.find_release(reel, latest).map(release => release.drawing.callouts_by_part())
-  history = History { draft: draft.drawing.callouts_by_part(), release: released else Map() }
+  var history = History { draft: draft.drawing.callouts_by_part() }
+  if state.find_release(reel, latest) is some(release) {
+    history.release = release.drawing.callouts_by_part()
+    history.released_outlines = release.drawing.outlines()
+  }
+
   Base { version: draft.version, history }
 }
 

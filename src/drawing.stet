@@ -2,6 +2,7 @@
 import json { Json }
 import server/store
 import ./design { Assembly, Design, max_parts, Part, Sheet }
+import ./geometry { Outline }
 import ./layout { Callout, Clash }
 import ./names { Code, Name }
 import ./numbers { max_number, Number, Register }
@@ -108,6 +109,10 @@ pub fn Drawing.callouts(self) -> List<Callout> {
 
 pub fn Drawing.callouts_by_part(self) -> Map<Text, Callout> {
   Map.of(@items, item => (item.part.code, item.callout))
+}
+
+pub fn Drawing.outlines(self) -> Set<Outline> {
+  Set.of(@items.flat_map(item => item.part.shapes.map(shape => shape.outline)))
 }
 
 pub fn Drawing.clashes(self) -> List<Clash> { layout.clashes(@callouts()) }

@@ -1,6 +1,6 @@
 // Where a reel's callouts were before, and which of those places a changed part can still use.
 import ./design { Part, Sheet }
-import ./geometry { Point }
+import ./geometry { Outline, Point }
 import ./layout { Callout }
 
 // A bubble is left behind once keeping it would make its pointer this much longer.
@@ -8,7 +8,16 @@ const max_stretch = 150
 
 // The callouts of the last draft and the last release, by part code. The release is there so that a
 // part that was dropped or displaced in one draft can go back to where repairers know it.
-pub data History { draft: Map<Text, Callout> = Map(), release: Map<Text, Callout> = Map() }
+pub data History {
+  draft: Map<Text, Callout> = Map(),
+  release: Map<Text, Callout> = Map(),
+  released_outlines: Set<Outline> = Set(),
+}
+
+// Pins are left out, so that a bubble that was pinned over a part moves off once unpinned.
+pub fn History.released_bubbles(self) -> Set<Point> {
+  Set.of(@release.values().filter(callout => not callout.is_pinned).map(callout => callout.bubble))
+}
 
 // The higher a callout's standing, the longer it holds out when it's in another's way.
 pub table Standing | patience: Int {

@@ -36,7 +36,7 @@ pub fn place(
   claim result.size == design.parts.size
 
   homes = design.parts.map(part => history.homes(part, design.sheet))
-  var placer = Placer { design, homes, board: Board(design.parts), max_work }
+  var placer = Placer { design, homes, board: Board(design.parts, history), max_work }
   placer.place_all()
   placer.untangle()
   placer.send_home()

@@ -126,6 +126,19 @@ test "a part that comes back returns to its released place, without its pin" {
     == [Callout { bubble: at(400, 300), anchors: [at(500, 300)] }]
 }
 
+test "a released bubble may stay over an outline only if it was released there without a pin" {
+  body = Part { ..part("body", 340, 300), shapes: [square(340, 300, 70)] }
+  (was_there, was_pinned) = each((true, false), (true, true), (false, false))
+  history = History {
+    ..spool_bubble_at(400, 300),
+    release: spool_bubble_at(400, 300, was_pinned).draft,
+    released_outlines: Set.of([square(if was_there { 340 } else { 240 }, 300, 70).outline]),
+  }
+
+  bubble = place(design_of([part("spool", 500, 300), body]), history)[0].bubble
+  expect (bubble == at(400, 300)) == (was_there and not was_pinned)
+}
+
 test "a pin is dropped once it's off the sheet or on top of its anchor" {
   history = spool_bubble_at(900, 300, is_pinned: true)
   smaller = Design {
