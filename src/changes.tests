@@ -99,3 +99,11 @@ test "a change to any one copy's outline is reported" {
   changed[nth] = square(400 + 50 * nth, 300, each(9, 11))
   expect redrawn(copies, changed) == [:outline] and redrawn(changed, copies) == [:outline]
 }
+
+test "a copy that's turned to match another copy is reported" {
+  drawn = [Figure.hook, :hook, :turned, :turned].map(figure => {
+    Sketch { figure, x: 100, y: 100, first: 0, is_reversed: false }.shape()
+  })
+
+  expect redrawn(drawn[..3], drawn[1..]) == [:outline]
+}
