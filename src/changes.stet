@@ -19,15 +19,27 @@ spec fn differs_in(difference: Difference, was: Item, now: Item) -> Bool {
     :name => was.part.name != now.part.name
     :revision => was.part.revision != now.part.revision
     :quantity => was.quantity != now.quantity
-    :outline => not (has_forms_of(was.part, now.part) and has_forms_of(now.part, was.part))
+    :outline => is_redrawn(was.part, now.part)
   }
 }
 
-// Whether each copy of `other` has the form of some copy of `part`.
-spec fn has_forms_of(part: Part, other: Part) -> Bool {
-  every theirs in other.shapes {
-    any mine in part.shapes { form_of(mine.outline) == form_of(theirs.outline) }
-  }
+// A form came or went, or one is drawn less often while another is drawn more often.
+spec fn is_redrawn(was: Part, now: Part) -> Bool {
+  lacks_a_form_of(was, now)
+    or lacks_a_form_of(now, was)
+    or (lacks_a_copy_of(was, now) and lacks_a_copy_of(now, was))
+}
+
+spec fn lacks_a_form_of(part: Part, other: Part) -> Bool {
+  any form: Form { copies_with(form, part) == 0 < copies_with(form, other) }
+}
+
+spec fn lacks_a_copy_of(part: Part, other: Part) -> Bool {
+  any form: Form { copies_with(form, part) < copies_with(form, other) }
+}
+
+spec fn copies_with(form: Form, part: Part) -> Int {
+  part.shapes.count(shape => form_of(shape.outline) == form)
 }
 
 spec fn has_changed(was: Item, now: Item) -> Bool {
@@ -144,7 +156,7 @@ type Form = List<(Point, Point)>
 
 // Drawing one more copy of the same form isn't a change to the part.
 fn have_same_forms(a: Part, b: Part) -> Bool {
-  claim result == (has_forms_of(a, b) and has_forms_of(b, a))
+  claim result == not is_redrawn(a, b)
 
   forms(a) == forms(b)
 }

@@ -81,10 +81,25 @@ test "an outline has changed just when the figures that are drawn have" (
   was: Sketches,
   now: Sketches,
 ) {
-  is_same =
-    Set.of(was.map(sketch => sketch.figure.name)) == Set.of(now.map(sketch => sketch.figure.name))
+  gains = Figure.all.map(figure => {
+    now.count(sketch => sketch.figure == figure) - was.count(sketch => sketch.figure == figure)
+  })
+
+  is_same = Set.of(was.map(sketch => sketch.figure.name))
+      == Set.of(now.map(sketch => sketch.figure.name))
+    and (gains.all(gain => gain >= 0) or gains.all(gain => gain <= 0))
   differences = redrawn(was.map(sketch => sketch.shape()), now.map(sketch => sketch.shape()))
   expect differences == if is_same { [] } else { [Difference.outline] }
+}
+
+test "a change to one copy is reported, whatever the other copies are" (
+  others: Sketches,
+  was: Sketch,
+  now: Sketch,
+) {
+  shapes = others.map(sketch => sketch.shape())
+  differences = redrawn(shapes + [was.shape()], [now.shape()] + shapes)
+  expect differences == if was.figure == now.figure { [] } else { [Difference.outline] }
 }
 
 test "a figure is the same wherever it is, and whichever way it's traced" (sketch: Sketch) {
