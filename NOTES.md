@@ -8,9 +8,6 @@
   mustn't confuse with the old part needs a new code.
 - **Does a pointer line that runs through another bubble block release?** The spec names only
   overlaps and crossings. Here it does, since the line would seem to start at that bubble.
-- **Is it a change if one copy of a part takes an outline that another copy already has?** Here it's
-  only one if that leaves no copy with the old outline. Designers needn't draw every copy, so how
-  many are drawn each way isn't taken to mean anything.
 
 ## Rules that must always hold
 1. Every part on the assembly list has a callout, and only one number.
@@ -47,7 +44,8 @@
 - A draft lists its first 200 clashes, and `clash_count` counts them all.
 - Of two edits to a draft that overlap in time, one may get 409 `draft_changed`.
 - Moving a part on the sheet isn't a change for testers. Turning or mirroring its outline is.
-  What's compared is which outlines its copies have, and not how many have each.
+  So is drawing fewer copies one way and more another. Only drawing more copies, or only fewer,
+  isn't, as long as the part has the same outlines as before.
 - A prototype has one release, so a correction needs a new name, such as P2b. None is named `latest`.
 - Reels and releases can't be renamed or deleted. They stay when their author's account is deleted.
 - Leads can't change their own role or delete their own account. Another lead has to change their

@@ -154,20 +154,27 @@ fn change_to(now: Item, before: Drawing) -> Changed? {
 // first or which way round it goes.
 type Form = List<(Point, Point)>
 
-// Drawing one more copy of the same form isn't a change to the part.
+// Designers needn't draw every copy, so only drawing more of them, or only fewer, isn't a change.
 fn have_same_forms(a: Part, b: Part) -> Bool {
   claim result == not is_redrawn(a, b)
 
-  forms(a) == forms(b)
+  (mine, theirs) = (form_counts(a), form_counts(b))
+  mine.all((form, _) => theirs.has(form))
+    and theirs.all((form, _) => mine.has(form))
+    and (is_within(mine, theirs) or is_within(theirs, mine))
 }
 
-fn forms(part: Part) -> Set<Form> {
-  claim every shape in part.shapes { result.has(form_of(shape.outline)) }
-  claim every form in result {
-    any shape in part.shapes { form == form_of(shape.outline) }
-  }
+fn is_within(counts: Map<Form, Int>, limits: Map<Form, Int>) -> Bool {
+  counts.all((form, count) => count <= (limits.get(form) else 0))
+}
 
-  Set.of(part.shapes.map(shape => form_of(shape.outline)))
+fn form_counts(part: Part) -> Map<Form, Int> {
+  claim every form: Form { (result.get(form) else 0) == copies_with(form, part) }
+  claim every _, count in result { count > 0 }
+
+  var counts = Map<Form, Int>()
+  for shape in part.shapes { counts.increment(form_of(shape.outline)) }
+  counts
 }
 
 spec fn is_moved(from: Point, to: Point, across: Int, down: Int) -> Bool {
