@@ -1,7 +1,8 @@
 import tasks
 import server/scenarios { kill, start }
-import ./samples { design_of, part, pawl, spool, spring }
+import ./samples { at, design_of, part, pawl, spool, spring }
 import ./shop { hire, numbered, open_shop, put_parts, put_pin, with_server }
+import ./state { Reel }
 
 with scenarios
 
@@ -11,6 +12,8 @@ test "a design comes back numbered and laid out" {
     expect lead.get("/reels/trout/draft").status() == 404
     draft = put_parts(lead, [spool, spring])
     expect draft.int_at("version") == 1 and draft.int_at("clash_count") == 0
+    expect draft.json_at("sheet") == `{"width":1000,"height":600}`
+    expect draft.int_at("bubble_radius") == 20
     expect draft.json_at("parts.1")
       == `{"number":2,"code":"spring","name":"The spring","quantity":1,"callout":{"bubble":{"x":500,"y":245},"anchors":[{"x":500,"y":300}],"is_pinned":false}}`
     expect lead.get("/reels/trout/draft").body == draft.body
@@ -51,6 +54,18 @@ test "a clash that can't be placed away is listed by its numbers" {
   })
 }
 
+// Placing so hopeless a design takes more steps than a scene allows, so its callouts are given.
+test "a draft lists 200 of its clashes, and counts them all" {
+  design = design_of(List.filled_by(21, nth => part("shim-{nth}", 500, 300)))
+  design.validate()
+  var state = State {}
+  state.reels.put("trout", Reel { name: "Trout 3" })
+  callouts = List.filled(21, Callout { bubble: at(500, 245), anchors: [at(500, 300)] })
+  save(edit state, "trout", 0, Expected {}, design, callouts)
+  draft = view(state, "trout")
+  expect draft.clashes.size == 200 and draft.clash_count == 21 * 20 / 2
+}
+
 test "an edit that names an old version is refused" {
   with_server(() => {
     lead = open_shop()
@@ -58,6 +73,18 @@ test "an edit that names an old version is refused" {
     expect put_parts(lead, [pawl], "?replaces=0").text_at("error") == "draft_changed"
     expect put_parts(lead, [pawl], "?replaces=").status() == 400
     expect put_parts(lead, [pawl], "?replaces=1").status() == 200
+  })
+}
+
+test "so is a change to a pin" {
+  with_server(() => {
+    lead = open_shop()
+    _ = put_parts(lead, [spool])
+    path = "/reels/trout/draft/pins/1?replaces="
+    expect lead.put("{path}0", `{"x":100,"y":100}`).text_at("error") == "draft_changed"
+    expect lead.put("{path}1", `{"x":100,"y":100}`).status() == 200
+    expect lead.delete("{path}1").text_at("error") == "draft_changed"
+    expect lead.delete("{path}2").status() == 200
   })
 }
 

@@ -32,6 +32,14 @@ test "strangers and visitors can't create a reel" {
   })
 }
 
+test "logging out ends the session" {
+  with_server(() => {
+    lead = log_in("lead")
+    expect lead.post("/logout", "").status() == 204
+    expect lead.get("/drafts").status() == 401
+  })
+}
+
 test "an old session needs the password to delete the account" {
   with_server(() => {
     ann = sign_up("ann")
@@ -46,6 +54,8 @@ test "the lead makes someone a designer, and can take that back" {
     lead = log_in("lead")
     ann = hire(lead, "ann", "designer")
     expect lead.get("/members").json_at("items.1") == `{"name":"ann","role":"designer"}`
+    next = lead.get("/members?limit=1").text_at("next")
+    expect lead.get("/members?from={next}").text_at("items.0.name") == "ann"
     expect ann.post("/reels", trout).status() == 201
     expect ann.put("/members/lead/role", `{"role":"visitor"}`).status() == 403
     expect ann.get("/members").status() == 403

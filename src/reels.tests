@@ -13,6 +13,8 @@ test "the public's list has only reels with a release, and the designers' has th
       == `{"items":[{"id":"trout","name":"Trout 3","latest_prototype":"P1"}],"next":null}`
     expect lead.get("/drafts").json_at("items.0") == `{"id":"bass","name":"Bass","draft_version":0}`
     expect lead.get("/drafts").int_at("items.1.draft_version") == 1
+    next = lead.get("/drafts?limit=1").text_at("next")
+    expect lead.get("/drafts?from={next}").text_at("items.0.id") == "trout"
   })
 }
 

@@ -31,6 +31,16 @@ test "anyone reads a release, which later drafts don't change" {
   })
 }
 
+test "a release says when it went out, and gives the sizes that its callouts are for" {
+  with_server(() => {
+    publish(open_shop(), "P1", [spool])
+    released = anonymous().get("/reels/trout/releases/P1")
+    expect released.text_at("released_at").starts_with("2027-03-01T09:0")
+    expect released.json_at("sheet") == `{"width":1000,"height":600}`
+    expect released.int_at("bubble_radius") == 20
+  })
+}
+
 test "each kind of clash blocks release until it's resolved" {
   with_server(() => {
     lead = open_shop()
@@ -185,6 +195,10 @@ test "the lead can see the changes before releasing them" {
     expect lead.get("/reels/trout/draft/changes").text_at("added.0.code") == "pawl"
     expect anonymous().get("/reels/trout/releases/latest/changes?since=P1").int_at("added.size")
       == 0
+
+    expect post_release(lead, "P2", 2).status() == 201
+    expect lead.get("/reels/trout/draft/changes").int_at("added.size") == 0
+    expect lead.get("/reels/trout/draft/changes?since=P1").text_at("added.0.code") == "pawl"
   })
 }
 
