@@ -5,9 +5,9 @@
   read releases, with no account. If prototypes are confidential, that has to change.
 - **What makes a part "different"?** Here it's the designer's part code. A part that keeps its code
   keeps its number, even if its name, revision or outline changes. A replacement that repairers
-  mustn't confuse with the old part needs a new code. So if a designer reuses a retired spring's code
-  for a knob, the knob gets the spring's number, with no warning. The alternative is to refuse a
-  retired code under another name, unless the designer says that it's the same part.
+  mustn't confuse with the old part needs a new code. So if a designer reuses a retired spring's
+  code for a knob, the knob gets the spring's number, with no warning. The alternative is to refuse
+  a retired code under another name, unless the designer says that it's the same part.
 - **Should a part that's never released use up a number?** Here it does, so that a draft shows the
   numbers that will go out. But a gap in a release's numbers then shows that something was tried,
   and twenty mistaken uploads of 500 new codes leave a reel with none for good. The alternative is
@@ -47,7 +47,8 @@
 - A bubble always points at one copy of its part. It points at each other copy that it has a clear
   way to, within 330 units unless it's pinned. Its quantity covers all copies, drawn or not.
 - Placing stops after a few seconds' work, and saves what it has. Saving again starts from there, so
-  it can move bubbles in a draft that still has a clash or covers a part. It may find nothing better.
+  it can move bubbles in an unreleased layout that still has a clash or covers a part. It may also
+  find nothing better.
 - A draft lists its first 200 clashes, and `clash_count` counts them all.
 - Of two edits to a draft that overlap in time, one may get 409 `draft_changed`.
 - Moving a part on the sheet isn't a change for testers. Turning or mirroring its outline is.
