@@ -5,7 +5,7 @@ import server/store
 import ./access { Role }
 import ./drawing { Drawing }
 import ./names { Code, Name }
-import ./numbers { Register }
+import ./numbers { Number, Register }
 import ./release { Release }
 
 pub data Reel { name: Name, register: Register = Register() }
@@ -93,6 +93,31 @@ pub proof fn releases_agree(state: State, reel: Text, first: Int, second: Int) {
   }
 }
 
+// No release after the one at `place` has the number.
+spec fn State.lacks_number_after(self, reel: Text, place: Int, number: Number) -> Bool {
+  every later: Int {
+    if later > place and @releases.row((reel, later)) is some(release) {
+      every item in release.drawing.items { item.number != number }
+    }
+  }
+}
+
+// If the drawing went out next, a repairer who ordered a retired number from the last drawing that
+// had it would get a part of the same name.
+spec fn State.keeps_retired_names(self, reel: Text, drawing: Drawing) -> Bool {
+  every place: Int {
+    if place < @releases.count_in(:under(reel)) and @releases.row((reel, place)) is some(release) {
+      every was in release.drawing.items {
+        every now in drawing.items {
+          if was.number == now.number and @lacks_number_after(reel, place, was.number) {
+            was.part.name == now.part.name
+          }
+        }
+      }
+    }
+  }
+}
+
 pub State is saved_state.Stored {
   keeps_members = true
 
@@ -163,6 +188,15 @@ pub State is saved_state.Stored {
 
     if not tx.skips_proof {
       proved require if before.has_stable_numbers() { after.has_stable_numbers() }
+
+      // This leaves out drafts and earlier releases, since some are older than the rule.
+      proved require if before.has_stable_numbers() {
+        every key: (Text, Int) {
+          if before.releases.row(key) is none and releases.row(key) is some(release) {
+            before.keeps_retired_names(key.0, release.drawing)
+          }
+        }
+      }
     }
   }
 }

@@ -14,7 +14,7 @@ with scenarios
 type Few = Int where 0 <= it <= 2
 
 // With so few choices, parts often come back, and land on each other or on a pinned bubble.
-data Sketch { code: Few, column: Few, extra_copies: Few, undrawn: Few, is_revised: Bool }
+data Sketch { code: Few, name: Few, column: Few, extra_copies: Few, undrawn: Few, is_revised: Bool }
 type Sketches = List<Sketch> where 1 <= it.size <= 4
 type Action = save(Sketches) | pin(index: Few, column: Few) | unpin(index: Few) | release | crash
 type Actions = List<Action> where it.size <= 12
@@ -26,7 +26,7 @@ fn design_from(sketches: [Sketch]) -> Design {
     if parts.any(earlier => earlier.code == code) { continue }
     parts.push(Part {
       code,
-      name: "A {code}",
+      name: "Name {sketch.name}",
       revision: if sketch.is_revised { "B" } else { none },
       shapes: List.filled_by(
         1 + sketch.extra_copies,
@@ -70,15 +70,7 @@ fn Model.has_in_draft(self, number: Int) -> Bool {
 
 fn Model.act(edit self, lead: TestClient, action: Action) {
   match action {
-    :save(sketches) => {
-      design = design_from(sketches)
-      expect lead.put("/reels/trout/draft/design", json.encode(design)).status() == 200
-      for part in design.parts { @codes.push_unique(part.code) }
-      (@draft, @version) = (design, @version + 1)
-      for number in @pins.keys() {
-        if not @has_in_draft(number) { _ = @pins.swap_remove(number) }
-      }
-    }
+    :save(sketches) => @save(lead, design_from(sketches))
     :pin(index, column) => {
       bubble = at(300 + 100 * column, 100)
       if @is_accepted(index + 1, put_pin(lead, index + 1, bubble.x, bubble.y)) {
@@ -95,6 +87,33 @@ fn Model.act(edit self, lead: TestClient, action: Action) {
       kill()
       start([])
     }
+  }
+}
+
+// The name that a code last went out under, unless the latest release has it.
+fn Model.retired_name(self, code: Str) -> Text? {
+  names =
+    @releases.map(published => published.design.parts.first_where(part => part.code == code)?.name)
+  if (try names.last()) is not none { return none }
+  try names.last_where(name => name is not none)
+}
+
+fn Model.save(edit self, lead: TestClient, design: Design) {
+  reply = lead.put("/reels/trout/draft/design", json.encode(design))
+  for index, part in design.parts {
+    old_name = @retired_name(part.code) else continue
+    if old_name == part.name { continue }
+    expect reply.status() == 409 and reply.text_at("error") == "retired_code"
+    expect reply.text_at("field") == "parts[{index}].code"
+    expect reply.text_at("message").contains(old_name)
+    return
+  }
+
+  expect reply.status() == 200
+  for part in design.parts { @codes.push_unique(part.code) }
+  (@draft, @version) = (design, @version + 1)
+  for number in @pins.keys() {
+    if not @has_in_draft(number) { _ = @pins.swap_remove(number) }
   }
 }
 
@@ -170,17 +189,32 @@ fn Model.expect_found(self, number: Int) {
   expect reply.status() == 404
 }
 
+fn work_through(actions: [Action]) {
+  with_server(() => {
+    lead = open_shop()
+    var model = Model {}
+    for action in actions {
+      model.act(lead, action)
+      model.expect_served(lead)
+    }
+  })
+}
+
 test "over any day's work, the server publishes what a plain list of designs says" (
   first: Sketches,
   actions: Actions,
 ) {
   set_time_limit(120s)
-  with_server(() => {
-    lead = open_shop()
-    var model = Model {}
-    for action in [Action.save(first), :release] + actions + [Action.release] {
-      model.act(lead, action)
-      model.expect_served(lead)
-    }
-  })
+  work_through([Action.save(first), :release] + actions + [Action.release])
+}
+
+// A day has too few releases to retire many codes. Here each part has its own column, so that no
+// clash holds a release back.
+test "so it does over a run of prototypes whose parts come, go and change their names" (
+  run: [Sketches; 6],
+) {
+  set_time_limit(120s)
+  work_through(run.flat_map(sketches => {
+    [Action.save(sketches.map(sketch => Sketch { ..sketch, column: sketch.code })), :release]
+  }))
 }
