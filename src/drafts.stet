@@ -13,6 +13,7 @@ import ./layout { bubble_radius, Callout, ClashKind }
 import ./names { Code, Name }
 import ./numbers { max_number, Number, OutOfNumbers }
 import ./placement
+import ./retired
 import ./state { database, Draft, latest, State }
 import ./svg
 
@@ -104,7 +105,7 @@ fn put_design(
 ) -> Response {
   base = database.read(request, state => base_of(state, reel))
   design.validate()
-  lay_out(caller, request, reel, expected, base, design)
+  lay_out(caller, request, reel, expected, base, :new_design, design)
 }
 
 fn pin(
@@ -155,7 +156,7 @@ fn change_callout(
   item = error.found(drawing.item(number))
   var base = current
   base.history.draft[item.part.code] = change(item, drawing.sheet)
-  lay_out(caller, request, reel, expected, base, drawing.design())
+  lay_out(caller, request, reel, expected, base, :pin_change, drawing.design())
 }
 
 // What a new layout is worked out from.
@@ -173,6 +174,9 @@ fn base_of(state: State, reel: Code) -> Base {
   Base { version: draft.version, history }
 }
 
+// A pin's change keeps the draft's own design, so it isn't refused for the parts in that.
+type EditKind = new_design | pin_change
+
 // Placing callouts is too slow to do while other writers wait, so it's done first, and the result
 // is saved only if the draft hasn't changed meanwhile.
 fn lay_out(
@@ -181,13 +185,14 @@ fn lay_out(
   reel: Code,
   expected: Expected,
   base: Base,
+  kind: EditKind,
   design: Design,
 ) -> Response {
   proved require design.is_consistent()
 
   callouts = request.compute(() => placement.place(design, base.history))
   database.write(request, caller, (state, _) => {
-    save(edit state, reel, base.version, expected, design, callouts)
+    save(edit state, reel, base.version, expected, kind, design, callouts)
     http.json_of(200, view(state, reel))
   })
 }
@@ -198,21 +203,29 @@ fn save(
   reel: Code,
   base_version: Int,
   expected: Expected,
+  kind: EditKind,
   design: Design,
   callouts: [Callout],
 ) {
   proved require design.is_consistent()
   require callouts.size == design.parts.size
 
-  // No edit overwrites one that it hasn't seen, and nothing else stops it while there are numbers.
+  // No edit overwrites one that it hasn't seen, and no design renames a retired code. Nothing else
+  // stops it while there are numbers.
   spec current = (old state).drafts.row(reel)?.version else 0
   spec is_current = current == base_version and current == (expected.replaces else current)
-  claim if succeeds { is_current }
+  spec keeps_names = kind is :pin_change
+    or every part in design.parts { not retired.reuses_code(old state, reel, part) }
+  claim if succeeds { is_current and keeps_names }
   claim if is_current
+      and keeps_names
       and (old state).reels.row(reel) is some(earlier)
       and earlier.register.parts.size + design.parts.size <= max_number {
     succeeds
   }
+
+  // An edit that's refused takes no numbers, and leaves the draft as it was.
+  claim if fails { identical(state, old state) }
 
   // The draft is then the design that was sent.
   claim if succeeds {
@@ -224,6 +237,7 @@ fn save(
     fail error.conflict("the draft is now at version {version}", code: "draft_changed")
   }
 
+  if kind is :new_design { retired.check_names(state, reel, design.parts) }
   var saved = state.reel(reel)
   drawing = Drawing(design, callouts, edit saved.register) catch OutOfNumbers(_) {
     fail error.conflict("a reel has only {max_number} numbers to give", code: "out_of_numbers")

@@ -15,6 +15,7 @@ import ./drafts
 import ./privacy
 import ./reels
 import ./releases
+import ./retired
 import ./state { database }
 
 // The routes that need no role. Give a new one that reads the stored data a case in privacy.stet.
@@ -77,7 +78,7 @@ fn main() {
         port,
         http_config,
         sign_in,
-        http.coded_errors,
+        retired.errors,
         add_routes,
         store: database.upkeep(),
       )

@@ -12,6 +12,7 @@ import ./layout { bubble_radius }
 import ./names { Code, Name }
 import ./paging { Page, Wanted }
 import ./release { Blocked, Release }
+import ./retired
 import ./state { database, Draft, latest, State }
 import ./svg
 
@@ -60,6 +61,7 @@ fn release_draft(edit state: State, reel: Code, new: NewRelease, now: Moment) ->
   claim succeeds
     == ((old state).drafts.row(reel) is some(draft)
       and draft.version == new.draft_version
+      and every item in draft.drawing.items { not retired.reuses_code(old state, reel, item.part) }
       and layout.is_clear(draft.drawing.callouts())
       and new.prototype != latest
       and every place: Int {
@@ -73,6 +75,11 @@ fn release_draft(edit state: State, reel: Code, new: NewRelease, now: Moment) ->
       and state.releases.row((reel, (old state).releases.count_in(:under(reel)) + 1)) == result
   }
 
+  // No retired number comes back under another name.
+  claim if succeeds and (old state).has_stable_numbers() {
+    (old state).keeps_retired_names(reel, result.drawing)
+  }
+
   if new.prototype == latest {
     fail error.with_field(error.bad_request("always means the newest release"), "prototype")
   }
@@ -81,6 +88,10 @@ fn release_draft(edit state: State, reel: Code, new: NewRelease, now: Moment) ->
   if version != new.draft_version {
     fail error.conflict("the draft is now at version {version}", code: "draft_changed")
   }
+
+  // An older build may have saved the draft without this check.
+  retired.check_names(state, reel, drawing.design().parts)
+  proof retired.numbers_keep_their_names(state, reel)
 
   release = Release(new.prototype, now, version, drawing) catch Blocked(blocked) {
     fail error.conflict("pairs of callouts that clash: {blocked.clash_count}", code: "blocked")

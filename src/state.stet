@@ -13,13 +13,33 @@ pub data Reel { name: Name, register: Register = Register() }
 // `version` counts the edits, from 1.
 pub data Draft { version: Int, drawing: Drawing }
 
-// `first` has each reel's first release, under the reel's id.
-pub data ReleaseIndexes { prototype: store.Index<(Text, Text)>, first: store.Index<Text> }
+// `first` has each reel's first release, under the reel's id. `part` has each release under its
+// reel's id and each of its parts' codes.
+pub data ReleaseIndexes {
+  prototype: store.Index<(Text, Text)>,
+  first: store.Index<Text>,
+  part: store.Index<(Text, Text)>,
+}
 
 pub ReleaseIndexes is store.Indexes<(Text, Int), Release> {
   fn add_keys(edit self, key: (Text, Int), release: Release) {
+    claim every entry: (Text, Text) {
+      @prototype.has(entry) == ((old @prototype).has(entry) or entry == (key.0, release.prototype))
+    }
+
+    claim every reel: Text {
+      @first.has(reel) == ((old @first).has(reel) or key == (reel, 1))
+    }
+
+    claim every entry: (Text, Text) {
+      @part.has(entry)
+        == ((old @part).has(entry)
+          or (entry.0 == key.0 and any item in release.drawing.items { item.part.code == entry.1 }))
+    }
+
     @prototype.add_unique((key.0, release.prototype))
     if key.1 == 1 { @first.add(key.0) }
+    for item in release.drawing.items { @part.add((key.0, item.part.code)) }
   }
 }
 
@@ -104,7 +124,7 @@ spec fn State.lacks_number_after(self, reel: Text, place: Int, number: Number) -
 
 // If the drawing went out next, a repairer who ordered a retired number from the last drawing that
 // had it would get a part of the same name.
-spec fn State.keeps_retired_names(self, reel: Text, drawing: Drawing) -> Bool {
+pub spec fn State.keeps_retired_names(self, reel: Text, drawing: Drawing) -> Bool {
   every place: Int {
     if place < @releases.count_in(:under(reel)) and @releases.row((reel, place)) is some(release) {
       every was in release.drawing.items {
