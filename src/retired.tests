@@ -1,8 +1,8 @@
-import server/scenarios { Reply, TestClient, anonymous }
-import ./design { Part }
+import tasks
+import server/scenarios { Reply, TestClient, anonymous, kill, start }
 import ./names { Name }
-import ./samples { square }
-import ./shop { numbered, open_shop, publish, put_parts, with_server }
+import ./samples { design_of, square }
+import ./shop { hire, numbered, open_shop, post_release, publish, put_parts, with_server }
 
 with scenarios
 
@@ -42,5 +42,116 @@ test "a retired spring's number doesn't go to a knob" {
     // The shim took no number.
     draft = put_parts(lead, [spool, knob])
     expect draft.int_at("version") == 3 and numbered(draft) == "1 SPOOL, 3 KNOB"
+  })
+}
+
+test "a retired code comes back under its last name, and can be renamed once it's released" {
+  with_server(() => {
+    lead = retire_spring()
+    expect put_parts(lead, [spool, knob]).int_at("version") == 3
+    lower_case = put_parts(lead, [spool, spring.named("drag spring")])
+    expect_refused(lower_case, "parts[1].code", 2, "Drag spring")
+
+    revised = Part { ..spring, revision: "B", shapes: [square(800, 300, 30)] }
+    var design = design_of([spool, revised])
+    design.assembly[1].quantity = 2
+    back = lead.put("/reels/trout/draft/design", json.encode(design))
+    expect back.int_at("version") == 4 and numbered(back) == "1 SPOOL, 2 A-17"
+
+    design.parts[1].name = "Wave spring"
+    too_soon = lead.put("/reels/trout/draft/design", json.encode(design))
+    expect_refused(too_soon, "parts[1].code", 2, "Drag spring")
+    expect post_release(lead, "P3", 4).status() == 201
+    expect numbered(lead.put("/reels/trout/draft/design", json.encode(design))) == "1 SPOOL, 2 A-17"
+    expect post_release(lead, "P4", 5).status() == 201
+    changes = anonymous().get("/reels/trout/releases/P4/changes?since=P3")
+    expect changes.int_at("changed.size") == 1 and changes.int_at("changed.0.now.number") == 2
+    expect changes.json_at("changed.0.differences") == `["name"]`
+
+    // From now on, only the new name will do.
+    publish(lead, "P5", [spool])
+    publish(lead, "P6", [spool])
+    kill()
+    start([])
+    expect_refused(put_parts(lead, [spool, spring]), "parts[1].code", 2, "Wave spring")
+    expect numbered(put_parts(lead, [spool, spring.named("Wave spring")])) == "1 SPOOL, 2 A-17"
+  })
+}
+
+fn put_bass(client: TestClient, parts: [Part]) -> Reply {
+  client.put("/reels/bass/draft/design", json.encode(design_of(parts)))
+}
+
+test "a code that only another reel has retired, or that only a draft dropped, can be renamed" {
+  with_server(() => {
+    lead = retire_spring()
+    expect lead.post("/reels", `{"id":"bass","name":"Bass"}`).status() == 201
+    expect put_bass(lead, [spool, spring.named("Bail wire")]).status() == 200
+    expect lead.post("/reels/bass/releases", `{"prototype":"P1","draft_version":1}`).status() == 201
+    expect numbered(put_bass(lead, [spool, shim])) == "1 SPOOL, 3 SHIM"
+    expect put_bass(lead, [spool]).status() == 200
+
+    draft = put_bass(lead, [spool, spring.named("Bail arm"), shim.named("Washer")])
+    expect numbered(draft) == "1 SPOOL, 2 A-17, 3 SHIM"
+    changes = lead.get("/reels/bass/draft/changes")
+    expect changes.int_at("changed.size") == 1 and changes.int_at("changed.0.now.number") == 2
+    expect changes.json_at("changed.0.differences") == `["name"]`
+    expect changes.json_at("added") == `[{"number":3,"code":"SHIM","name":"Washer","quantity":1}]`
+  })
+}
+
+test "the first retired code in the design is named, unless it's invalid or out of date" {
+  with_server(() => {
+    lead = open_shop()
+    pawl = Part { code: "A", name: "Pawl", shapes: [square(200, 300)] }
+    cam = Part { code: "B", name: "Cam", shapes: [square(500, 300)] }
+    body = Part { code: "C", name: "Body", shapes: [square(800, 300)] }
+    publish(lead, "P1", [pawl, cam, body])
+    publish(lead, "P2", [body])
+    var parts = [body, cam.named("Knob"), pawl.named("Nut")]
+    expect_refused(put_parts(lead, parts), "parts[1].code", 2, "Cam")
+    expect put_parts(lead, parts, "?replaces=1").text_at("error") == "draft_changed"
+
+    parts[2].shapes = [square(995, 300)]
+    invalid = put_parts(lead, parts)
+    expect invalid.status() == 400 and invalid.text_at("error") == "invalid_design"
+  })
+}
+
+test "the message has the old name just as it was typed, and the log doesn't" {
+  with_server(() => {
+    name: Name = each(`1/4" \ spring`, "\{number} \{name}", "Ressort à lame\n", "🎣".repeat(80))
+    lead = open_shop()
+    publish(lead, "P1", [spool, spring.named(name)])
+    publish(lead, "P2", [spool])
+    since = scenarios.checkpoint()
+    expect put_parts(lead, [spool, spring]).text_at("message")
+      == "parts[1].code: was retired as number 2, \"{name}\", so use a new code for a different part"
+    expect not since.was_logged(name)
+  })
+}
+
+// The save may read the reel before the release retires the code, and be stored after it.
+test "of a release that retires a code and a save that renames it, only one succeeds" {
+  with_server(() => {
+    lead = open_shop()
+    ann = hire(lead, "ann", "designer")
+    publish(lead, "P1", [spool, spring])
+    expect put_parts(ann, [spool]).status() == 200
+    replies = simulate(only: [], () => tasks.map_index(2, i => {
+      if i == 0 {
+        put_parts(ann, [spool, spring.named("Knob")])
+      } else {
+        post_release(lead, "P2", 2)
+      }
+    }))
+
+    if replies[1].status() == 201 {
+      expect_refused(replies[0], "parts[1].code", 2, "Drag spring")
+      expect numbered(ann.get("/reels/trout/draft")) == "1 SPOOL"
+    } else {
+      expect replies[0].status() == 200 and replies[1].text_at("error") == "draft_changed"
+      expect post_release(lead, "P2", 3).status() == 201
+    }
   })
 }
