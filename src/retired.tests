@@ -1,8 +1,15 @@
 import tasks
+import server/members
+import server/saved_state
 import server/scenarios { Reply, TestClient, anonymous, kill, start }
+import server/verbs { Verbs }
+import ./access { Designer, Role }
+import ./design { Design }
+import ./main
 import ./names { Name }
-import ./samples { design_of, square }
-import ./shop { hire, numbered, open_shop, post_release, publish, put_parts, with_server }
+import ./samples { design_of, drawing_of, square }
+import ./shop { hire, numbered, open_shop, post_release, publish, put_parts, put_pin, with_server }
+import ./state { database, Draft }
 
 with scenarios
 
@@ -153,5 +160,70 @@ test "of a release that retires a code and a save that renames it, only one succ
       expect replies[0].status() == 200 and replies[1].text_at("error") == "draft_changed"
       expect post_release(lead, "P2", 3).status() == 201
     }
+  })
+}
+
+// Saves a design as builds did before they checked its names.
+fn save_unchecked(caller: Designer, request: Request, reel: Code, design: Design) -> Response {
+  database.write(request, caller, (state, _) => {
+    var saved = state.reel(reel)
+    drawing = drawing_of(design, edit saved.register) catch _ {
+      panic("it's a small, valid design")
+    }
+
+    state.reels.put(reel, saved)
+    state.drafts.put(reel, Draft { version: state.draft(reel).version + 1, drawing })
+    http.empty(204)
+  })
+}
+
+fn add_old_routes(edit router: http.Router<Text>) {
+  router.write("PUT /reels/:reel/draft/design", save_unchecked)
+}
+
+fn old_main() {
+  with saved_state.Store = database.open() {
+    http.serve(
+      "127.0.0.1",
+      scenarios.port,
+      http.Config { staff_role: Role.designer.level },
+      request => members.identify_caller(request, database.members()),
+      http.coded_errors,
+      add_old_routes,
+      store: database.upkeep(),
+    )
+  }
+}
+
+fn either_build() -> u8 {
+  if Env.get("BUILD") != "old" { return main.main() }
+  old_main() catch _ { return 1 }
+  0
+}
+
+test "an older build's draft with a renamed code can be pinned, but not saved again or released" {
+  scenarios.run(either_build, settings: shop.lead_settings, () => {
+    lead = retire_spring()
+    renamed = [spool, spring.named("Handle knob")]
+    kill()
+    start(["BUILD=old"])
+    expect put_parts(lead, renamed).status() == 204
+    kill()
+    start(["BUILD=new"])
+
+    expect_refused(post_release(lead, "P3", 3), "parts[1].code", 2, "Drag spring")
+    expect anonymous().get("/reels/trout/releases/latest").text_at("prototype") == "P2"
+    expect_refused(put_parts(lead, renamed), "parts[1].code", 2, "Drag spring")
+
+    has_pin = each(false, true)
+    if has_pin {
+      expect put_pin(lead, 1, 100, 100).int_at("version") == 4
+      expect lead.delete("/reels/trout/draft/pins/1").int_at("version") == 5
+      expect_refused(post_release(lead, "P3", 5), "parts[1].code", 2, "Drag spring")
+    }
+
+    version = if has_pin { 6 } else { 4 }
+    expect put_parts(lead, [spool, knob]).int_at("version") == version
+    expect numbered(post_release(lead, "P3", version)) == "1 SPOOL, 3 KNOB"
   })
 }

@@ -5,9 +5,9 @@ import ./design { Part }
 import ./main
 import ./samples { design_of }
 
-pub fn with_server(scene: fn()) {
-  scenarios.run(main.main, settings: ["LEAD_NAME=lead", "LEAD_PASSWORD=lead password"], scene)
-}
+pub const lead_settings: List<Text> = ["LEAD_NAME=lead", "LEAD_PASSWORD=lead password"]
+
+pub fn with_server(scene: fn()) { scenarios.run(main.main, settings: lead_settings, scene) }
 
 pub fn sign_up(name: Str) -> TestClient { enter("/join", name) }
 
