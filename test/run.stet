@@ -116,6 +116,18 @@ fn main() {
     panic("the released parts have changed")
   }
 
+  // Retire all of those. They're refused if even the last has a new name, and otherwise come back.
+  draft_version = put_design(api, simple_design("c2")).version
+  second = json.object().put("prototype", "P2").put("draft_version", draft_version).finish()
+  _ = api.post("/reels/trout/releases", :json(second))
+  var renamed = largest_design("b", spacing: 50, corners: 90)
+  renamed.parts[max_parts - 1].name = "A knob"
+  if not send_design(api, renamed).body.contains("retired_code") {
+    panic("a retired code took a new name")
+  }
+
+  _ = put_design(api, largest_design("b", spacing: 50, corners: 90))
+
   // On Windows, :term is a kill.
   stopped = exec.stop(server, :term, 10s)
   if stopped is not :exited(0) and Process.system() is not :windows {
