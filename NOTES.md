@@ -1,37 +1,37 @@
 # Notes
 
 ## Open questions
-- **Who may see a release?** The spec says "publishes", so anyone who can reach the service may
-  read releases, with no account. If prototypes are confidential, that has to change.
-- **What makes a part "different"?** Here it's the designer's part code. A part that keeps its code
-  keeps its number, even if its name, revision or outline changes. A replacement that repairers
-  mustn't confuse with the old part needs a new code. So if a designer reuses a retired spring's
-  code for a knob, the knob gets the spring's number, with no warning. The alternative is to refuse
-  a retired code under another name, unless the designer says that it's the same part.
-- **Should a part that's never released use up a number?** Here it does, so that a draft shows the
-  numbers that will go out. But a gap in a release's numbers then shows that something was tried,
-  and twenty mistaken uploads of 500 new codes leave a reel with none for good. The alternative is
-  to fix numbers only at release.
-- **Does a pointer line that runs through another bubble block release?** The spec names only
-  overlaps and crossings. Here it does, since the line would seem to start at that bubble.
+None.
 
 ## Rules that must always hold
 1. Every part on the assembly list has a callout, and only one number.
 2. The quantity that a drawing shows for a part is exactly what the assembly list adds up to.
 3. A part keeps its number, and a number is never given to a different part, even once it's retired.
+   A part is known by its code, and while that's retired by its name too (rule 9).
 4. Nothing is released while bubbles overlap or pointer lines cross.
 5. Only the shop lead releases. What goes out is the draft that they reviewed, layout and parts list
    together, and it never changes afterward.
 6. A tester is told of every part that was added, removed or changed since their prototype.
 7. Only designers and the lead see or change a draft.
 8. The shop is never left without a lead.
+9. No new release brings a retired number back under another name than it last had, however saves
+   and releases are ordered or overlap. A part that comes back under its old code and name gets its
+   old number.
+10. A refused design leaves the draft and the reel's numbers as they were.
 
 ## Other rules
+- Anyone may read a release, with no account.
 - Numbers belong to one reel, and are given in the design's order when a draft is saved. So a part
-  that's never released still uses one up. A part that comes back gets its old number.
-- Codes are compared exactly, including their case.
+  that's never released still uses one up.
+- Codes and names are compared exactly, including their case.
+- `retired_code` comes after a 400 and `draft_changed`, and before `out_of_numbers`, `blocked` and
+  `taken`.
+- A stored draft may already have a retired code under another name. It can be read and pinned, but
+  not released, and its design is refused if it's sent again. A release that already has such a part
+  stands, and the name there counts like any other.
 - A design is refused if a listed part isn't drawn, a drawn part isn't listed, more copies are drawn
   than are listed, an outline leaves the sheet, or an anchor is over 2 units outside its outline.
+- A pointer line that runs through another bubble blocks release.
 - Touching counts as overlapping or crossing. So two parts that can only be pointed at on the same
   spot clash until an anchor is moved.
 - A bubble that covers a part, or a pointer that crosses one, is avoided but doesn't block release.
