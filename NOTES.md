@@ -6,9 +6,10 @@ None.
 ## Rules that must always hold
 1. Every part on the assembly list has a callout, and only one number.
 2. The quantity that a drawing shows for a part is exactly what the assembly list adds up to.
+   Its bubbles add up to that too, and none shows less than 1.
 3. A part keeps its number, and a number is never given to a different part, even once it's retired.
    A part is known by its code, and while that's retired by its name too (rule 9).
-4. Nothing is released while bubbles overlap or pointer lines cross.
+4. Nothing is released while bubbles overlap or pointer lines cross, even those of one part.
 5. Only the shop lead releases. What goes out is the draft that they reviewed, layout and parts list
    together, and it never changes afterward.
 6. A tester is told of every part that was added, removed or changed since their prototype.
@@ -18,14 +19,16 @@ None.
    and releases are ordered or overlap. A part that comes back under its old code and name gets its
    old number.
 10. A refused design leaves the draft and the reel's numbers as they were.
+11. In every new release, each drawn copy has exactly one pointer, from a bubble with its part's
+    number.
 
 ## Other rules
 - Anyone may read a release, with no account.
 - Numbers belong to one reel, and are given in the design's order when a draft is saved. So a part
   that's never released still uses one up.
 - Codes and names are compared exactly, including their case.
-- `retired_code` comes after a 400 and `draft_changed`, and before `out_of_numbers`, `blocked` and
-  `taken`.
+- `retired_code` comes after a 400 and `draft_changed`, and before `out_of_numbers`. A release is
+  then refused with `unpointed_copy`, `blocked` or `taken`, in that order.
 - A stored draft may already have a retired code under another name. It can be read and pinned, but
   not released, and its design is refused if it's sent again. A release that already has such a part
   stands, and the name there counts like any other.
@@ -42,16 +45,32 @@ None.
 - A bubble that the last release had on or near an outline, without a pin, may stay there while that
   outline does. So after a release, no bubble moves until a part is added or redrawn, the sheet
   shrinks, or a pin changes.
-- A pin holds until it's taken out, its part leaves the draft, or a new design puts the bubble off
-  the sheet or over every anchor of its part. Taking one out leaves the bubble there if it may stay.
-- A bubble always points at one copy of its part. It points at each other copy that it has a clear
-  way to, within 330 units unless it's pinned. Its quantity covers all copies, drawn or not.
+- A pin holds until it's taken out, its bubble is left with no copy, or a new design puts the bubble
+  off the sheet or over all of its copies' anchors. Taking one out leaves the bubble there if it may
+  stay.
+- A pin acts on the bubble that points at the copy that's named, which then goes on pointing at it
+  from any distance. If none is named, it acts on the main bubble, and points that at the nearest of
+  its own copies that it doesn't cover.
+- A bubble always points at one copy of its part. It points at others that it has a clear way to
+  within 330 units, pinned or not. Copies that are left over get further bubbles, even if those
+  clash. Copies that share an anchor share a pointer, and each counts.
+- A further bubble shows how many copies it points at, and the main one shows the rest, drawn or not.
+- A new part's main bubble is the one that points at its first copy, and it stays the main one while
+  it lasts. A bubble that's left with no copy goes. If it was the main one, the bubble of the part's
+  first copy takes over.
+- A copy that hasn't moved keeps its bubble while that may stay and has a clear way to it. Reordering
+  `shapes` moves no bubble.
+- Releases and drafts from before parts had further bubbles have one for each part, with its whole
+  quantity. A draft's next edit adds those that are missing. Until then it can't be released if a
+  copy has no pointer.
 - Placing stops after a few seconds' work, and saves what it has. Saving again starts from there, so
   it can move bubbles in an unreleased layout that still has a clash or covers a part. It may also
   find nothing better.
-- A draft lists its first 200 clashes, and `clash_count` counts them all.
+- A clash is a pair of bubbles, so it may have one number twice. A draft lists its first 200, and
+  `clash_count` counts them all.
 - Of two edits to a draft that overlap in time, one may get 409 `draft_changed`.
-- Moving a part on the sheet isn't a change for testers. Turning or mirroring its outline is.
+- Moving a part on the sheet isn't a change for testers, and nor is how its copies are shared among
+  bubbles. Turning or mirroring its outline is.
   So is drawing fewer copies one way and more another. Only drawing more copies, or only fewer,
   isn't, as long as the part has the same outlines as before.
 - A prototype has one release, so a correction needs a new name, such as P2b. None is named `latest`.
