@@ -22,6 +22,11 @@ pub type Shapes = List<Shape> where 1 <= it.size <= max_shapes
 // `revision` marks a change that the outline doesn't show, such as a stiffer wire.
 pub data Part { code: Code, name: Name, revision: Code? = none, shapes: Shapes }
 
+// Copies that share an anchor each count.
+pub fn Part.copies_at(self, anchors: [Point]) -> Int {
+  @shapes.count(shape => anchors.has(shape.anchor))
+}
+
 // A part may be on several lines, one for each place that it's used.
 pub data Line { part: Code, quantity: LineQuantity }
 pub type LineQuantity = Int where 1 <= it <= 9_999

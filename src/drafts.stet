@@ -9,7 +9,7 @@ import ./design { Design, Sheet }
 import ./drawing { Drawing, Item, Row }
 import ./geometry { Point }
 import ./history { History }
-import ./layout { bubble_radius, Callout, ClashKind }
+import ./layout { bubble_radius, Callout, Callouts, ClashKind }
 import ./names { Code, Name }
 import ./numbers { max_number, Number, OutOfNumbers }
 import ./placement
@@ -19,7 +19,7 @@ import ./svg
 
 const max_design_bytes = 4_000_000
 
-// Every pair of 500 callouts can clash, which is more than anyone would read.
+// Every pair of 2,000 callouts can clash, which is more than anyone would read.
 const max_clashes_shown = 200
 
 pub fn add_routes(edit router: http.Router<Text>) {
@@ -51,7 +51,7 @@ data DraftView is Json {
 
 fn view(state: State, reel: Code) -> DraftView {
   Draft { version, drawing } = state.draft(reel)
-  clashes = drawing.clashes()
+  (clashes, numbers) = (drawing.clashes(), drawing.bubble_numbers())
   DraftView {
     reel,
     name: state.reel(reel).name,
@@ -62,7 +62,7 @@ fn view(state: State, reel: Code) -> DraftView {
     clash_count: clashes.size,
     clashes: clashes.first_items(max_clashes_shown).map(clash => ClashView {
       kind: clash.kind,
-      numbers: (drawing.items[clash.first].number, drawing.items[clash.second].number),
+      numbers: (numbers[clash.first], numbers[clash.second]),
     }),
   }
 }
@@ -190,7 +190,8 @@ fn lay_out(
 ) -> Response {
   proved require design.is_consistent()
 
-  callouts = request.compute(() => placement.place(design, base.history))
+  callouts =
+    request.compute(() => placement.place(design, base.history).map(main => Callouts { main }))
   database.write(request, caller, (state, _) => {
     save(edit state, reel, base.version, expected, kind, design, callouts)
     http.json_of(200, view(state, reel))
@@ -205,7 +206,7 @@ fn save(
   expected: Expected,
   kind: EditKind,
   design: Design,
-  callouts: [Callout],
+  callouts: [Callouts],
 ) {
   proved require design.is_consistent()
   require callouts.size == design.parts.size

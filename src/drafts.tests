@@ -15,7 +15,7 @@ test "a design comes back numbered and laid out" {
     expect draft.json_at("sheet") == `{"width":1000,"height":600}`
     expect draft.int_at("bubble_radius") == 20
     expect draft.json_at("parts.1")
-      == `{"number":2,"code":"spring","name":"The spring","quantity":1,"callout":{"bubble":{"x":500,"y":245},"anchors":[{"x":500,"y":300}],"is_pinned":false}}`
+      == `{"number":2,"code":"spring","name":"The spring","quantity":1,"callout":{"bubble":{"x":500,"y":245},"anchors":[{"x":500,"y":300}],"is_pinned":false,"quantity":1},"more_callouts":[]}`
     expect lead.get("/reels/trout/draft").body == draft.body
     expect lead.get("/reels/trout/draft/design").body == json.encode(design_of([spool, spring]))
   })
@@ -60,7 +60,8 @@ test "a draft lists 200 of its clashes, and counts them all" {
   design.validate()
   var state = State {}
   state.reels.put("trout", Reel { name: "Trout 3" })
-  callouts = List.filled(21, Callout { bubble: at(500, 245), anchors: [at(500, 300)] })
+  callouts =
+    List.filled(21, Callouts { main: Callout { bubble: at(500, 245), anchors: [at(500, 300)] } })
   save(edit state, "trout", 0, Expected {}, :new_design, design, callouts)
   draft = view(state, "trout")
   expect draft.clashes.size == 200 and draft.clash_count == 21 * 20 / 2
@@ -115,7 +116,7 @@ test "a pinned bubble stays through later designs, and others make way for it" {
 
     later = put_parts(lead, [part("spool", 20, 580), spring])
     expect later.json_at("parts.0.callout")
-      == `{"bubble":{"x":500,"y":245},"anchors":[{"x":20,"y":580}],"is_pinned":true}`
+      == `{"bubble":{"x":500,"y":245},"anchors":[{"x":20,"y":580}],"is_pinned":true,"quantity":1}`
   })
 }
 

@@ -2,13 +2,29 @@
 import json { Json }
 import server/store
 import ./design { Assembly, Design, max_parts, Part, Sheet }
-import ./geometry { Outline }
-import ./layout { Callout, Clash }
+import ./geometry { Outline, Point }
+import ./layout { Anchors, Callout, Callouts, Clash }
 import ./names { Code, Name }
 import ./numbers { max_number, Number, Register }
 
-pub data Item { number: Number, part: Part, quantity: Int, callout: Callout }
-  where callout.anchors.all(anchor => part.shapes.any(shape => shape.anchor == anchor))
+// `callout` is the part's main one, and `more_callouts` are in the order of their first copies.
+pub data Item {
+  number: Number,
+  part: Part,
+  quantity: Int,
+  callout: Callout,
+  more_callouts: List<Callout> = [],
+}
+  where callout.anchors.all(anchor => part.shapes.any(shape => shape.anchor == anchor)),
+    more_callouts.all(further => {
+      further.anchors.all(anchor => part.shapes.any(shape => shape.anchor == anchor))
+    }),
+    // Something is left for the main bubble to show.
+    more_callouts.is_empty()
+      or more_callouts.sum(further => part.copies_at(further.anchors)) < quantity
+
+// The main one comes first.
+pub fn Item.callouts(self) -> List<Callout> { [@callout] + @more_callouts }
 
 pub type Items = List<Item> where it.size <= max_parts
 
@@ -40,16 +56,20 @@ pub type Drawing {
 
 pub Drawing is store.Row, Equal
 
-// Each item is the design's own part, with its name, revision and shapes, and has its callout.
-pub spec fn Drawing.shows(self, design: Design, callouts: [Callout]) -> Bool {
+// Each item is the design's own part, with its name, revision and shapes, and has its callouts.
+pub spec fn Drawing.shows(self, design: Design, callouts: [Callouts]) -> Bool {
   @sheet == design.sheet
     and @assembly == design.assembly
     and @items.size == design.parts.size == callouts.size
-    and every i, item in @items { item.part == design.parts[i] and item.callout == callouts[i] }
+    and every i, item in @items {
+      item.part == design.parts[i]
+        and item.callout == callouts[i].main
+        and item.more_callouts == callouts[i].more
+    }
 }
 
-// `callouts` has one for each of the design's parts. Parts that are new are added to `register`.
-pub fn Drawing.new(design: Design, callouts: [Callout], edit register: Register) -> Drawing {
+// `callouts` has those of each of the design's parts. Parts that are new are added to `register`.
+pub fn Drawing.new(design: Design, callouts: [Callouts], edit register: Register) -> Drawing {
   proved require design.is_consistent()
   require callouts.size == design.parts.size
   claim register.extends(old register)
@@ -70,7 +90,8 @@ pub fn Drawing.new(design: Design, callouts: [Callout], edit register: Register)
       number: register.number_for(part.code),
       part,
       quantity: design.total_quantity(part.code),
-      callout: callouts[index],
+      callout: callouts[index].main,
+      more_callouts: callouts[index].more,
     })
   }
 
@@ -102,9 +123,17 @@ pub fn Drawing.design(self) -> Design {
 
 pub fn Drawing.callouts(self) -> List<Callout> {
   // A release's claim looks for clashes among these, so none may be left out.
-  claim result.size == @items.size and every i, item in @items { result[i] == item.callout }
+  claim result.size == @items.sum(item => 1 + item.more_callouts.size)
+  claim every item in @items {
+    result.has(item.callout) and every further in item.more_callouts { result.has(further) }
+  }
 
-  @items.map(item => item.callout)
+  @items.flat_map(item => item.callouts())
+}
+
+// The number in each bubble, in the order of `callouts`.
+pub fn Drawing.bubble_numbers(self) -> List<Number> {
+  @items.flat_map(item => item.callouts().map(_ => item.number))
 }
 
 pub fn Drawing.callouts_by_part(self) -> Map<Text, Callout> {
@@ -141,6 +170,18 @@ pub fn Item.listing(self) -> Listing {
   }
 }
 
+// A callout as it's sent and printed, with the quantity that its bubble shows.
+pub data CalloutView { bubble: Point, anchors: Anchors, is_pinned: Bool, quantity: Int }
+
+spec fn CalloutView.describes(self, callout: Callout) -> Bool {
+  @bubble == callout.bubble and @anchors == callout.anchors and @is_pinned == callout.is_pinned
+}
+
+fn view_of(callout: Callout, quantity: Int) -> CalloutView {
+  Callout { bubble, anchors, is_pinned } = callout
+  CalloutView { bubble, anchors, is_pinned, quantity }
+}
+
 // A row of the parts list, as it's sent and printed.
 pub data Row {
   number: Number,
@@ -148,10 +189,14 @@ pub data Row {
   name: Name,
   revision: Code?,
   quantity: Int,
-  callout: Callout,
+  callout: CalloutView,
+  more_callouts: List<CalloutView>,
 }
 
 pub Row is Json
+
+// The main one comes first.
+pub fn Row.callouts(self) -> List<CalloutView> { [@callout] + @more_callouts }
 
 pub spec fn Row.describes(self, item: Item) -> Bool {
   @number == item.number
@@ -159,7 +204,12 @@ pub spec fn Row.describes(self, item: Item) -> Bool {
     and @name == item.part.name
     and @revision == item.part.revision
     and @quantity == item.quantity
-    and @callout == item.callout
+    and @callout.describes(item.callout)
+    and @more_callouts.size == item.more_callouts.size
+    and every i, further in @more_callouts {
+      further.describes(item.more_callouts[i])
+        and further.quantity == item.part.shapes.count(shape => further.anchors.has(shape.anchor))
+    }
 }
 
 pub fn Drawing.parts_list(self) -> List<Row> {
@@ -173,6 +223,16 @@ pub fn Drawing.parts_list(self) -> List<Row> {
     row.quantity == @assembly.filter(line => line.part == row.code).sum(line => line.quantity)
   }
 
+  // Someone who orders by the bubbles gets just what the reel needs, and none tells them to skip
+  // it.
+  claim every row in result {
+    row.callout.quantity + row.more_callouts.sum(further => further.quantity) == row.quantity
+  }
+
+  claim every row in result {
+    row.callout.quantity >= 1 and every further in row.more_callouts { further.quantity >= 1 }
+  }
+
   claim every row in result {
     any item in @items { row.describes(item) }
   }
@@ -180,13 +240,16 @@ pub fn Drawing.parts_list(self) -> List<Row> {
   @items.map(item => item.row()).sorted_by(row => row.number)
 }
 
-fn Item.row(self) -> Row {
+// The main bubble shows whatever the others don't, so it includes the copies that aren't drawn.
+pub fn Item.row(self) -> Row {
+  more_callouts = @more_callouts.map(further => view_of(further, @part.copies_at(further.anchors)))
   Row {
     number: @number,
     code: @part.code,
     name: @part.name,
     revision: @part.revision,
     quantity: @quantity,
-    callout: @callout,
+    callout: view_of(@callout, @quantity - more_callouts.sum(further => further.quantity)),
+    more_callouts,
   }
 }

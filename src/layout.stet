@@ -7,11 +7,14 @@ pub const bubble_radius = 20
 
 pub type Anchors = List<Point> where it.size >= 1
 
-// A bubble, with a pointer line from its center to each anchor. Identical parts share one callout.
-// A pinned one is where a designer put it.
+// A bubble, with a pointer line from its center to each anchor. Nearby copies of a part share one
+// callout. A pinned one is where a designer put it.
 pub data Callout { bubble: Point, anchors: Anchors, is_pinned: Bool = false }
 
 pub fn Callout.pointer(self, anchor: Point) -> Segment { Segment { from: @bubble, to: anchor } }
+
+// All of one part's callouts.
+pub data Callouts { main: Callout, more: List<Callout> = [] }
 
 pub fn is_on_sheet(bubble: Point, sheet: Sheet) -> Bool {
   bubble_radius <= bubble.x <= sheet.width - bubble_radius

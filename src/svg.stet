@@ -3,8 +3,9 @@ import markup
 import unicode
 import server/http
 import ./design { Shape }
-import ./drawing { Drawing, Item, Row }
-import ./layout { bubble_radius, Callout }
+import ./drawing { CalloutView, Drawing, Item, Row }
+import ./layout { bubble_radius }
+import ./numbers { Number }
 
 const margin = 20
 const row_height = 24
@@ -22,11 +23,13 @@ pub fn render(drawing: Drawing, title: Str) -> Text {
 
   // Bubbles go last, to cover the ends of their pointers.
   var outlines = List<Html>(), pointers = List<Html>(), bubbles = List<Html>()
-  for index, item in drawing.items {
-    color = if clashing.has(index) { warning } else { ink }
+  for item in drawing.items {
     outlines.append(item.part.shapes.map(shape => outline(item, shape)))
-    pointers.append(pointers_of(item.callout, color))
-    bubbles.push(bubble(item, color))
+    for callout in item.row().callouts() {
+      color = if clashing.has(bubbles.size) { warning } else { ink }
+      pointers.append(pointers_of(callout, color))
+      bubbles.push(bubble(item.number, callout, color))
+    }
   }
 
   sheet = drawing.sheet
@@ -55,7 +58,7 @@ fn outline(item: Item, shape: Shape) -> Html {
   "<polygon points=\"{corners}\"><title>{item.number}. {item.part.name}</title></polygon>\n"
 }
 
-fn pointers_of(callout: Callout, color: Str) -> List<Html> {
+fn pointers_of(callout: CalloutView, color: Str) -> List<Html> {
   var lines = List<Html>()
   for anchor in callout.anchors {
     lines.push("""
@@ -68,15 +71,14 @@ fn pointers_of(callout: Callout, color: Str) -> List<Html> {
 }
 
 // The quantity is inside the bubble, so bubbles that are apart can't have text that overlaps.
-fn bubble(item: Item, color: Str) -> Html {
-  (x, y) = (item.callout.bubble.x, item.callout.bubble.y)
-  number = "{item.number}"
+fn bubble(number: Number, callout: CalloutView, color: Str) -> Html {
+  (x, y) = (callout.bubble.x, callout.bubble.y)
   var labels = List<Html>()
-  if item.quantity == 1 {
-    labels.push(label(number, x, y + 6, max_size: 18, room: 34))
+  if callout.quantity == 1 {
+    labels.push(label("{number}", x, y + 6, max_size: 18, room: 34))
   } else {
-    labels.push(label(number, x, y + 1, max_size: 16, room: 30))
-    labels.push(label("×{item.quantity}", x, y + 13, max_size: 11, room: 28))
+    labels.push(label("{number}", x, y + 1, max_size: 16, room: 30))
+    labels.push(label("×{callout.quantity}", x, y + 13, max_size: 11, room: 28))
   }
 
   """

@@ -1,10 +1,11 @@
 import ./design { Design, Line, LineQuantity, max_parts, max_shapes, Part, Sheet, SheetSide }
 import ./drawing { Listing }
 import ./geometry { Point, Segment }
+import ./layout { Callout, Callouts }
 import ./names { Code, Name }
 import ./numbers { Register }
 import ./printed { Printed }
-import ./samples { at, design_of, drawing_of, part, spool, spring, square }
+import ./samples { at, design_of, drawing_of, part, pawl, spool, spring, square }
 
 fn image_of(design: Design, title: Str = "Trout") -> Text {
   var register = Register()
@@ -43,6 +44,23 @@ test "only the callouts that clash are red" {
   expect Printed(image).bubbles.map(bubble => bubble.color == warning) == [false, true, true]
 }
 
+test "of a part's bubbles too" {
+  design = design_of([Part { ..spool, shapes: [200, 400, 600].map(x => square(x, 300)) }, pawl])
+  design.validate()
+  callouts = [
+    Callouts { main: callout_to(200, 200), more: [callout_to(400, 400), callout_to(440, 600)] },
+    Callouts { main: callout_to(800, 800) },
+  ]
+
+  var register = Register()
+  printed = Printed(render(Drawing(design, callouts, edit register), "Trout"))
+  expect printed.bubbles.map(bubble => bubble.color == warning) == [false, true, true, false]
+}
+
+fn callout_to(bubble_x: Int, anchor_x: Int) -> Callout {
+  Callout { bubble: at(bubble_x, 100), anchors: [at(anchor_x, 300)] }
+}
+
 test "a name can't add markup or a row" {
   image = image_of(design_of([Part { ..spool, name: "<script>\n2  5  pawl" }]), "<b>")
   expect not image.contains("<script>") and not image.contains("<b>")
@@ -55,8 +73,9 @@ test "no name can change what's ordered" (name: Name) {
     == [(1, "spool", 1), (2, "spring", 1)]
 }
 
-// Draws the design with a pointer to every copy, and compares the image with the design itself. The
-// parts are numbered backward and with gaps, so that a position can't pass for a number.
+// Draws the design with a pointer to every copy, and compares the image with the design itself. A
+// bubble has two copies, if there are that many left. The parts are numbered backward and with
+// gaps, so that a position can't pass for a number.
 fn expect_faithful_image(design: Design) {
   var register = Register(), numbers = Map<Text, Int>()
   for drawn in design.parts.reversed() {
@@ -64,10 +83,17 @@ fn expect_faithful_image(design: Design) {
     numbers[drawn.code] = register.number_for(drawn.code)
   }
 
-  callouts = List.filled_by(design.parts.size, index => Callout {
-    bubble: at(25 + index % 200 * 45, 25 + index / 200 * 45),
-    anchors: design.parts[index].shapes.map(shape => shape.anchor),
-  })
+  var callouts = List<Callouts>(), count = 0
+  for drawn in design.parts {
+    var all = List<Callout>()
+    for pair in drawn.shapes.chunks(2) {
+      center = at(25 + count % 200 * 45, 25 + count / 200 * 45)
+      all.push(Callout { bubble: center, anchors: pair.map(shape => shape.anchor) })
+      count += 1
+    }
+
+    callouts.push(Callouts { main: all[0], more: copy all[1..] })
+  }
 
   design.validate()
   printed = Printed(render(Drawing(design, callouts, edit register), "Trout"))
@@ -75,14 +101,17 @@ fn expect_faithful_image(design: Design) {
   var polygons = List<(List<Point>, Text)>(), pointers = List<Segment>()
   var bubbles = List<(Point, List<Text>)>(), listings = List<Listing>()
   for index, Part { code, name, revision, shapes } in design.parts {
-    (number, bubble) = (numbers[code], callouts[index].bubble)
+    number = numbers[code]
     quantity = design.assembly.filter(line => line.part == code).sum(line => line.quantity)
-    for shape in shapes {
-      polygons.push((shape.outline, "{number}. {name}"))
-      pointers.push(Segment { from: bubble, to: shape.anchor })
+    for shape in shapes { polygons.push((shape.outline, "{number}. {name}")) }
+    for nth, callout in [callouts[index].main] + callouts[index].more {
+      pointers.append(callout.anchors.map(to => Segment { from: callout.bubble, to }))
+      shown = callout.anchors.size + if nth == 0 { quantity - shapes.size } else { 0 }
+      bubbles.push(
+        (callout.bubble, if shown == 1 { ["{number}"] } else { ["{number}", "×{shown}"] })
+      )
     }
 
-    bubbles.push((bubble, if quantity == 1 { ["{number}"] } else { ["{number}", "×{quantity}"] }))
     listings.push(Listing { number, code, name, revision, quantity })
   }
 
