@@ -1,16 +1,20 @@
 // A layout in progress, and how good a callout would be on it.
 import ./design { Part }
-import ./geometry { Bounds, Outline, Point }
+import ./geometry { Bounds, Outline, Point, Segment }
 import ./history { History }
-import ./layout { bubble_radius, Callout, Clash }
+import ./layout { bubble_radius, Callout }
 
 // The white space that a bubble should have around it.
 const gap = 6
+
+// A longer pointer to an extra copy would clutter the sheet more than another bubble does.
+pub const max_reach_to_copy = 330
 
 // How much longer a pointer may be to avoid each of these.
 const cost_of_crossing_a_part = 120
 const cost_of_crowding = 120
 const cost_of_lining_up = 20
+const cost_of_blocking_an_extra = 250
 
 // Where some clash can't be avoided, the numbers should stay legible.
 const cost_of_obscuring = 500
@@ -34,14 +38,22 @@ pub fn Score.worst() -> Score { Score { trouble: Int.max_value() } }
 type Drawn { part: Int, outline: Outline, anchor: Point, bounds: Bounds, is_released: Bool }
 type Placed { callout: Callout, bounds: Bounds, hides_part: Bool }
 
-// A part is known by its position in the design.
+// A pointer to another copy than the one that its bubble was placed for. It gives way to anything,
+// since its copy can have another bubble, so it's never in a clash.
+type Extra { slot: Int, pointer: Segment, bounds: Bounds }
+
+// A part is known by its position in the design, and a bubble by its slot. The callouts that are
+// scored and placed have only their first pointer.
 pub type Board {
   drawn: List<Drawn>,
-  placed: List<Placed?>,
+  part_in_slot: List<Int> = [],
+  placed: List<Placed?> = [],
+  extras: List<Extra> = [],
   released_bubbles: Set<Point>,
   // How much trouble it is for each pair of callouts to clash, and for each bubble to hide a part.
-  clash_weights: List<List<Int>>,
-  hiding_weights: List<Int>,
+  // A pair is under its later slot.
+  clash_weights: List<List<Int>> = [],
+  hiding_weights: List<Int> = [],
   // How much work has gone into scoring.
   pub readonly work: Int = 0,
 }
@@ -60,46 +72,62 @@ pub fn Board.new(parts: [Part], history: History) -> Board {
     }
   }
 
-  Board {
-    drawn,
-    placed: List.filled(parts.size, none),
-    released_bubbles: history.released_bubbles(),
-    clash_weights: List.filled(parts.size, List.filled(parts.size, clash_weight)),
-    hiding_weights: List.filled(parts.size, hiding_weight),
-  }
+  Board { drawn, released_bubbles: history.released_bubbles() }
 }
 
-pub fn Board.callout(self, part: Int) -> Callout {
-  @placed[part]?.callout else panic("the part has been given a callout")
+// Makes room for another of the part's bubbles.
+pub fn Board.add_slot(edit self, part: Int) {
+  @clash_weights.push(List.filled(@placed.size, clash_weight))
+  @hiding_weights.push(hiding_weight)
+  @part_in_slot.push(part)
+  @placed.push(none)
+}
+
+pub fn Board.callout(self, slot: Int) -> Callout {
+  @placed[slot]?.callout else panic("the slot has been given a callout")
 }
 
 pub fn Board.callouts(self) -> List<Callout> {
-  List.filled_by(@placed.size, part => @callout(part))
+  List.filled_by(@placed.size, slot => @callout(slot))
 }
 
-pub fn Board.put(edit self, part: Int, take callout: Callout) {
-  hides_part = @hides_part(callout)
-  @placed[part] = Placed { bounds: bounds_of(callout), hides_part, callout }
+pub fn Board.callouts_with_extras(self) -> List<Callout> {
+  var callouts = @callouts()
+  for extra in @extras { callouts[extra.slot].anchors.push(extra.pointer.to) }
+  callouts
 }
+
+pub fn Board.put(edit self, slot: Int, take callout: Callout) {
+  hides_part = @hides_part(callout)
+  @placed[slot] = Placed { bounds: bounds_of(callout), hides_part, callout }
+}
+
+// An extra pointer doesn't follow its bubble. So after any have moved, clear them and start again.
+pub fn Board.add_extra(edit self, slot: Int, anchor: Point) {
+  pointer = @callout(slot).pointer(anchor)
+  @extras.push(Extra { slot, pointer, bounds: pointer.bounds() })
+}
+
+pub fn Board.clear_extras(edit self) { @extras.clear() }
 
 fn bounds_of(callout: Callout) -> Bounds { Bounds.around(callout.anchors + [callout.bubble]) }
 
-// Scores `callout` in place of the one that the part has.
-pub fn Board.score(edit self, part: Int, callout: Callout) -> Score {
-  @score_below(part, callout, Score.worst()) else panic("no score is that high")
+// Scores `callout` in place of the one that the slot has.
+pub fn Board.score(edit self, slot: Int, callout: Callout) -> Score {
+  @score_below(slot, callout, Score.worst()) else panic("no score is that high")
 }
 
 // The same, but returns none as soon as the score is sure to reach `limit`.
-pub fn Board.score_below(edit self, part: Int, callout: Callout, limit: Score) -> Score? {
+pub fn Board.score_below(edit self, slot: Int, callout: Callout, limit: Score) -> Score? {
   var score = Score { cost: length(callout) }
   bounds = bounds_of(callout)
   @work += @placed.size
-  for index, slot in @placed {
-    other = slot else continue
-    if index == part or not bounds.meets(other.bounds, 2 * bubble_radius + gap) { continue }
+  for index, placed in @placed {
+    other = placed else continue
+    if index == slot or not bounds.meets(other.bounds, 2 * bubble_radius + gap) { continue }
     @work += work_per_pair
     if callout.clash_with(other.callout) is some(kind) {
-      score.trouble += @clash_weights[part][index]
+      score.trouble += @clash_weight(slot, index)
       if kind is not :pointers_cross { score.cost += cost_of_obscuring }
     }
 
@@ -108,10 +136,20 @@ pub fn Board.score_below(edit self, part: Int, callout: Callout, limit: Score) -
     if crowds(other.callout, callout) { score.cost += cost_of_crowding }
   }
 
-  if @hides_part(callout) { score.trouble += @hiding_weights[part] }
+  if @hides_part(callout) { score.trouble += @hiding_weights[slot] }
+  if score >= limit { return none }
+  @work += @extras.size
+  for extra in @extras {
+    if extra.slot == slot or not bounds.meets(extra.bounds, bubble_radius + gap) { continue }
+    @work += work_per_pair
+    if blocks(first_pointer(callout), extra.pointer) { score.cost += cost_of_blocking_an_extra }
+  }
+
+  part = @part_in_slot[slot]
   for drawn in @drawn {
     if score >= limit { return none }
     if drawn.part == part {
+      if not bounds.meets(drawn.bounds, max_reach_to_copy) { continue }
       @work += work_per_pair
       if lines_up(callout, drawn.anchor) { score.cost += cost_of_lining_up }
       continue
@@ -119,7 +157,7 @@ pub fn Board.score_below(edit self, part: Int, callout: Callout, limit: Score) -
 
     if not bounds.meets(drawn.bounds) { continue }
     @work += work_per_edge * drawn.outline.size
-    if callout.anchors.any(anchor => geometry.crosses(drawn.outline, callout.pointer(anchor))) {
+    if geometry.crosses(drawn.outline, first_pointer(callout)) {
       score.cost += cost_of_crossing_a_part
     }
   }
@@ -127,9 +165,51 @@ pub fn Board.score_below(edit self, part: Int, callout: Callout, limit: Score) -
   if score < limit { score } else { none }
 }
 
-// Whether the callout is in no trouble, crowds nothing and crosses no other part.
-pub fn Board.has_clear_way(edit self, part: Int, callout: Callout) -> Bool {
-  @score_below(part, callout, Score { cost: length(callout) + 1 }) is not none
+// Whether an extra pointer from the slot's bubble would keep its distance from every other bubble,
+// pointer and anchor, and cross no other part.
+pub fn Board.has_clear_way(edit self, slot: Int, anchor: Point) -> Bool {
+  own = first_pointer(@callout(slot))
+  if own.passes_within(gap, anchor) { return false }
+  pointer = Segment { from: own.from, to: anchor }
+  bounds = pointer.bounds()
+
+  @work += @placed.size + @extras.size + @drawn.size
+  for index, placed in @placed {
+    other = placed else continue
+    if index == slot or not bounds.meets(other.bounds, bubble_radius + gap) { continue }
+    @work += work_per_pair
+    if blocks(first_pointer(other.callout), pointer) { return false }
+  }
+
+  for extra in @extras {
+    if extra.slot == slot or not bounds.meets(extra.bounds, gap) { continue }
+    @work += work_per_pair
+    if blocks(extra.pointer, pointer) { return false }
+  }
+
+  part = @part_in_slot[slot]
+  for drawn in @drawn {
+    if drawn.part == part {
+      if not bounds.meets(drawn.anchor.bounds(), gap) { continue }
+      @work += work_per_pair
+      if drawn.anchor != anchor and pointer.passes_within(gap, drawn.anchor) { return false }
+    } else if bounds.meets(drawn.bounds) {
+      @work += work_per_edge * drawn.outline.size
+      if geometry.crosses(drawn.outline, pointer) { return false }
+    }
+  }
+
+  true
+}
+
+fn first_pointer(callout: Callout) -> Segment { callout.pointer(callout.anchors[0]) }
+
+// Whether another bubble or its pointer is in the way of `extra`.
+fn blocks(other: Segment, extra: Segment) -> Bool {
+  extra.meets(other)
+    or extra.passes_within(bubble_radius + gap, other.from)
+    or extra.passes_within(gap, other.to)
+    or other.passes_within(gap, extra.to)
 }
 
 // To the nearest 5 units, so that rounding a bubble's place doesn't decide a tie.
@@ -144,21 +224,43 @@ pub Faults is Ordered
 // Counts the faults, and makes each weigh more from now on. So a callout that's stuck in one comes
 // to prefer a clash with some other neighbor, which may have room to give way.
 pub fn Board.weigh_faults(edit self) -> Faults {
-  clashes = layout.clashes(@callouts())
-  for Clash { first, second, .. } in clashes {
-    @clash_weights[first][second] += 1
-    @clash_weights[second][first] += 1
-  }
+  var faults = Faults {}
+  for slot in 0..@placed.size {
+    for earlier in @clashing_slots(slot, below: slot) {
+      @clash_weights[slot][earlier] += 1
+      faults.clashes += 1
+    }
 
-  var hiding = 0
-  for part, slot in @placed {
-    if slot?.hides_part == true {
-      @hiding_weights[part] += 1
-      hiding += 1
+    if @placed[slot]?.hides_part == true {
+      @hiding_weights[slot] += 1
+      faults.hiding += 1
     }
   }
 
-  Faults { clashes: clashes.size, hiding }
+  faults
+}
+
+// The `trouble` in the score of the slot's own callout, for much less work than scoring it.
+pub fn Board.trouble(edit self, slot: Int) -> Int {
+  hiding = if @placed[slot]?.hides_part == true { @hiding_weights[slot] } else { 0 }
+  others = @clashing_slots(slot, below: @placed.size)
+  hiding + others.sum(other => @clash_weight(slot, other))
+}
+
+fn Board.clash_weight(self, a: Int, b: Int) -> Int { @clash_weights[max(a, b)][min(a, b)] }
+
+fn Board.clashing_slots(edit self, slot: Int, below: Int) -> List<Int> {
+  own = @placed[slot] else panic("the slot has been given a callout")
+  var found = List<Int>()
+  @work += below
+  for index, placed in @placed[..below] {
+    other = placed else continue
+    if index == slot or not own.bounds.meets(other.bounds, 2 * bubble_radius) { continue }
+    @work += work_per_pair
+    if own.callout.clash_with(other.callout) is not none { found.push(index) }
+  }
+
+  found
 }
 
 // Crowding an outline counts too. A designer may pin a bubble on top of a part, so that's no fault.

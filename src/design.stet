@@ -22,6 +22,9 @@ pub type Shapes = List<Shape> where 1 <= it.size <= max_shapes
 // `revision` marks a change that the outline doesn't show, such as a stiffer wire.
 pub data Part { code: Code, name: Name, revision: Code? = none, shapes: Shapes }
 
+// Each anchor once, in the order of the shapes.
+pub fn Part.anchors(self) -> List<Point> { Set.of(@shapes.map(shape => shape.anchor)).keys() }
+
 // Copies that share an anchor each count.
 pub fn Part.copies_at(self, anchors: [Point]) -> Int {
   @shapes.count(shape => anchors.has(shape.anchor))

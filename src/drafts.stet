@@ -121,11 +121,14 @@ fn pin(
       fail error.bad_request("the bubble would run off the sheet", code: "invalid_pin")
     }
 
-    anchors =
-      item.part.shapes.map(shape => shape.anchor).filter(anchor => layout.can_point(bubble, anchor))
+    anchors = item.callout.anchors.filter(anchor => layout.can_point(bubble, anchor))
     nearest = anchors.min_by(anchor => anchor.squared_distance(bubble))
       else fail error.bad_request("the bubble would cover its anchor", code: "invalid_pin")
-    Callout { bubble, anchors: [nearest], is_pinned: true }
+    Callout {
+      bubble,
+      anchors: [nearest] + anchors.filter(anchor => anchor != nearest),
+      is_pinned: true,
+    }
   })
 }
 
@@ -155,7 +158,11 @@ fn change_callout(
     database.read(request, state => (state.draft(reel).drawing, base_of(state, reel)))
   item = error.found(drawing.item(number))
   var base = current
-  base.history.draft[item.part.code] = change(item, drawing.sheet)
+  base.history.draft[item.part.code] = Callouts {
+    main: change(item, drawing.sheet),
+    more: item.more_callouts,
+  }
+
   lay_out(caller, request, reel, expected, base, :pin_change, drawing.design())
 }
 
@@ -190,8 +197,7 @@ fn lay_out(
 ) -> Response {
   proved require design.is_consistent()
 
-  callouts =
-    request.compute(() => placement.place(design, base.history).map(main => Callouts { main }))
+  callouts = request.compute(() => placement.place(design, base.history))
   database.write(request, caller, (state, _) => {
     save(edit state, reel, base.version, expected, kind, design, callouts)
     http.json_of(200, view(state, reel))

@@ -136,8 +136,11 @@ pub fn Drawing.bubble_numbers(self) -> List<Number> {
   @items.flat_map(item => item.callouts().map(_ => item.number))
 }
 
-pub fn Drawing.callouts_by_part(self) -> Map<Text, Callout> {
-  Map.of(@items, item => (item.part.code, item.callout))
+pub fn Drawing.callouts_by_part(self) -> Map<Text, Callouts> {
+  Map.of(
+    @items,
+    item => (item.part.code, Callouts { main: item.callout, more: item.more_callouts }),
+  )
 }
 
 pub fn Drawing.outlines(self) -> Set<Outline> {

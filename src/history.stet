@@ -1,7 +1,8 @@
 // Where a reel's callouts were before, and which of those places a changed part can still use.
 import ./design { Part, Sheet }
 import ./geometry { Outline, Point }
-import ./layout { Callout }
+import ./layout { Callout, Callouts }
+import ./moves
 
 // A bubble is left behind once keeping it would make its pointer this much longer.
 const max_stretch = 150
@@ -9,56 +10,130 @@ const max_stretch = 150
 // The callouts of the last draft and the last release, by part code. The release is there so that a
 // part that was dropped or displaced in one draft can go back to where repairers know it.
 pub data History {
-  draft: Map<Text, Callout> = Map(),
-  release: Map<Text, Callout> = Map(),
+  draft: Map<Text, Callouts> = Map(),
+  release: Map<Text, Callouts> = Map(),
   released_outlines: Set<Outline> = Set(),
 }
 
 // Pins are left out, so that a bubble that was pinned over a part moves off once unpinned.
 pub fn History.released_bubbles(self) -> Set<Point> {
-  Set.of(@release.values().filter(callout => not callout.is_pinned).map(callout => callout.bubble))
+  callouts = @release.values().flat_map(own => own.all())
+  Set.of(callouts.filter(callout => not callout.is_pinned).map(callout => callout.bubble))
 }
 
 // The higher a callout's standing, the longer it holds out when it's in another's way.
 pub table Standing | patience: Int {
-  pinned           | 0  // It only ever changes which copy it points at.
+  pinned           | 0  // It never moves.
   unmoved          | 8
   moved            | 4
   new              | 0
 }
 
-// `callouts` are the earlier places that a part can use, best first.
-pub data Homes { standing: Standing, callouts: List<Callout> }
+// What one bubble starts from. `callouts` are the earlier places that it can use, best first, each
+// with one pointer. `copies` are the anchors that it has first claim to.
+pub data Homes {
+  standing: Standing,
+  callouts: List<Callout>,
+  copies: List<Point>,
+  is_main: Bool = false,
+}
 
-pub fn History.homes(self, part: Part, sheet: Sheet) -> Homes {
-  if @draft.get(part.code) is some(earlier) and earlier.is_pinned {
-    pins = repointed(earlier, part, sheet)
-    if not pins.is_empty() { return Homes { standing: :pinned, callouts: pins } }
+pub fn Homes.new_for(anchor: Point) -> Homes {
+  Homes { standing: :new, callouts: [], copies: [anchor] }
+}
+
+// `bubbles` are those of a part's that still have a copy and a place, and no two share a copy.
+// `main_copies` are what's left of the main one's copies, in case it has to go somewhere new.
+pub data Past { bubbles: List<Homes>, main_copies: List<Point> }
+
+pub fn History.past(self, part: Part, sheet: Sheet) -> Past {
+  anchors = part.anchors()
+  (draft, release) =
+    (Earlier(@draft.get(part.code), anchors), Earlier(@release.get(part.code), anchors))
+  var bubbles = draft.kept_bubbles(anchors, sheet)
+  spots = Set.of(bubbles.map(homes => homes.callouts[0].bubble))
+  main_copies = if draft.callouts.is_empty() { release.main_copies() } else { draft.main_copies() }
+
+  var owners = Map<Point, Int>()
+  for index, homes in bubbles {
+    for anchor in homes.copies { owners[anchor] = index }
   }
 
-  var callouts = List<Callout>()
-  for remembered in [@draft.get(part.code), @release.get(part.code)] {
-    earlier = remembered else continue
-    for callout in repointed(Callout { ..earlier, is_pinned: false }, part, sheet) {
-      if length(callout) <= length(earlier) + max_stretch { callouts.push(callout) }
+  // A released place is there for the draft's bubble that has its copy. If the draft has none for
+  // any of its copies, the released bubble comes back.
+  for released in release.callouts {
+    places = release.places(released, sheet)
+    copies = places.map(place => place.anchors[0])
+    for place in places {
+      edit homes = bubbles[owners.get(place.anchors[0]) else continue]
+      if homes.standing is not :pinned { homes.callouts.push(place) }
     }
+
+    if places.is_empty() or spots.has(released.bubble) or copies.any(anchor => owners.has(anchor)) {
+      continue
+    }
+
+    is_main =
+      not bubbles.any(homes => homes.is_main) and copies.any(anchor => main_copies.has(anchor))
+    bubbles.push(Homes { standing: :moved, callouts: places, copies, is_main })
   }
 
-  first = callouts.first() else return Homes { standing: :new, callouts }
-  is_unmoved = @draft.get(part.code) is some(earlier)
-    and (earlier.bubble, earlier.anchors[0]) == (first.bubble, first.anchors[0])
-  Homes { standing: if is_unmoved { :unmoved } else { :moved }, callouts }
+  Past { bubbles, main_copies }
 }
 
-// The same bubble with a pointer to each of the part's anchors in turn, starting with the nearest
-// to where it used to point.
-fn repointed(earlier: Callout, part: Part, sheet: Sheet) -> List<Callout> {
-  if not layout.is_on_sheet(earlier.bubble, sheet) { return [] }
-  part.shapes
-    .map(shape => shape.anchor)
-    .filter(anchor => layout.can_point(earlier.bubble, anchor))
-    .sorted_by(anchor => anchor.squared_distance(earlier.anchors[0]))
-    .map(anchor => Callout { ..earlier, anchors: [anchor] })
+// A part's callouts in an earlier drawing, with the main one first, and where their anchors are
+// now.
+type Earlier { callouts: List<Callout>, moves: Map<Point, Point> }
+
+fn Earlier.new(own: Callouts?, anchors: [Point]) -> Earlier {
+  callouts = own?.all() else []
+  Earlier {
+    moves: moves.follow(callouts.flat_map(callout => copy callout.anchors[..]), anchors),
+    callouts,
+  }
 }
 
-fn length(callout: Callout) -> Int { callout.bubble.distance(callout.anchors[0]) }
+fn Earlier.copies_of(self, callout: Callout) -> List<Point> {
+  callout.anchors.filter_map(anchor => @moves.get(anchor))
+}
+
+fn Earlier.main_copies(self) -> List<Point> { @copies_of(@callouts.first() else return []) }
+
+fn Earlier.kept_bubbles(self, anchors: [Point], sheet: Sheet) -> List<Homes> {
+  taken = Set.of(@moves.values())
+  var unclaimed = anchors.filter(anchor => not taken.has(anchor)), bubbles = List<Homes>()
+  for index, callout in @callouts {
+    var callouts = @places(callout, sheet), copies = callouts.map(place => place.anchors[0])
+    var standing = Standing.moved
+    if @pinned_anchor(callout, unclaimed, sheet) is some(anchor) {
+      (standing, callouts) = (:pinned, [Callout { ..callout, anchors: [anchor] }])
+      copies.push_unique(anchor)
+      unclaimed.retain(other => other != anchor)
+    } else if callout.anchors.has(copies.first() else continue) {
+      standing = :unmoved
+    }
+
+    bubbles.push(Homes { standing, callouts, copies, is_main: index == 0 })
+  }
+
+  bubbles
+}
+
+// What the callout points at if its pin holds. That's the same copy as before, however far off,
+// unless it's gone or the bubble now covers it.
+fn Earlier.pinned_anchor(self, callout: Callout, unclaimed: [Point], sheet: Sheet) -> Point? {
+  if not callout.is_pinned or not layout.is_on_sheet(callout.bubble, sheet) { return none }
+  (@copies_of(callout) + unclaimed).first_where(anchor => layout.can_point(callout.bubble, anchor))
+}
+
+// The same bubble without a pin, and with a pointer to each of its copies in turn.
+fn Earlier.places(self, callout: Callout, sheet: Sheet) -> List<Callout> {
+  bubble = callout.bubble
+  if not layout.is_on_sheet(bubble, sheet) { return [] }
+  callout.anchors.filter_map(was => {
+    now = try @moves.get(was)
+    is_stretched = bubble.distance(now) > bubble.distance(was) + max_stretch
+    if is_stretched or not layout.can_point(bubble, now) { return none }
+    Callout { bubble, anchors: [now] }
+  })
+}

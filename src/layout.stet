@@ -16,6 +16,9 @@ pub fn Callout.pointer(self, anchor: Point) -> Segment { Segment { from: @bubble
 // All of one part's callouts.
 pub data Callouts { main: Callout, more: List<Callout> = [] }
 
+// The main one comes first.
+pub fn Callouts.all(self) -> List<Callout> { [@main] + @more }
+
 pub fn is_on_sheet(bubble: Point, sheet: Sheet) -> Bool {
   bubble_radius <= bubble.x <= sheet.width - bubble_radius
     and bubble_radius <= bubble.y <= sheet.height - bubble_radius

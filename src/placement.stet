@@ -1,11 +1,11 @@
 // Chooses where the bubbles go. This is a heuristic, and may leave clashes on a crowded sheet.
 // Nothing relies on it to be right, since a release looks for clashes itself.
 import math { tau }
-import ./board { Board, Faults, Score }
-import ./design { Design, Shape, Sheet }
+import ./board { Board, Faults, max_reach_to_copy, Score }
+import ./design { Design, Sheet }
 import ./geometry { Coordinate, Point }
 import ./history { History, Homes, Standing }
-import ./layout { Callout }
+import ./layout { Callout, Callouts }
 
 // A bubble is tried at these distances from an anchor, in every direction.
 const distances = [55, 80, 110, 150, 200, 260, 330, 410, 500, 650, 850, 1_100, 1_500, 2_000]
@@ -13,89 +13,148 @@ const direction_count = 32
 
 const max_rounds = 300
 
-// A few seconds' worth. After that, each part that's left takes the first spot that fits the sheet.
+// A few seconds' worth. After that, each copy that's left takes the first spot that fits the sheet.
 // It counts work and not time, so that a busy machine doesn't change a layout.
-const usual_max_work = 4_000_000_000
-
-// A longer pointer to a further copy would clutter the sheet more than it helps. A designer who
-// wants one can pin the bubble.
-const max_reach_to_copy = 330
+const usual_max_work = 6_000_000_000
 
 data Direction { across: F64, down: F64 }
 data Choice { callout: Callout, score: Score }
 
-type Placer { design: read Design, homes: List<Homes>, board: Board, max_work: Int }
+// A bubble that's being placed.
+data Slot { part: Int, homes: Homes }
 
-// Returns a callout for each part, in the design's order. Each stays where it was, unless that
-// would leave a clash or hide a part.
+type Placer {
+  design: read Design,
+  // Each part's anchors, and those of them that have a pointer.
+  anchors: List<List<Point>>,
+  pointed_at: List<Set<Point>>,
+  slots: List<Slot> = [],
+  board: Board,
+  max_work: Int,
+}
+
+// Returns each part's callouts, in the design's order, with one pointer to each of its anchors.
+// A bubble stays where it was, unless that would leave a clash or hide a part.
 pub fn place(
   design: Design,
   history: History = History {},
   max_work: Int = usual_max_work,
-) -> List<Callout> {
+) -> List<Callouts> {
   claim result.size == design.parts.size
 
-  homes = design.parts.map(part => history.homes(part, design.sheet))
-  var placer = Placer { design, homes, board: Board(design.parts, history), max_work }
-  placer.place_all()
-  placer.untangle()
-  placer.send_home()
-  placer.tidy()
-  placer.send_home()
-  placer.point_at_copies()
-  List.filled_by(design.parts.size, part => placer.board.callout(part))
-}
+  var placer = Placer {
+    design,
+    anchors: design.parts.map(part => part.anchors()),
+    pointed_at: List.filled(design.parts.size, Set()),
+    board: Board(design.parts, history),
+    max_work,
+  }
 
-fn Placer.place_all(edit self) {
-  for standing in Standing.all {
-    for part in 0..@design.parts.size {
-      if @homes[part].standing != standing { continue }
-      callout = @free_home(part) else @homes[part].callouts.first() else @best_choice(part).callout
-      @board.put(part, callout)
+  pasts = design.parts.map(part => history.past(part, design.sheet))
+  for part, past in pasts {
+    for homes in past.bubbles { placer.add_slot(part, homes) }
+    if past.bubbles.is_empty() {
+      placer.add_slot(part, Homes.new_for(past.main_copies.first() else placer.anchors[part][0]))
     }
   }
-}
 
-fn Placer.free_home(edit self, part: Int) -> Callout? {
-  @homes[part].callouts.first_where(
-    home => @board.score_below(part, home, Score { trouble: 1 }) is not none
+  placer.place_all()
+
+  // A bubble that's added can be in another's way, and that can leave more copies over. None is
+  // taken away again, so this ends.
+  loop {
+    placer.settle()
+    placer.point_at_copies()
+    if not placer.add_bubbles() or placer.is_spent() { break }
+  }
+
+  callouts = placer.board.callouts_with_extras()
+  List.filled_by(
+    design.parts.size,
+    part => placer.callouts_of(part, callouts, pasts[part].main_copies),
   )
 }
 
-fn Placer.score(edit self, part: Int) -> Score { @board.score(part, @board.callout(part)) }
+fn Placer.add_slot(edit self, part: Int, take homes: Homes) {
+  @board.add_slot(part)
+  @slots.push(Slot { part, homes })
+}
+
+fn Placer.place_all(edit self) {
+  var kept = List<Int>()
+  for standing in [Standing.pinned, :unmoved, :moved] {
+    for slot in @slots_with(standing) {
+      @board.put(slot, @free_home(slot) else @slots[slot].homes.callouts[0])
+      kept.push(slot)
+    }
+  }
+
+  // New bubbles then keep out of the way of the extra pointers too.
+  @keep_copies(kept)
+  for slot in @slots_with(:new) {
+    @board.put(slot, @best_choice(slot, @slots[slot].homes.copies[0]).callout)
+  }
+}
+
+fn Placer.slots_with(self, standing: Standing) -> List<Int> {
+  List.filled_by(@slots.size, slot => slot).filter(slot => @slots[slot].homes.standing == standing)
+}
+
+// Two pointers to one anchor clash, so this never picks a copy that another bubble is placed for.
+fn Placer.free_home(edit self, slot: Int) -> Callout? {
+  @slots[slot].homes.callouts.first_where(
+    home => @board.score_below(slot, home, Score { trouble: 1 }) is not none
+  )
+}
+
+fn Placer.score(edit self, slot: Int) -> Score { @board.score(slot, @board.callout(slot)) }
 
 fn Placer.is_spent(self) -> Bool { @board.work >= @max_work }
 
-fn Placer.is_home(self, part: Int) -> Bool { @homes[part].callouts.has(@board.callout(part)) }
+fn Placer.is_home(self, slot: Int) -> Bool { @slots[slot].homes.callouts.has(@board.callout(slot)) }
+
+// The copy that the slot's bubble is placed for. It points at that from any distance.
+fn Placer.first_anchor(self, slot: Int) -> Point { @board.callout(slot).anchors[0] }
+
+// This only uses half of the work that's left, so that a clash that can't be resolved leaves some
+// for the bubbles that are still to come.
+fn Placer.settle(edit self) {
+  work_limit = (@board.work + @max_work) / 2
+  @untangle(work_limit)
+  @send_home()
+  @tidy(work_limit)
+  @send_home()
+}
 
 // Moves the callouts that are in trouble, round after round, and ends on the best layout it saw.
-fn Placer.untangle(edit self) {
+fn Placer.untangle(edit self, work_limit: Int) {
   var best = @board.callouts(), fewest = @board.weigh_faults()
   for round in 0..max_rounds {
-    if fewest == Faults {} or @is_spent() { break }
-    for part in 0..@design.parts.size {
-      if round < @homes[part].standing.patience or @is_spent() { continue }
-      trouble = @score(part).trouble
+    if fewest == Faults {} or @board.work >= work_limit { break }
+    for slot in 0..@slots.size {
+      standing = @slots[slot].homes.standing
+      if standing is :pinned or round < standing.patience or @board.work >= work_limit { continue }
+      trouble = @board.trouble(slot)
       if trouble == 0 { continue }
-      choice = @best_choice(part, round)
-      if choice.score.trouble < trouble { @board.put(part, choice.callout) }
+      choice = @best_choice(slot, @first_anchor(slot), round)
+      if choice.score.trouble < trouble { @board.put(slot, choice.callout) }
     }
 
     faults = @board.weigh_faults()
     if faults < fewest { (best, fewest) = (@board.callouts(), faults) }
   }
 
-  for part, callout in best { @board.put(part, callout) }
+  for slot, callout in best { @board.put(slot, callout) }
 }
 
 // Untangling can move a callout that turns out not to be in the way.
 fn Placer.send_home(edit self) {
   loop {
     var has_moved = false
-    for part in 0..@design.parts.size {
-      if @is_home(part) { continue }
-      home = @free_home(part) else continue
-      @board.put(part, home)
+    for slot in 0..@slots.size {
+      if @is_home(slot) { continue }
+      home = @free_home(slot) else continue
+      @board.put(slot, home)
       has_moved = true
     }
 
@@ -104,61 +163,115 @@ fn Placer.send_home(edit self) {
 }
 
 // Untangling can leave a bubble farther out than it now has to be.
-fn Placer.tidy(edit self) {
-  for part in 0..@design.parts.size {
-    if @is_home(part) or @is_spent() { continue }
-    choice = @best_choice(part)
-    if choice.score.trouble == 0 and choice.score < @score(part) {
-      @board.put(part, choice.callout)
+fn Placer.tidy(edit self, work_limit: Int) {
+  for slot in 0..@slots.size {
+    if @is_home(slot) or @board.work >= work_limit { continue }
+    choice = @best_choice(slot, @first_anchor(slot))
+    if choice.score.trouble == 0 and choice.score < @score(slot) {
+      @board.put(slot, choice.callout)
     }
   }
 }
 
-// Adds a pointer to each other copy of a part that its bubble has a clear way to.
+// Each bubble has the first try at its own copies, and then tries for those that are left.
 fn Placer.point_at_copies(edit self) {
-  for part in 0..@design.parts.size {
-    var callout = @board.callout(part)
-    for Shape { anchor, .. } in @design.parts[part].shapes {
-      if callout.anchors.has(anchor) or not layout.can_point(callout.bubble, anchor) { continue }
-      if not callout.is_pinned and not callout.bubble.is_within(max_reach_to_copy, anchor) {
-        continue
-      }
+  slots = List.filled_by(@slots.size, slot => slot)
+  @keep_copies(slots)
+  for slot in slots { @gather_copies(slot) }
+}
 
-      if @board.has_clear_way(part, Callout { ..callout, anchors: [anchor] }) {
-        callout.anchors.push(anchor)
-      }
+// Starts the extra pointers again, with those from these bubbles to their own copies.
+fn Placer.keep_copies(edit self, slots: [Int]) {
+  @board.clear_extras()
+  for edit anchors in @pointed_at { anchors.clear() }
+  for slot in slots { @pointed_at[@slots[slot].part].add(@first_anchor(slot)) }
+  for slot in slots {
+    bubble = @board.callout(slot).bubble
+    for anchor in @slots[slot].homes.copies.filter(anchor => is_in_reach(bubble, anchor)) {
+      _ = @point_at(slot, anchor)
     }
-
-    @board.put(part, callout)
   }
 }
 
-fn Placer.best_choice(edit self, part: Int, round: Int = 0) -> Choice {
-  if @homes[part].standing is :pinned { return @best_pointer_from_pin(part) }
+fn Placer.gather_copies(edit self, slot: Int) {
+  bubble = @board.callout(slot).bubble
+  for anchor in @anchors[@slots[slot].part].filter(anchor => is_in_reach(bubble, anchor)) {
+    if @is_spent() { return }
+    if @point_at(slot, anchor) { @slots[slot].homes.copies.push_unique(anchor) }
+  }
+}
 
+fn is_in_reach(bubble: Point, anchor: Point) -> Bool {
+  bubble.is_within(max_reach_to_copy, anchor) and layout.can_point(bubble, anchor)
+}
+
+// Adds an extra pointer, if the anchor has none and there's a clear way to it.
+fn Placer.point_at(edit self, slot: Int, anchor: Point) -> Bool {
+  part = @slots[slot].part
+  if @pointed_at[part].has(anchor) or not @board.has_clear_way(slot, anchor) { return false }
+  @board.add_extra(slot, anchor)
+  @pointed_at[part].add(anchor)
+  true
+}
+
+// Gives bubbles to the copies that are left over, and returns whether there were any.
+fn Placer.add_bubbles(edit self) -> Bool {
+  earlier_count = @slots.size
+  for part in 0..@anchors.size {
+    for anchor in copy @anchors[part] {
+      if @pointed_at[part].has(anchor) { continue }
+      slot = @slots.size
+      @add_slot(part, Homes.new_for(anchor))
+      @board.put(slot, @best_choice(slot, anchor).callout)
+      @pointed_at[part].add(anchor)
+      @gather_copies(slot)
+    }
+  }
+
+  @slots.size > earlier_count
+}
+
+// Picks the part's own out of `callouts`, which has one for each slot.
+fn Placer.callouts_of(self, part: Int, callouts: [Callout], main_copies: [Point]) -> Callouts {
+  var slot_by_anchor = Map<Point, Int>()
+  for slot, callout in callouts {
+    if @slots[slot].part != part { continue }
+    for anchor in callout.anchors { slot_by_anchor[anchor] = slot }
+  }
+
+  // These are in the order of their first copies.
+  slots = Set.of(@anchors[part].map(anchor => {
+    slot_by_anchor.get(anchor) else panic("every anchor has a pointer")
+  })).keys()
+
+  // If a new bubble has one of the main one's copies, it's the main one in a new place.
+  main = slots.first_where(slot => @slots[slot].homes.is_main)
+    else main_copies
+      .filter_map(anchor => slot_by_anchor.get(anchor))
+      .first_where(slot => @slots[slot].homes.standing is :new)
+    else slots[0]
+  Callouts {
+    main: callouts[main],
+    more: slots.filter(slot => slot != main).map(slot => callouts[slot]),
+  }
+}
+
+fn Placer.best_choice(edit self, slot: Int, anchor: Point, round: Int = 0) -> Choice {
   directions = directions_in(round)
   var best: Choice? = none
   for distance in distances {
     // A pointer costs its length, so nothing farther out can do better.
     if best is some(found) and found.score <= Score { cost: distance } { break }
-    for shape in @design.parts[part].shapes {
-      for direction in directions {
-        if @is_spent() and best is some(found) { return found }
-        bubble = bubble_at(shape.anchor, direction, distance, @design.sheet) else continue
-        callout = Callout { bubble, anchors: [shape.anchor] }
-        score = @board.score_below(part, callout, best?.score else Score.worst()) else continue
-        best = Choice { callout, score }
-      }
+    for direction in directions {
+      if @is_spent() and best is some(found) { return found }
+      bubble = bubble_at(anchor, direction, distance, @design.sheet) else continue
+      callout = Callout { bubble, anchors: [anchor] }
+      score = @board.score_below(slot, callout, best?.score else Score.worst()) else continue
+      best = Choice { callout, score }
     }
   }
 
   best else panic("even the smallest sheet has room beside an anchor")
-}
-
-fn Placer.best_pointer_from_pin(edit self, part: Int) -> Choice {
-  choices =
-    @homes[part].callouts.map(callout => Choice { callout, score: @board.score(part, callout) })
-  choices.min_by(choice => choice.score) else panic("a pin that can't point at its part is dropped")
 }
 
 // Each round of untangling turns and stretches the directions a little, so that it finds the gaps

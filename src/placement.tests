@@ -2,6 +2,15 @@ import random
 import ./design { Part }
 import ./samples { at, design_of, part, square }
 
+fn all_of(placed: [Callouts]) -> List<Callout> { placed.flat_map(own => own.all()) }
+
+// For designs whose parts need only one bubble each.
+fn place_single(design: Design, history: History = History {}) -> List<Callout> {
+  placed = place(design, history)
+  expect placed.all(own => own.more.is_empty())
+  all_of(placed)
+}
+
 fn is_readable(design: Design, callouts: [Callout]) -> Bool {
   shapes = design.parts.flat_map(drawn => drawn.shapes)
   layout.clashes(callouts).is_empty() and callouts.all(callout => {
@@ -19,19 +28,19 @@ fn scattered(count: Int, seed: u64) -> Design {
 }
 
 test "a lone part gets a short pointer from above" {
-  expect place(design_of([part("spool", 500, 300)]))
+  expect place_single(design_of([part("spool", 500, 300)]))
     == [Callout { bubble: at(500, 245), anchors: [at(500, 300)] }]
 }
 
 test "a tight stack of washers on one axis is readable" {
   (across, down) = each((22, 0), (0, 22), (22, 22))
   design = design_of(List.filled_by(24, i => part("washer-{i}", 200 + i * across, 40 + i * down)))
-  expect is_readable(design, place(design))
+  expect is_readable(design, place_single(design))
 }
 
 test "sixty scattered parts are readable" {
   design = scattered(60, u64(each(0..10)))
-  expect is_readable(design, place(design))
+  expect is_readable(design, place_single(design))
 }
 
 test "a bubble is moved off a large part" {
@@ -39,11 +48,11 @@ test "a bubble is moved off a large part" {
     Part { ..part("body", 500, 300), shapes: [square(500, 300, 200)] },
     part("pin", 520, 300),
   ])
-  expect is_readable(design, place(design))
+  expect is_readable(design, place_single(design))
 }
 
 test "parts that share an anchor get callouts that clash" {
-  callouts = place(design_of([part("spool", 500, 300), part("spring", 500, 300)]))
+  callouts = place_single(design_of([part("spool", 500, 300), part("spring", 500, 300)]))
   expect layout.clashes(callouts).map(clash => clash.kind) == [:pointers_cross]
 }
 
@@ -58,22 +67,24 @@ test "however crowded the sheet, each bubble is on it and points at its part" (
   }
 
   design = Design { ..design_of(parts), sheet: Sheet { width: 200, height: 200 } }
-  for index, callout in place(design) {
+  for index, callout in place_single(design) {
     expect layout.is_on_sheet(callout.bubble, design.sheet)
     expect callout.anchors == [parts[index].shapes[0].anchor]
       and layout.can_point(callout.bubble, callout.anchors[0])
   }
 }
 
-fn by_code(design: Design, callouts: [Callout]) -> Map<Text, Callout> {
-  Map.of_pairs(List.filled_by(callouts.size, i => (design.parts[i].code, callouts[i])))
+fn by_code(design: Design, placed: [Callouts]) -> Map<Text, Callouts> {
+  Map.of_pairs(List.filled_by(placed.size, i => (design.parts[i].code, placed[i])))
 }
+
+fn only(callout: Callout) -> Callouts { Callouts { main: callout } }
 
 // The history of a draft with a spool at (500, 300).
 fn spool_bubble_at(x: Coordinate, y: Coordinate, is_pinned: Bool = false) -> History {
   History {
     draft: Map.of_pairs([
-      ("spool", Callout { bubble: at(x, y), anchors: [at(500, 300)], is_pinned }),
+      ("spool", only(Callout { bubble: at(x, y), anchors: [at(500, 300)], is_pinned })),
     ]),
   }
 }
@@ -90,17 +101,17 @@ test "removing and reordering parts moves no bubble" {
 test "adding parts to a busy sheet moves few bubbles" {
   more = scattered(50, u64(each(0..10)))
   design = design_of(more.parts[..47])
-  before = place(design)
-  after = place(more, History { draft: by_code(design, before) })
+  before = place_single(design)
+  after = place_single(more, History { draft: by_code(design, before.map(only)) })
   expect is_readable(more, after)
   expect before.count(callout => not after.has(callout)) <= 6
 }
 
 test "a bubble stays while its part moves a little, and follows it when it moves far" {
   history = spool_bubble_at(400, 300)
-  expect place(design_of([part("spool", 650, 300)]), history)[0]
+  expect place_single(design_of([part("spool", 650, 300)]), history)[0]
     == Callout { bubble: at(400, 300), anchors: [at(650, 300)] }
-  expect place(design_of([part("spool", 651, 300)]), history)[0].bubble == at(651, 245)
+  expect place_single(design_of([part("spool", 651, 300)]), history)[0].bubble == at(651, 245)
 }
 
 test "a bubble makes way for a new part, unless it's pinned" {
@@ -108,21 +119,21 @@ test "a bubble makes way for a new part, unless it's pinned" {
     part("spool", 500, 300),
     Part { ..part("body", 400, 300), shapes: [square(340, 300, 70)] },
   ])
-  expect is_readable(design, place(design, spool_bubble_at(400, 300)))
-  expect place(design, spool_bubble_at(400, 300, is_pinned: true))[0].bubble == at(400, 300)
+  expect is_readable(design, place_single(design, spool_bubble_at(400, 300)))
+  expect place_single(design, spool_bubble_at(400, 300, is_pinned: true))[0].bubble == at(400, 300)
 }
 
 test "of two bubbles that now clash, the one whose part moved gives way" {
   var history = spool_bubble_at(400, 300)
-  history.draft["pawl"] = Callout { bubble: at(450, 200), anchors: [at(450, 260)] }
+  history.draft["pawl"] = only(Callout { bubble: at(450, 200), anchors: [at(450, 260)] })
   design = design_of([part("pawl", 450, 340), part("spool", 500, 300)])
-  callouts = place(design, history)
-  expect is_readable(design, callouts) and callouts[1] == history.draft["spool"]
+  callouts = place_single(design, history)
+  expect is_readable(design, callouts) and callouts[1] == history.draft["spool"].main
 }
 
 test "a part that comes back returns to its released place, without its pin" {
   history = History { release: spool_bubble_at(400, 300, is_pinned: true).draft }
-  expect place(design_of([part("spool", 500, 300)]), history)
+  expect place_single(design_of([part("spool", 500, 300)]), history)
     == [Callout { bubble: at(400, 300), anchors: [at(500, 300)] }]
 }
 
@@ -135,7 +146,7 @@ test "a released bubble may stay over an outline only if it was released there w
     released_outlines: Set.of([square(if was_there { 340 } else { 240 }, 300, 70).outline]),
   }
 
-  bubble = place(design_of([part("spool", 500, 300), body]), history)[0].bubble
+  bubble = place_single(design_of([part("spool", 500, 300), body]), history)[0].bubble
   expect (bubble == at(400, 300)) == (was_there and not was_pinned)
 }
 
@@ -147,7 +158,7 @@ test "a pin is dropped once it's off the sheet or on top of its anchor" {
   }
 
   design = each(smaller, design_of([part("spool", 890, 300)]))
-  callouts = place(design, history)
+  callouts = place_single(design, history)
   expect is_readable(design, callouts) and not callouts[0].is_pinned
 }
 
@@ -158,8 +169,9 @@ fn screws(places: [Point]) -> Part {
 test "identical parts share a bubble, which points at each copy that it has a clear way to" {
   copies = [at(500, 300), at(540, 300), at(950, 300), at(500, 400)]
   design = design_of([screws(copies), part("washer", 500, 350)])
-  callouts = place(design)
-  expect is_readable(design, callouts) and callouts[0].anchors == copies[..2]
+  placed = place(design)
+  expect is_readable(design, all_of(placed)) and placed[0].main.anchors == copies[..2]
+  expect placed[0].more.map(further => further.anchors) == [[copies[2]], [copies[3]]]
 }
 
 test "a design with groups is readable, and placing it again changes nothing" {
@@ -169,42 +181,76 @@ test "a design with groups is readable, and placing it again changes nothing" {
     shapes: loose[i].shapes + loose[i + 40].shapes,
   }))
 
-  callouts = place(design)
-  expect is_readable(design, callouts)
-  expect place(design, History { draft: by_code(design, callouts) }) == callouts
+  placed = place(design)
+  expect is_readable(design, all_of(placed))
+  expect place(design, History { draft: by_code(design, placed) }) == placed
 }
 
-test "a pinned bubble points at far copies too" {
-  copies = [at(500, 300), at(950, 300)]
-  callouts = place(
-    design_of([Part { ..screws(copies), code: "spool" }]),
-    spool_bubble_at(600, 100, is_pinned: true),
-  )
-  expect callouts[0].anchors == copies
+test "a bubble reaches other copies up to 330 units away, even if it's pinned" {
+  (x, is_pinned) = (each(830, 831), each(false, true))
+  design = design_of([Part { ..screws([at(500, 300), at(x, 100)]), code: "spool" }])
+  placed = place(design, spool_bubble_at(500, 100, is_pinned))[0]
+  expect placed.main.bubble == at(500, 100)
+  expect placed.all().map(callout => callout.anchors.size) == if x == 830 { [2] } else { [1, 1] }
+}
+
+test "a new part's main bubble points at its first copy, even if that's the hardest to get at" {
+  body = Part { ..part("body", 420, 300), shapes: [square(500, 300, 100)] }
+  design = design_of([screws([at(520, 320), at(900, 500)]), body])
+  placed = place(design)
+  expect is_readable(design, all_of(placed)) and placed[0].main.anchors[0] == at(520, 320)
 }
 
 test "a bubble leaves white space beside an outline" {
   body = Part { ..part("body", 500, 300), shapes: [square(500, 300, 33)] }
-  expect place(design_of([body]))[0].bubble == at(500, 220)
+  expect place_single(design_of([body]))[0].bubble == at(500, 220)
 }
 
 test "when the work runs out, every part still gets a callout, and placing again carries on" {
   design = scattered(40, 1)
-  hurried = place(design, max_work: 0)
+  hurried = all_of(place(design, max_work: 0))
   expect hurried.map(callout => callout.anchors[0])
     == design.parts.map(drawn => drawn.shapes[0].anchor)
   expect not is_readable(design, hurried)
-  expect is_readable(design, place(design, History { draft: by_code(design, hurried) }))
+  expect is_readable(design, place_single(design, History {
+    draft: by_code(design, hurried.map(only)),
+  }))
 }
 
 test "pointers to copies that are in a column fan out" {
   copies = [at(500, 300), at(500, 360)]
-  callout = place(design_of([screws(copies)]))[0]
+  callout = place_single(design_of([screws(copies)]))[0]
   expect callout.anchors.sorted() == copies and callout.bubble.x != 500
 }
 
 type SmallPoint = (OnSmallSheet, OnSmallSheet)
 type Copies = List<SmallPoint> where 1 <= it.size <= 3
+
+// This holds however crowded the sheet is.
+fn expect_well_formed(placed: Callouts, drawn: Part, sheet: Sheet) {
+  own = drawn.shapes.map(shape => shape.anchor)
+  pointed_at = placed.all().flat_map(callout => copy callout.anchors[..])
+  expect own.all(anchor => pointed_at.count(end => end == anchor) == 1)
+  for Callout { bubble, anchors, .. } in placed.all() {
+    expect 20 <= bubble.x <= sheet.width - 20 and 20 <= bubble.y <= sheet.height - 20
+    expect anchors.all(anchor => own.has(anchor) and anchor.squared_distance(bubble) > 20 * 20)
+    expect anchors[1..].all(anchor => anchor.squared_distance(bubble) <= 330 * 330)
+  }
+
+  expect placed.more
+    .map(further => own.find_where(anchor => further.anchors.has(anchor)) else -1)
+    .is_sorted()
+}
+
+test "whenever the work runs out, every copy still gets one pointer" {
+  design = design_of(scattered(24, 1).parts
+    .chunks(6)
+    .map(group => Part { ..group[0], shapes: group.flat_map(drawn => copy drawn.shapes[..]) }))
+
+  for index, placed in place(design, max_work: each(0, 20_000, 200_000, 600_000)) {
+    expect_well_formed(placed, design.parts[index], design.sheet)
+  }
+}
 
 // A part, and where its bubble was in the last draft and the last release.
 data Veteran { copies: Copies, in_draft: SmallPoint?, is_pinned: Bool, in_release: SmallPoint? }
@@ -218,26 +264,29 @@ test "whatever came before, each callout is on the sheet, points at its part and
     code = "part-{index}"
     parts.push(Part { code, name: "A part", shapes: copies.map(((x, y)) => square(x, y, 0)) })
     if in_draft is some((x, y)) {
-      history.draft[code] = Callout { bubble: at(x, y), anchors: [at(100, 100)], is_pinned }
+      history.draft[code] = only(Callout { bubble: at(x, y), anchors: [at(100, 100)], is_pinned })
     }
 
     if in_release is some((x, y)) {
-      history.release[code] = Callout { bubble: at(x, y), anchors: [at(0, 0)], is_pinned: true }
+      history.release[code] =
+        only(Callout { bubble: at(x, y), anchors: [at(0, 0)], is_pinned: true })
     }
   }
 
   design = Design { ..design_of(parts), sheet: Sheet { width: 200, height: 200 } }
-  for index, Callout { bubble, anchors, is_pinned } in place(design, history) {
+  for index, placed in place(design, history) {
+    expect_well_formed(placed, parts[index], design.sheet)
     own = parts[index].shapes.map(shape => shape.anchor)
-    expect 20 <= bubble.x <= 180 and 20 <= bubble.y <= 180
-    expect anchors.all(anchor => own.has(anchor) and anchor.squared_distance(bubble) > 20 * 20)
+    Callout { bubble, is_pinned, .. } = placed.main
 
-    holds_pin = history.draft.get(parts[index].code) is some(earlier)
+    holds_pin = history.draft.get(parts[index].code)?.main is some(earlier)
       and earlier.is_pinned
       and 20 <= earlier.bubble.x <= 180
       and 20 <= earlier.bubble.y <= 180
       and own.any(anchor => anchor.squared_distance(earlier.bubble) > 20 * 20)
     expect is_pinned == holds_pin
-    if holds_pin { expect bubble == history.draft[parts[index].code].bubble }
+    if holds_pin {
+      expect bubble == history.draft[parts[index].code].main.bubble
+    }
   }
 }

@@ -2,7 +2,6 @@
 import ./design { Design, Line, Part, Shape, Sheet }
 import ./drawing { Drawing }
 import ./geometry { Coordinate, Point }
-import ./layout { Callouts }
 import ./names { Code }
 import ./numbers { Register }
 import ./placement
@@ -40,5 +39,5 @@ pub fn design_of(parts: [Part]) -> Design {
 
 pub fn drawing_of(design: Design, edit register: Register) -> Drawing {
   design.validate()
-  Drawing(design, placement.place(design).map(main => Callouts { main }), edit register)
+  Drawing(design, placement.place(design), edit register)
 }

@@ -150,14 +150,24 @@ fn Model.expect_shown(self, design: Design, body: Str, image: Str) {
   expect json.decode<List<Listing>>(json.encode(rows)) == @parts_list(design)
   expect printed.polygons.map(polygon => polygon.corners)
     == design.parts.flat_map(part => part.shapes.map(shape => copy shape.outline[..]))
-  expect printed.bubbles.size == rows.size
-  expect printed.pointers.size == rows.sum(row => row.callout.anchors.size)
-  for Row { number, callout, .. } in rows {
-    expect printed.bubbles.any(
-      bubble => bubble.center == callout.bubble and bubble.labels[0] == "{number}"
-    )
-    expect callout.anchors.all(to => printed.pointers.has(Segment { from: callout.bubble, to }))
-    expect @pins.get(number) == if callout.is_pinned { some(callout.bubble) } else { none }
+  expect printed.bubbles.size == rows.sum(row => row.callouts().size)
+  expect printed.pointers.size == design.parts.sum(part => part.shapes.size)
+  for row in rows {
+    for callout in row.callouts() {
+      labels = ["{row.number}", "×{callout.quantity}"].first_items(min(callout.quantity, 2))
+      expect printed.bubbles.any(
+        bubble => bubble.center == callout.bubble and bubble.labels == labels
+      )
+      expect callout.anchors.all(to => printed.pointers.has(Segment { from: callout.bubble, to }))
+    }
+
+    part = design.parts.first_where(drawn => drawn.code == row.code) else panic("it's listed")
+    expect row.callouts().flat_map(callout => copy callout.anchors[..]).sorted()
+      == part.shapes.map(shape => shape.anchor).sorted()
+    expect row.more_callouts.all(further => further.quantity == further.anchors.size)
+    expect row.callouts().sum(callout => callout.quantity) == row.quantity
+    expect @pins.get(row.number)
+      == if row.callout.is_pinned { some(row.callout.bubble) } else { none }
   }
 }
 
