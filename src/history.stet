@@ -30,11 +30,13 @@ pub table Standing | patience: Int {
 }
 
 // What one bubble starts from. `callouts` are the earlier places that it can use, best first, each
-// with one pointer. `copies` are the anchors that it has first claim to.
+// with one pointer. `copies` are the anchors that it has first claim to, and `unmoved_copies` are
+// those that it pointed at in the last draft.
 pub data Homes {
   standing: Standing,
   callouts: List<Callout>,
   copies: List<Point>,
+  unmoved_copies: List<Point> = [],
   is_main: Bool = false,
 }
 
@@ -113,7 +115,8 @@ fn Earlier.kept_bubbles(self, anchors: [Point], sheet: Sheet) -> List<Homes> {
       standing = :unmoved
     }
 
-    bubbles.push(Homes { standing, callouts, copies, is_main: index == 0 })
+    unmoved_copies = copies.filter(anchor => callout.anchors.has(anchor))
+    bubbles.push(Homes { standing, callouts, copies, unmoved_copies, is_main: index == 0 })
   }
 
   bubbles

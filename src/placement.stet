@@ -185,11 +185,14 @@ fn Placer.keep_copies(edit self, slots: [Int]) {
   @board.clear_extras()
   for edit anchors in @pointed_at { anchors.clear() }
   for slot in slots { @pointed_at[@slots[slot].part].add(@first_anchor(slot)) }
-  for slot in slots {
-    bubble = @board.callout(slot).bubble
-    for anchor in @slots[slot].homes.copies.filter(anchor => is_in_reach(bubble, anchor)) {
-      _ = @point_at(slot, anchor)
-    }
+  for slot in slots { @point_at_each(slot, @slots[slot].homes.unmoved_copies) }
+  for slot in slots { @point_at_each(slot, @slots[slot].homes.copies) }
+}
+
+fn Placer.point_at_each(edit self, slot: Int, anchors: [Point]) {
+  bubble = @board.callout(slot).bubble
+  for anchor in anchors {
+    if is_in_reach(bubble, anchor) { _ = @point_at(slot, anchor) }
   }
 }
 

@@ -290,3 +290,137 @@ test "whatever came before, each callout is on the sheet, points at its part and
     }
   }
 }
+
+fn place_screws(places: [Point], history: History = History {}) -> Callouts {
+  place(design_of([screws(places)]), history)[0]
+}
+
+fn screws_were(placed: Callouts) -> Map<Text, Callouts> { Map.of_pairs([("screw", placed)]) }
+
+fn centers(placed: Callouts) -> List<Point> { placed.all().map(callout => callout.bubble) }
+
+const left = at(100, 300)
+const middle = at(500, 300)
+const right = at(900, 300)
+
+test "each of a part's bubbles stays while its copies move a little" {
+  before = place_screws([left, middle, right])
+  after =
+    place_screws([at(880, 340), at(130, 300), at(500, 420)], History { draft: screws_were(before) })
+  expect after.main == Callout { bubble: before.main.bubble, anchors: [at(130, 300)] }
+  expect centers(after).sorted() == centers(before)
+}
+
+test "a bubble stays for its other copy when the one that it was placed for goes" {
+  before = place_screws([left, at(400, 300)])
+  after = place_screws([at(400, 300)], History { draft: screws_were(before) })
+  expect after == only(Callout { bubble: before.main.bubble, anchors: [at(400, 300)] })
+}
+
+test "a main bubble that has to move is still the main one" {
+  history = History { draft: screws_were(place_screws([left, right])) }
+  expect place_screws([right, at(100, 580)], history).main.anchors == [at(100, 580)]
+
+  covered = place(design_of([screws([right, left]), part("washer", 100, 240)]), history)[0]
+  expect covered.main.anchors == [left] and covered.main.bubble != at(100, 245)
+}
+
+test "a copy that's moved far joins a bubble that's there, and the first copy's takes over" {
+  history = History { draft: screws_were(place_screws([left, middle, right])) }
+  after = place_screws([middle, at(960, 300), right], history)
+  expect after.all().map(callout => callout.anchors) == [[middle], [right, at(960, 300)]]
+}
+
+test "a further bubble that was lost in one draft returns to its released place" {
+  released = Callouts {
+    main: Callout { bubble: at(200, 200), anchors: [left] },
+    more: [Callout { bubble: at(800, 400), anchors: [right] }],
+  }
+
+  var history = History { draft: screws_were(released), release: screws_were(released) }
+  mistake =
+    each(copy [left][..], [left, at(150, 300)], [left, at(500, 50)], [at(900, 20), at(500, 50)])
+  history.draft = screws_were(place_screws(mistake, history))
+  expect place_screws([left, right], history) == released
+}
+
+test "a part that comes back has all of its released bubbles, and the same main one" {
+  released = place_screws([left, middle, at(560, 300), right])
+  after =
+    place_screws([right, at(560, 300), middle, left], History { release: screws_were(released) })
+  expect after == Callouts { ..released, more: released.more.reversed() }
+}
+
+test "a new bubble keeps out of the way of a pointer to another copy" {
+  before = place_screws([at(500, 300), at(780, 300)])
+  design = design_of([part("washer", 640, 330), screws([at(500, 300), at(780, 300)])])
+  expect place(design, History { draft: screws_were(before) })[1] == before
+}
+
+test "where two pointers would now cross, the copy that hasn't moved keeps its bubble" {
+  nuts = Part { ..screws([at(300, 100), at(450, 400)]), code: "nut" }
+  steady = only(Callout { bubble: at(300, 300), anchors: [at(200, 300), at(600, 300)] })
+  var history = History { draft: screws_were(steady) }
+  history.draft["nut"] =
+    only(Callout { bubble: at(450, 150), anchors: [at(300, 100), at(450, 260)] })
+  placed = place(design_of([nuts, screws(steady.main.anchors)]), history)
+  expect placed[1] == steady and placed[0].more.size == 1
+}
+
+// Twelve parts of one to four copies, on a grid that's loose enough to have no clash.
+fn reel_with_groups(edit rng: random.Rng) -> List<Part> {
+  var cells = List.filled_by(12 * 6, cell => at(80 + cell % 12 * 75, 100 + cell / 12 * 80))
+  rng.shuffle(edit cells)
+  List.filled_by(12, i => Part { ..screws(cells[4 * i..][..1 + i % 4]), code: "part-{i}" })
+}
+
+test "reordering shapes and taking copies out moves no bubble, and regroups no copy" (seed: u64) {
+  var rng = random.new(seed), parts = reel_with_groups(edit rng)
+  before = by_code(design_of(parts), place(design_of(parts)))
+  expect is_readable(design_of(parts), all_of(before.values()))
+
+  rng.shuffle(edit parts)
+  for edit drawn in parts {
+    var shapes = copy drawn.shapes[..]
+    rng.shuffle(edit shapes)
+    drawn.shapes = copy shapes[rng.below(min(shapes.size, 2))..]
+  }
+
+  for index, placed in place(design_of(parts), History { draft: before }) {
+    (drawn, was) = (parts[index], before[parts[index].code])
+    expect_well_formed(placed, drawn, samples.sheet)
+    for callout in placed.all() {
+      expect was.all().any(earlier => {
+        earlier.bubble == callout.bubble
+          and callout.anchors.all(anchor => earlier.anchors.has(anchor))
+      })
+    }
+
+    if drawn.shapes.any(shape => was.main.anchors.has(shape.anchor)) {
+      expect placed.main.bubble == was.main.bubble
+    } else {
+      expect placed.main.anchors.has(drawn.shapes[0].anchor)
+    }
+  }
+}
+
+// A coarse grid, so that copies often stay put, share an anchor or land under a bubble.
+type Cell = Int where 0 <= it < 16
+type Cells = List<Cell> where 1 <= it.size <= 4
+data Revision { parts: [Cells; 2], has_pin: Bool, is_released: Bool }
+
+test "over any run of designs, pins and releases, every copy has one pointer" (run: [Revision; 4]) {
+  var history = History {}
+  for revision in run {
+    design = design_of(List.filled_by(2, i => Part {
+      ..screws(revision.parts[i].map(cell => at(100 + cell % 4 * 150, 100 + cell / 4 * 55))),
+      code: "part-{i}",
+    }))
+
+    placed = place(design, history, max_work: 2_000_000)
+    for index, own in placed { expect_well_formed(own, design.parts[index], design.sheet) }
+    history.draft = by_code(design, placed)
+    if revision.is_released { history.release = history.draft }
+    if revision.has_pin { history.draft["part-0"].main.is_pinned = true }
+  }
+}
