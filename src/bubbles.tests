@@ -1,12 +1,13 @@
 // Scenes for parts that need several bubbles.
 import json { Json }
-import server/scenarios { Reply, TestClient }
+import tasks
+import server/scenarios { Reply, TestClient, anonymous, kill, start }
 import ./design { Design, Line, Part, Shape, Sheet }
 import ./drawing { Row }
 import ./geometry { Point }
 import ./printed { Printed }
 import ./samples { at, design_of, part, square }
-import ./shop { open_shop, post_release, with_server }
+import ./shop { hire, open_shop, post_release, put_pin, with_server }
 
 with scenarios
 
@@ -122,5 +123,136 @@ test "a copy gets its pointer even if that makes a clash" {
     expect row(draft, 2).more_callouts.map(further => further.anchors) == [[at(1_000, 800)]]
     expect draft.json_at("clashes") == `[{"kind":"pointers_cross","numbers":[1,2]}]`
     expect post_release(lead, "P1", 1).text_at("error") == "blocked"
+  })
+}
+
+// Returns the lead, whose draft has four screws and is at version 2. P1 has the first three.
+fn open_with_four_screws() -> TestClient {
+  lead = open_shop()
+  _ = put_design(lead, reel_with(three_screws))
+  expect post_release(lead, "P1", 1).status() == 201
+  _ = put_design(lead, reel_with(four_screws))
+  lead
+}
+
+test "a pin acts on the bubble of the copy that it names" {
+  with_server(() => {
+    lead = open_with_four_screws()
+    draft = put_pin(lead, 2, 300, 800, "?copy=3")
+    expect bubbles(draft, 1) == [spool_bubble]
+    expect bubbles(draft) == ["200,145 x2 to 200,200", pair_bubble, "pinned 300,800 x1 to 200,900"]
+
+    for query in ["?copy=4", "?copy=-1"] {
+      expect put_pin(lead, 2, 300, 800, query).status() == 404
+      expect lead.delete("/reels/trout/draft/pins/2{query}").status() == 404
+    }
+
+    for (x, y) in [(205, 900), (200, 981)] {
+      refusal = put_pin(lead, 2, x, y, "?copy=3")
+      expect refusal.status() == 400 and refusal.text_at("error") == "invalid_pin"
+    }
+
+    for query in ["?copy=", "?copy=last"] {
+      expect put_pin(lead, 2, 300, 800, query).status() == 400
+    }
+
+    expect put_pin(lead, 2, 300, 800, "?copy=3&replaces=2").text_at("error") == "draft_changed"
+    expect lead.get("/reels/trout/draft").body == draft.body
+  })
+}
+
+test "two bubbles of one part clash like any others" {
+  with_server(() => {
+    lead = open_with_four_screws()
+    _ = put_pin(lead, 2, 300, 800, "?copy=3")
+    _ = put_pin(lead, 2, 200, 530)
+    draft = put_pin(lead, 2, 200, 570, "?copy=3")
+    expect draft.int_at("clash_count") == 1
+    expect draft.json_at("clashes") == `[{"kind":"bubbles_overlap","numbers":[2,2]}]`
+    red = draft_image(lead).bubbles.filter(bubble => bubble.color == "#c4161c")
+    expect red.map(bubble => bubble.center) == [at(200, 530), at(200, 570)]
+    refusal = post_release(lead, "P2", 5)
+    expect refusal.status() == 409 and refusal.text_at("error") == "blocked"
+
+    expect put_pin(lead, 2, 200, 571, "?copy=3").int_at("clash_count") == 0
+    expect post_release(lead, "P2", 6).status() == 201
+    kill()
+    start([])
+    released = anonymous().get("/reels/trout/releases/P2")
+    expect bubbles(released, 1) == [spool_bubble]
+    expect bubbles(released)
+      == ["pinned 200,530 x2 to 200,200", pair_bubble, "pinned 200,571 x1 to 200,900"]
+  })
+}
+
+test "a pinned main bubble goes with its last copy, and the first copy's takes over" {
+  with_server(() => {
+    lead = open_with_four_screws()
+    _ = put_pin(lead, 2, 200, 530)
+    _ = put_pin(lead, 2, 200, 571, "?copy=3")
+    expect post_release(lead, "P2", 4).status() == 201
+
+    main = "1700,145 x4 to 1700,200 1780,200"
+    expect bubbles(put_design(lead, reel_with(four_screws[1..])))
+      == [main, "pinned 200,571 x1 to 200,900"]
+    expect bubbles(lead.delete("/reels/trout/draft/pins/2"))
+      == [main, "pinned 200,571 x1 to 200,900"]
+    expect bubbles(lead.delete("/reels/trout/draft/pins/2?copy=2"))
+      == [main, "200,571 x1 to 200,900"]
+  })
+}
+
+test "a pinned bubble keeps its copy from any distance, and others only while it can reach them" {
+  with_server(() => {
+    lead = open_shop()
+    _ = put_design(lead, reel_with(three_screws))
+    main = "200,145 x3 to 200,200"
+    expect bubbles(put_pin(lead, 2, 1_720, 400, "?copy=2"))
+      == [main, "pinned 1720,400 x2 to 1780,200 1700,200"]
+
+    // The second is beside the main one's copy, and the third covers the pair's other anchor.
+    (x, y) = each((1_700, 900), (200, 300), (1_700, 215))
+    draft = put_pin(lead, 2, x, y, "?copy=2")
+    expect row(draft, 2).callouts().map(callout => (callout.anchors, callout.is_pinned))
+      == [([three_screws[0]], false), ([three_screws[1]], false), ([three_screws[2]], true)]
+    expect row(draft, 2).more_callouts[1].bubble == at(x, y)
+    expect bubbles(put_design(lead, reel_with(three_screws))) == bubbles(draft)
+  })
+}
+
+test "with no copy named, the main bubble points at the nearest of its own that it doesn't cover" {
+  with_server(() => {
+    lead = open_shop()
+    _ = put_design(lead, reel_with([at(1_700, 200), at(1_780, 200), at(200, 200)]))
+    (x, y, nearest) = each((1_790, 900, 1_780), (200, 300, 1_700), (1_780, 215, 1_700))
+    main = row(put_pin(lead, 2, x, y), 2).callout
+    expect main.is_pinned and main.bubble == at(x, y) and main.anchors == [at(nearest, 200)]
+
+    // The part has other copies, but they aren't this bubble's.
+    expect put_pin(lead, 2, nearest, 210).text_at("error") == "invalid_pin"
+  })
+}
+
+test "a pin that races a reordering acts on the copy that was at its index" {
+  with_server(() => {
+    lead = open_with_four_screws()
+    ann = hire(lead, "ann", "designer")
+    replies = simulate(only: [], () => tasks.map_index(2, i => {
+      if i == 0 {
+        put_pin(lead, 2, 400, 550, "?copy=3")
+      } else {
+        put_design(ann, reel_with(four_screws.reversed()))
+      }
+    }))
+
+    expect replies.all(reply => reply.status() == 200 or reply.text_at("error") == "draft_changed")
+    pinned = row(lead.get("/reels/trout/draft"), 2).callouts().filter(callout => callout.is_pinned)
+    if replies[0].status() != 200 {
+      expect pinned.is_empty()
+      return
+    }
+
+    was_first = replies[0].int_at("version") == 3
+    expect pinned.map(callout => callout.anchors) == [[four_screws[if was_first { 3 } else { 0 }]]]
   })
 }

@@ -6,12 +6,13 @@ import server/verbs { Verbs }
 import ./access { Designer }
 import ./changes { Changes }
 import ./design { Design, Sheet }
-import ./drawing { Drawing, Item, Row }
+import ./drawing { Drawing, Row }
 import ./geometry { Point }
 import ./history { History }
-import ./layout { bubble_radius, Callout, Callouts, ClashKind }
+import ./layout { bubble_radius, Callouts, ClashKind }
 import ./names { Code, Name }
 import ./numbers { max_number, Number, OutOfNumbers }
+import ./pins
 import ./placement
 import ./retired
 import ./state { database, Draft, latest, State }
@@ -108,27 +109,25 @@ fn put_design(
   lay_out(caller, request, reel, expected, base, :new_design, design)
 }
 
+// With `?copy=2`, a pin acts on the bubble that points at the third of the part's shapes.
+data WhichCopy { index: Int? = none }
+
+WhichCopy is http.Query {
+  index as "copy"
+  null_is_none = false
+}
+
 fn pin(
   caller: Designer,
   request: Request,
   reel: Code,
   number: Number,
+  which: WhichCopy,
   expected: Expected,
   bubble: Point,
 ) -> Response {
-  change_callout(caller, request, reel, number, expected, (item, sheet) => {
-    if not layout.is_on_sheet(bubble, sheet) {
-      fail error.bad_request("the bubble would run off the sheet", code: "invalid_pin")
-    }
-
-    anchors = item.callout.anchors.filter(anchor => layout.can_point(bubble, anchor))
-    nearest = anchors.min_by(anchor => anchor.squared_distance(bubble))
-      else fail error.bad_request("the bubble would cover its anchor", code: "invalid_pin")
-    Callout {
-      bubble,
-      anchors: [nearest] + anchors.filter(anchor => anchor != nearest),
-      is_pinned: true,
-    }
+  change_callout(caller, request, reel, number, which, expected, (own, target, sheet) => {
+    pins.pin(edit own, target, bubble, sheet)
   })
 }
 
@@ -137,11 +136,11 @@ fn unpin(
   request: Request,
   reel: Code,
   number: Number,
+  which: WhichCopy,
   expected: Expected,
 ) -> Response {
-  change_callout(caller, request, reel, number, expected, (item, _) => Callout {
-    ..item.callout,
-    is_pinned: false,
+  change_callout(caller, request, reel, number, which, expected, (own, target, _) => {
+    pins.unpin(edit own, target)
   })
 }
 
@@ -151,18 +150,16 @@ fn change_callout(
   request: Request,
   reel: Code,
   number: Number,
+  which: WhichCopy,
   expected: Expected,
-  change: fn(Item, Sheet) -> Callout fails error.Error,
+  change: fn(edit Callouts, Point?, Sheet) fails error.Error,
 ) -> Response {
   (drawing, current) =
     database.read(request, state => (state.draft(reel).drawing, base_of(state, reel)))
-  item = error.found(drawing.item(number))
+  part = error.found(drawing.item(number)).part
+  target = which.index.map(index => error.found(part.shapes.get(index)?.anchor))
   var base = current
-  base.history.draft[item.part.code] = Callouts {
-    main: change(item, drawing.sheet),
-    more: item.more_callouts,
-  }
-
+  change(edit base.history.draft[part.code], target, drawing.sheet)
   lay_out(caller, request, reel, expected, base, :pin_change, drawing.design())
 }
 

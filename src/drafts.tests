@@ -1,5 +1,6 @@
 import tasks
 import server/scenarios { kill, start }
+import ./layout { Callout }
 import ./samples { at, design_of, part, pawl, spool, spring }
 import ./shop { hire, numbered, open_shop, put_parts, put_pin, with_server }
 import ./state { Reel }

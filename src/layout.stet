@@ -19,6 +19,11 @@ pub data Callouts { main: Callout, more: List<Callout> = [] }
 // The main one comes first.
 pub fn Callouts.all(self) -> List<Callout> { [@main] + @more }
 
+pub fn Callouts.pointing_at(self, anchor: Point) -> edit Callout? {
+  if @main.anchors.has(anchor) { return @main }
+  @more.first_where(further => further.anchors.has(anchor))
+}
+
 pub fn is_on_sheet(bubble: Point, sheet: Sheet) -> Bool {
   bubble_radius <= bubble.x <= sheet.width - bubble_radius
     and bubble_radius <= bubble.y <= sheet.height - bubble_radius

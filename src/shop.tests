@@ -34,8 +34,11 @@ pub fn put_parts(client: TestClient, parts: [Part], query: Str = "") -> Reply {
   client.put("/reels/trout/draft/design{query}", json.encode(design_of(parts)))
 }
 
-pub fn put_pin(client: TestClient, number: Int, x: Int, y: Int) -> Reply {
-  client.put("/reels/trout/draft/pins/{number}", json.object().put("x", x).put("y", y).finish())
+pub fn put_pin(client: TestClient, number: Int, x: Int, y: Int, query: Str = "") -> Reply {
+  client.put(
+    "/reels/trout/draft/pins/{number}{query}",
+    json.object().put("x", x).put("y", y).finish(),
+  )
 }
 
 pub fn post_release(client: TestClient, prototype: Str, version: Int) -> Reply {
