@@ -11,14 +11,14 @@ import ./shop { hire, open_shop, post_release, put_pin, with_server }
 
 with scenarios
 
-const no_changes = `{"added":[],"removed":[],"changed":[]}`
+pub const no_changes = `{"added":[],"removed":[],"changed":[]}`
 
 // One screw by itself, and a pair that's far off.
-const three_screws: List<Point> = [at(200, 200), at(1_700, 200), at(1_780, 200)]
+pub const three_screws: List<Point> = [at(200, 200), at(1_700, 200), at(1_780, 200)]
 const four_screws: List<Point> = three_screws + [at(200, 900)]
 
 // The spool is number 1. The screw is number 2, and five are listed.
-fn reel_with(screws: [Point]) -> Design {
+pub fn reel_with(screws: [Point]) -> Design {
   Design {
     sheet: Sheet { width: 2_000, height: 1_000 },
     parts: [
@@ -33,14 +33,14 @@ fn reel_with(screws: [Point]) -> Design {
   }
 }
 
-fn put_design(client: TestClient, design: Design) -> Reply {
+pub fn put_design(client: TestClient, design: Design) -> Reply {
   client.put("/reels/trout/draft/design", json.encode(design))
 }
 
 fn row(reply: Reply, number: Int) -> Row { json.decode<Row>(reply.json_at("parts.{number - 1}")) }
 
 // A part's bubbles with the main one first, as in "pinned 200,145 x3 to 200,200".
-fn bubbles(reply: Reply, number: Int = 2) -> List<Text> {
+pub fn bubbles(reply: Reply, number: Int = 2) -> List<Text> {
   row(reply, number).callouts().map(callout => {
     pin = if callout.is_pinned { "pinned " } else { "" }
     ends = callout.anchors.map(anchor => "{anchor.x},{anchor.y}").join(" ")
@@ -52,8 +52,8 @@ fn draft_image(client: TestClient) -> Printed {
   Printed(client.get("/reels/trout/draft/drawing.svg").body)
 }
 
-const spool_bubble = "1000,745 x1 to 1000,800"
-const pair_bubble = "1700,145 x2 to 1700,200 1780,200"
+pub const spool_bubble = "1000,745 x1 to 1000,800"
+pub const pair_bubble = "1700,145 x2 to 1700,200 1780,200"
 
 test "copies that are far off share a further bubble, and the main one shows the rest" {
   with_server(() => {

@@ -136,6 +136,27 @@ pub fn Drawing.bubble_numbers(self) -> List<Number> {
   @items.flat_map(item => item.callouts().map(_ => item.number))
 }
 
+pub spec fn Drawing.has_one_pointer_per_copy(self) -> Bool {
+  every item in @items {
+    every shape in item.part.shapes {
+      item.callout.anchors.count(end => end == shape.anchor)
+          + item.more_callouts.sum(further => further.anchors.count(end => end == shape.anchor))
+        == 1
+    }
+  }
+}
+
+// A drawing that was saved before parts had further bubbles may not.
+pub fn Drawing.points_at_every_copy(self) -> Bool {
+  claim result == @has_one_pointer_per_copy()
+
+  @items.all(item => item.part.shapes.all(shape => item.pointers_to(shape.anchor) == 1))
+}
+
+fn Item.pointers_to(self, anchor: Point) -> Int {
+  @callout.pointers_to(anchor) + @more_callouts.sum(further => further.pointers_to(anchor))
+}
+
 pub fn Drawing.callouts_by_part(self) -> Map<Text, Callouts> {
   Map.of(
     @items,

@@ -33,3 +33,14 @@ test "a further bubble counts its copies, even on one anchor, and the main one s
     .parts_list()[0]
   expect row.quantity == 8 and row.callouts().map(callout => callout.quantity) == [5, 2, 1]
 }
+
+test "a copy with no pointer, or with two, is noticed" {
+  screw = Part { ..part("screw", 100, 100), shapes: [100, 500, 500].map(x => square(x, 100)) }
+  var design = design_of([screw]), register = Register()
+  design.assembly.push(Line { part: "screw", quantity: 4 })
+  design.validate()
+  count = each(1, 2, 3)
+  all = [100, 500, 100].map(x => Callout { bubble: at(x, 45), anchors: [at(x, 100)] })
+  drawing = Drawing(design, [Callouts { main: all[0], more: copy all[1..count] }], edit register)
+  expect drawing.points_at_every_copy() == (count == 2)
+}

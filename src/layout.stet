@@ -13,6 +13,8 @@ pub data Callout { bubble: Point, anchors: Anchors, is_pinned: Bool = false }
 
 pub fn Callout.pointer(self, anchor: Point) -> Segment { Segment { from: @bubble, to: anchor } }
 
+pub fn Callout.pointers_to(self, anchor: Point) -> Int { @anchors.count(end => end == anchor) }
+
 // All of one part's callouts.
 pub data Callouts { main: Callout, more: List<Callout> = [] }
 

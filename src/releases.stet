@@ -62,6 +62,7 @@ fn release_draft(edit state: State, reel: Code, new: NewRelease, now: Moment) ->
     == ((old state).drafts.row(reel) is some(draft)
       and draft.version == new.draft_version
       and every item in draft.drawing.items { not retired.reuses_code(old state, reel, item.part) }
+      and draft.drawing.has_one_pointer_per_copy()
       and layout.is_clear(draft.drawing.callouts())
       and new.prototype != latest
       and every place: Int {
@@ -89,9 +90,15 @@ fn release_draft(edit state: State, reel: Code, new: NewRelease, now: Moment) ->
     fail error.conflict("the draft is now at version {version}", code: "draft_changed")
   }
 
-  // An older build may have saved the draft without this check.
+  // An older build may have saved the draft without these checks.
   retired.check_names(state, reel, drawing.design().parts)
   proof retired.numbers_keep_their_names(state, reel)
+  if not drawing.points_at_every_copy() {
+    fail error.conflict(
+      "a drawn copy has no pointer, so save the design again",
+      code: "unpointed_copy",
+    )
+  }
 
   release = Release(new.prototype, now, version, drawing) catch Blocked(blocked) {
     fail error.conflict("pairs of callouts that clash: {blocked.clash_count}", code: "blocked")

@@ -1,15 +1,10 @@
 import tasks
-import server/members
-import server/saved_state
 import server/scenarios { Reply, TestClient, anonymous, kill, start }
-import server/verbs { Verbs }
-import ./access { Designer, Role }
 import ./design { Design }
-import ./main
 import ./names { Name }
-import ./samples { design_of, drawing_of, square }
+import ./older { either_build }
+import ./samples { design_of, square }
 import ./shop { hire, numbered, open_shop, post_release, publish, put_parts, put_pin, with_server }
-import ./state { database, Draft }
 
 with scenarios
 
@@ -161,44 +156,6 @@ test "of a release that retires a code and a save that renames it, only one succ
       expect post_release(lead, "P2", 3).status() == 201
     }
   })
-}
-
-// Saves a design as builds did before they checked its names.
-fn save_unchecked(caller: Designer, request: Request, reel: Code, design: Design) -> Response {
-  database.write(request, caller, (state, _) => {
-    var saved = state.reel(reel)
-    drawing = drawing_of(design, edit saved.register) catch _ {
-      panic("it's a small, valid design")
-    }
-
-    state.reels.put(reel, saved)
-    state.drafts.put(reel, Draft { version: state.draft(reel).version + 1, drawing })
-    http.empty(204)
-  })
-}
-
-fn add_old_routes(edit router: http.Router<Text>) {
-  router.write("PUT /reels/:reel/draft/design", save_unchecked)
-}
-
-fn old_main() {
-  with saved_state.Store = database.open() {
-    http.serve(
-      "127.0.0.1",
-      scenarios.port,
-      http.Config { staff_role: Role.designer.level },
-      request => members.identify_caller(request, database.members()),
-      http.coded_errors,
-      add_old_routes,
-      store: database.upkeep(),
-    )
-  }
-}
-
-fn either_build() -> u8 {
-  if Env.get("BUILD") != "old" { return main.main() }
-  old_main() catch _ { return 1 }
-  0
 }
 
 test "an older build's draft with a renamed code can be pinned, but not saved again or released" {

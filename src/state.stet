@@ -209,7 +209,13 @@ pub State is saved_state.Stored {
     if not tx.skips_proof {
       proved require if before.has_stable_numbers() { after.has_stable_numbers() }
 
-      // This leaves out drafts and earlier releases, since some are older than the rule.
+      // These leave out drafts and earlier releases, since some are older than the rules.
+      proved require every key: (Text, Int) {
+        if before.releases.row(key) is none and releases.row(key) is some(release) {
+          release.drawing.has_one_pointer_per_copy()
+        }
+      }
+
       proved require if before.has_stable_numbers() {
         every key: (Text, Int) {
           if before.releases.row(key) is none and releases.row(key) is some(release) {

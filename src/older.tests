@@ -1,0 +1,187 @@
+// Scenes on drafts and releases that were saved when a part had only one bubble.
+import server/http { Request, Response }
+import server/members
+import server/saved_state
+import server/scenarios { TestClient, anonymous, kill, start }
+import server/verbs { Verbs }
+import ./access { Designer, Lead, Role }
+import ./bubbles as scenes {
+  bubbles, no_changes, pair_bubble, put_design, reel_with, spool_bubble, three_screws,
+}
+import ./design { Design, Part }
+import ./drawing { Drawing }
+import ./layout { Callout, Callouts }
+import ./main
+import ./names { Code }
+import ./release { Release }
+import ./samples { at, pawl, spool, spring }
+import ./shop { open_shop, post_release, publish, put_parts, put_pin }
+import ./state { database, Draft }
+
+with scenarios
+
+// Gives each part one bubble, above its first copy, as an older build did if the others were far
+// off. It doesn't check for retired codes either.
+fn save_as_before(caller: Designer, request: Request, reel: Code, design: Design) -> Response {
+  design.validate()
+  callouts = design.parts.map(part => {
+    anchor = part.shapes[0].anchor
+    Callouts { main: Callout { bubble: at(anchor.x, anchor.y - 55), anchors: [anchor] } }
+  })
+
+  database.write(request, caller, (state, _) => {
+    var saved = state.reel(reel)
+    drawing = Drawing(design, callouts, edit saved.register) catch _ {
+      panic("it's a small design")
+    }
+
+    state.reels.put(reel, saved)
+    state.drafts.put(reel, Draft { version: (state.drafts.get(reel)?.version else 0) + 1, drawing })
+    http.empty(204)
+  })
+}
+
+fn release_as_before(lead: Lead, request: Request, reel: Code) -> Response {
+  database.write(request, lead.caller, (state, tx) => {
+    Draft { version, drawing } = state.draft(reel)
+    release = Release("P1", tx.now, version, drawing) catch _ { panic("it has no clash") }
+    state.releases.insert((reel, 1), release)
+    http.empty(204)
+  })
+}
+
+fn add_old_routes(edit router: http.Router<Text>) {
+  router.write("PUT /reels/:reel/draft/design", save_as_before)
+  router.write("POST /reels/:reel/releases", release_as_before)
+}
+
+fn old_main() {
+  with saved_state.Store = database.open() {
+    http.serve(
+      "127.0.0.1",
+      scenarios.port,
+      http.Config { staff_role: Role.designer.level },
+      request => members.identify_caller(request, database.members()),
+      http.coded_errors,
+      add_old_routes,
+      store: database.upkeep(),
+    )
+  }
+}
+
+pub fn either_build() -> u8 {
+  if Env.get("BUILD") != "old" { return main.main() }
+  old_main() catch _ { return 1 }
+  0
+}
+
+fn with_old_build(steps: fn()) {
+  kill()
+  start(["BUILD=old"])
+  steps()
+  kill()
+  start(["BUILD=new"])
+}
+
+// The three screws are draft 1, which went out as P1.
+fn with_old_release(scene: fn(TestClient)) {
+  scenarios.run(either_build, settings: shop.lead_settings, () => {
+    lead = open_shop()
+    with_old_build(() => {
+      expect put_design(lead, reel_with(three_screws)).status() == 204
+      expect post_release(lead, "P1", 1).status() == 204
+    })
+
+    scene(lead)
+  })
+}
+
+// This is what the real build from before sent for P1.
+const old_image = """
+  <svg xmlns="http://www.w3.org/2000/svg" viewBox="0 0 2000 1096" font-family="monospace" font-size="14" fill="#1b2a3a">
+  <title>Trout 3, prototype P1</title>
+  <rect width="2000" height="1096" fill="white"/>
+  <rect width="2000" height="1000" fill="none" stroke="#1b2a3a"/>
+  <g fill="#dfe7ee" fill-opacity="0.7" stroke="#1b2a3a" stroke-width="2" stroke-linejoin="round"><polygon points="990,790 1010,790 1010,810 990,810"><title>1. The SPOOL</title></polygon>
+  <polygon points="190,190 210,190 210,210 190,210"><title>2. The SCREW</title></polygon>
+  <polygon points="1690,190 1710,190 1710,210 1690,210"><title>2. The SCREW</title></polygon>
+  <polygon points="1770,190 1790,190 1790,210 1770,210"><title>2. The SCREW</title></polygon>
+  </g>
+  <g><line x1="1000" y1="745" x2="1000" y2="800" stroke="#1b2a3a"/>
+  <circle cx="1000" cy="800" r="3" fill="#1b2a3a"/><line x1="200" y1="145" x2="200" y2="200" stroke="#1b2a3a"/>
+  <circle cx="200" cy="200" r="3" fill="#1b2a3a"/></g>
+  <g text-anchor="middle"><g fill="#1b2a3a"><circle cx="1000" cy="745" r="19" fill="white" stroke="#1b2a3a" stroke-width="2"/><text x="1000" y="751" font-size="18" font-weight="bold">1</text></g><g fill="#1b2a3a"><circle cx="200" cy="145" r="19" fill="white" stroke="#1b2a3a" stroke-width="2"/><text x="200" y="146" font-size="16" font-weight="bold">2</text><text x="200" y="158" font-size="11" font-weight="bold">×5</text></g></g>
+  <g transform="translate(0 1000)"><text x="20" y="24" font-weight="bold" xml:space="preserve">Trout 3, prototype P1</text>
+  <text x="20" y="48" font-weight="bold" xml:space="preserve">No.  Qty  Code   Rev  Name</text>
+  <text x="20" y="72" font-weight="normal" xml:space="preserve">  1    1  SPOOL       The SPOOL</text>
+  <text x="339" y="48" font-weight="bold" xml:space="preserve">No.  Qty  Code   Rev  Name</text>
+  <text x="339" y="72" font-weight="normal" xml:space="preserve">  2    5  SCREW       The SCREW</text>
+  </g>
+  </svg>
+  """
+
+const whole_bubble = "200,145 x5 to 200,200"
+
+test "an older release keeps its drawing, and an older draft gains bubbles when it's saved" {
+  with_old_release(lead => {
+    for path in ["releases/P1", "draft"] {
+      reply = lead.get("/reels/trout/{path}")
+      expect bubbles(reply) == [whole_bubble] and reply.json_at("parts.1.more_callouts") == "[]"
+    }
+
+    refusal = post_release(lead, "P2", 1)
+    expect refusal.status() == 409 and refusal.text_at("error") == "unpointed_copy"
+
+    draft = put_design(lead, reel_with(three_screws))
+    expect bubbles(draft, 1) == [spool_bubble]
+    expect bubbles(draft) == ["200,145 x3 to 200,200", pair_bubble]
+    expect post_release(lead, "P2", 2).status() == 201
+    expect anonymous().get("/reels/trout/releases/P2/changes?since=P1").contains(no_changes[1..])
+    expect anonymous().get("/reels/trout/releases/P1/drawing.svg").body == old_image
+  })
+}
+
+test "so it does when a pin changes, even for a copy that has no bubble yet" {
+  with_old_release(lead => {
+    (draft, expected) = match each(0..3) {
+      0 => (put_pin(lead, 2, 1_700, 600), ["pinned 1700,600 x3 to 200,200", pair_bubble])
+      1 => (
+        put_pin(lead, 2, 1_720, 400, "?copy=2"),
+        ["200,145 x3 to 200,200", "pinned 1720,400 x2 to 1780,200 1700,200"],
+      )
+      else =>
+        (lead.delete("/reels/trout/draft/pins/2?copy=1"), ["200,145 x3 to 200,200", pair_bubble])
+    }
+
+    expect bubbles(draft).join("; ") == expected.join("; ")
+      and post_release(lead, "P2", 2).status() == 201
+  })
+}
+
+test "a missing pointer is refused after a retired code, and before a clash" {
+  scenarios.run(either_build, settings: shop.lead_settings, () => {
+    lead = open_shop()
+    publish(lead, "P1", [spool, spring])
+    publish(lead, "P2", [spool])
+
+    (is_renamed, is_unpointed, has_clash, error) = each(
+      (true, true, true, "retired_code"),
+      (false, true, true, "unpointed_copy"),
+      (false, false, true, "blocked"),
+      (false, false, false, "taken"),
+    )
+
+    with_old_build(() => {
+      _ = put_parts(lead, [
+        Part { ..spool, shapes: spool.shapes + pawl.shapes.filter(_ => is_unpointed) },
+        Part {
+          ..spring,
+          name: if is_renamed { "A knob" } else { spring.name },
+          shapes: if has_clash { spool.shapes } else { spring.shapes },
+        },
+      ])
+    })
+
+    expect post_release(lead, "P2", 3).text_at("error") == error
+  })
+}
