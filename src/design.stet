@@ -27,6 +27,8 @@ pub fn Part.anchors(self) -> List<Point> { Set.of(@shapes.map(shape => shape.anc
 
 // Copies that share an anchor each count.
 pub fn Part.copies_at(self, anchors: [Point]) -> Int {
+  claim if any shape in @shapes { anchors.has(shape.anchor) } { result >= 1 }
+
   @shapes.count(shape => anchors.has(shape.anchor))
 }
 

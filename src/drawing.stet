@@ -1,11 +1,14 @@
 // A numbered drawing and its parts list. They're one value, so they can't get out of step.
 import json { Json }
 import server/store
-import ./design { Assembly, Design, max_parts, Part, Sheet }
+import ./design { Assembly, Design, max_parts, max_shapes, Part, Sheet }
 import ./geometry { Outline, Point }
 import ./layout { Anchors, Callout, Callouts, Clash }
 import ./names { Code, Name }
 import ./numbers { max_number, Number, Register }
+
+// Each callout has a copy of its own.
+pub type MoreCallouts = List<Callout> where it.size < max_shapes
 
 // `callout` is the part's main one, and `more_callouts` are in the order of their first copies.
 pub data Item {
@@ -13,7 +16,7 @@ pub data Item {
   part: Part,
   quantity: Int,
   callout: Callout,
-  more_callouts: List<Callout> = [],
+  more_callouts: MoreCallouts = [],
 }
   where callout.anchors.all(anchor => part.shapes.any(shape => shape.anchor == anchor)),
     more_callouts.all(further => {
@@ -123,7 +126,7 @@ pub fn Drawing.design(self) -> Design {
 
 pub fn Drawing.callouts(self) -> List<Callout> {
   // A release's claim looks for clashes among these, so none may be left out.
-  claim result.size == @items.sum(item => 1 + item.more_callouts.size)
+  claim result == @items.flat_map(item => [item.callout] + item.more_callouts)
   claim every item in @items {
     result.has(item.callout) and every further in item.more_callouts { result.has(further) }
   }
@@ -266,6 +269,11 @@ pub fn Drawing.parts_list(self) -> List<Row> {
 
 // The main bubble shows whatever the others don't, so it includes the copies that aren't drawn.
 pub fn Item.row(self) -> Row {
+  claim result.describes(self)
+  claim result.callout.quantity + result.more_callouts.sum(further => further.quantity) == @quantity
+  claim if @quantity >= 1 { result.callout.quantity >= 1 }
+  claim every further in result.more_callouts { further.quantity >= 1 }
+
   more_callouts = @more_callouts.map(further => view_of(further, @part.copies_at(further.anchors)))
   Row {
     number: @number,
