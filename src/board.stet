@@ -218,6 +218,7 @@ fn length(callout: Callout) -> Int {
 }
 
 // What's wrong with a whole layout. Lower is better, and any clash outweighs hidden parts.
+// Clashes that no move can cure are left out.
 pub data Faults { clashes: Int = 0, hiding: Int = 0 }
 pub Faults is Ordered
 
@@ -228,7 +229,7 @@ pub fn Board.weigh_faults(edit self) -> Faults {
   for slot in 0..@placed.size {
     for earlier in @clashing_slots(slot, below: slot) {
       @clash_weights[slot][earlier] += 1
-      faults.clashes += 1
+      if not must_clash(@callout(slot), @callout(earlier)) { faults.clashes += 1 }
     }
 
     if @placed[slot]?.hides_part == true {
@@ -238,6 +239,17 @@ pub fn Board.weigh_faults(edit self) -> Faults {
   }
 
   faults
+}
+
+// Whether two callouts that clash would do so wherever the unpinned ones were put.
+fn must_clash(a: Callout, b: Callout) -> Bool {
+  a.anchors[0] == b.anchors[0]
+    or (a.is_pinned and (b.is_pinned or touches(a, b.anchors[0])))
+    or (b.is_pinned and touches(b, a.anchors[0]))
+}
+
+fn touches(callout: Callout, anchor: Point) -> Bool {
+  callout.bubble.is_within(bubble_radius, anchor) or first_pointer(callout).passes_within(0, anchor)
 }
 
 // The `trouble` in the score of the slot's own callout, for much less work than scoring it.

@@ -1,7 +1,8 @@
 import tasks
 import server/scenarios { kill, start }
+import ./design { Part }
 import ./layout { Callout }
-import ./samples { at, design_of, part, pawl, spool, spring }
+import ./samples { at, design_of, part, pawl, spool, spring, square }
 import ./shop { hire, numbered, open_shop, put_parts, put_pin, with_server }
 import ./state { Reel }
 
@@ -52,6 +53,14 @@ test "a clash that can't be placed away is listed by its numbers" {
     _ = put_parts(lead, [pawl])
     draft = put_parts(lead, [spool, part("shim", 200, 300)])
     expect draft.json_at("clashes") == `[{"kind":"pointers_cross","numbers":[2,3]}]`
+  })
+}
+
+test "so is each of several, however many copies they're between" {
+  with_server(() => {
+    shapes = [300, 360, 420].map(y => square(300, y))
+    draft = put_parts(open_shop(), [spool, spring, pawl].map(drawn => Part { ..drawn, shapes }))
+    expect draft.int_at("clash_count") == 3 * 3
   })
 }
 
