@@ -16,7 +16,14 @@ type Few = Int where 0 <= it <= 2
 // With so few choices, parts often come back, and land on each other or on a pinned bubble.
 data Sketch { code: Few, name: Few, column: Few, extra_copies: Few, undrawn: Few, is_revised: Bool }
 type Sketches = List<Sketch> where 1 <= it.size <= 4
-type Action = save(Sketches) | pin(index: Few, column: Few) | unpin(index: Few) | release | crash
+
+type Action =
+  | save(Sketches)
+  | pin(index: Few, nth: Few?, column: Few)
+  | unpin(index: Few, nth: Few?)
+  | release
+  | crash
+
 type Actions = List<Action> where it.size <= 12
 
 fn design_from(sketches: [Sketch]) -> Design {
@@ -42,12 +49,13 @@ fn design_from(sketches: [Sketch]) -> Design {
   design
 }
 
-// `codes` has every part that was ever saved, in the order of their numbers.
+// `codes` has every part that was ever saved, in the order of their numbers. A pin is under its
+// part's number and the copy that it was put there for.
 type Model {
   codes: List<Text> = [],
   version: Int = 0,
   draft: Design? = none,
-  pins: Map<Int, Point> = Map(),
+  pins: Map<(Int, Int), Point> = Map(),
   releases: List<Published> = [],
 }
 
@@ -64,24 +72,28 @@ fn Model.parts_list(self, design: Design) -> List<Listing> {
   listings
 }
 
-fn Model.has_in_draft(self, number: Int) -> Bool {
-  @draft is some(design) and @parts_list(design).any(listing => listing.number == number)
+// How many copies of the part the draft has.
+fn Model.copy_count(self, number: Int) -> Int {
+  (design, code) = (@draft else return 0, @codes.get(number - 1) else return 0)
+  design.parts.first_where(part => part.code == code)?.shapes.size else 0
+}
+
+// Which of its part's shapes has the anchor.
+fn copy_at(anchor: Point) -> Int { (anchor.y - 300) / 60 }
+
+// The copies that share a bubble with this one, or with none the main bubble's. The model leaves it
+// to the server to group them.
+fn group_of(draft: Str, number: Int, nth: Int?) -> List<Int> {
+  row = json.decode<Shown>(draft).parts.first_where(row => row.number == number) else return []
+  groups = row.callouts().map(callout => callout.anchors.map(copy_at))
+  groups.first_where(group => group.has(nth else group[0])) else []
 }
 
 fn Model.act(edit self, lead: TestClient, action: Action) {
   match action {
     :save(sketches) => @save(lead, design_from(sketches))
-    :pin(index, column) => {
-      bubble = at(300 + 100 * column, 100)
-      if @is_accepted(index + 1, put_pin(lead, index + 1, bubble.x, bubble.y)) {
-        @pins[index + 1] = bubble
-      }
-    }
-    :unpin(index) => {
-      if @is_accepted(index + 1, lead.delete("/reels/trout/draft/pins/{index + 1}")) {
-        _ = @pins.swap_remove(index + 1)
-      }
-    }
+    :pin(index, nth, column) => @set_pin(lead, index + 1, nth, at(300 + 100 * column, 100))
+    :unpin(index, nth) => @set_pin(lead, index + 1, nth, none)
     :release => @release(lead)
     :crash => {
       kill()
@@ -99,6 +111,7 @@ fn Model.retired_name(self, code: Str) -> Text? {
 }
 
 fn Model.save(edit self, lead: TestClient, design: Design) {
+  before = lead.get("/reels/trout/draft").body
   reply = lead.put("/reels/trout/draft/design", json.encode(design))
   for index, part in design.parts {
     old_name = @retired_name(part.code) else continue
@@ -112,16 +125,33 @@ fn Model.save(edit self, lead: TestClient, design: Design) {
   expect reply.status() == 200
   for part in design.parts { @codes.push_unique(part.code) }
   (@draft, @version) = (design, @version + 1)
-  for number in @pins.keys() {
-    if not @has_in_draft(number) { _ = @pins.swap_remove(number) }
+
+  // A pin whose copy has gone passes to another of its bubble's, or goes too.
+  for (number, nth), bubble in copy @pins {
+    if nth < @copy_count(number) { continue }
+    _ = @pins.swap_remove((number, nth))
+    heir = group_of(before, number, nth).first_where(other => other < @copy_count(number))
+    @pins[(number, heir else continue)] = bubble
   }
 }
 
-fn Model.is_accepted(edit self, number: Int, reply: scenarios.Reply) -> Bool {
-  is_there = @has_in_draft(number)
+fn Model.set_pin(edit self, lead: TestClient, number: Int, nth: Int?, bubble: Point?) {
+  before = lead.get("/reels/trout/draft").body
+  query = nth.map(index => "?copy={index}") else ""
+  reply = match bubble {
+    some(point) => put_pin(lead, number, point.x, point.y, query)
+    none => lead.delete("/reels/trout/draft/pins/{number}{query}")
+  }
+
+  is_there = (nth else 0) < @copy_count(number)
   expect reply.status() == if is_there { 200 } else { 404 }
-  if is_there { @version += 1 }
-  is_there
+  if not is_there { return }
+  @version += 1
+  group = group_of(before, number, nth)
+  for other in group { _ = @pins.swap_remove((number, other)) }
+
+  // Pins are above the parts, so the first of a group is the nearest.
+  @pins[(number, nth else group.min() else panic("a bubble has a copy"))] = bubble else return
 }
 
 fn Model.release(edit self, lead: TestClient) {
@@ -159,6 +189,8 @@ fn Model.expect_shown(self, design: Design, body: Str, image: Str) {
         bubble => bubble.center == callout.bubble and bubble.labels == labels
       )
       expect callout.anchors.all(to => printed.pointers.has(Segment { from: callout.bubble, to }))
+      pins = callout.anchors.filter_map(anchor => @pins.get((row.number, copy_at(anchor))))
+      expect pins == [callout.bubble].filter(_ => callout.is_pinned)
     }
 
     part = design.parts.first_where(drawn => drawn.code == row.code) else panic("it's listed")
@@ -166,8 +198,6 @@ fn Model.expect_shown(self, design: Design, body: Str, image: Str) {
       == part.shapes.map(shape => shape.anchor).sorted()
     expect row.more_callouts.all(further => further.quantity == further.anchors.size)
     expect row.callouts().sum(callout => callout.quantity) == row.quantity
-    expect @pins.get(row.number)
-      == if row.callout.is_pinned { some(row.callout.bubble) } else { none }
   }
 }
 

@@ -7,13 +7,14 @@ import settings
 import unix
 import web
 import /src/design { Design, Line, max_parts, max_shapes, Part, Shape, Sheet }
+import /src/drawing { Row }
 import /src/geometry { Point }
 import /src/numbers { max_number }
 
 data Login is Json { name: Text, password: Text }
 data Session is Json { token: Text }
 data Reel is Json { id: Text, name: Text }
-data Draft is Json { version: Int, clash_count: Int }
+data Draft is Json { version: Int, clash_count: Int, parts: List<Row> }
 
 // Starts the server, and waits until it says that it's ready.
 fn start() -> exec.Child {
@@ -67,15 +68,65 @@ fn simple_design(prefix: Str) -> Design {
   design
 }
 
-fn send_design(api: web.Client, design: Design) -> web.Response {
+// Each part has a square in each quarter of the sheet, so every copy needs its own bubble.
+fn spread_design() -> Design {
+  var design = largest_design("part", spacing: 0, corners: 3)
+  for edit line in design.assembly { line.quantity = 1 }
+  for index in 0..max_parts {
+    design.parts[index].shapes = List.filled_by(4, nth => {
+      (x, y) = (100 + index % 25 * 190 + nth % 2 * 5_000, 100 + index / 25 * 240 + nth / 2 * 5_000)
+      corners = [(x - 10, y - 10), (x + 10, y - 10), (x + 10, y + 10), (x - 10, y + 10)]
+      Shape {
+        outline: corners.map(((left, top)) => Point { x: left, y: top }),
+        anchor: Point { x, y },
+      }
+    })
+  }
+
+  design
+}
+
+// Every copy has its own anchor, and they're all in one heap.
+fn heaped_design() -> Design {
+  var design = largest_design("part", spacing: 0, corners: 90)
+  for index in 0..max_parts {
+    design.parts[index].shapes = List.filled_by(
+      4,
+      nth => disc(1_000 + index % 25 * 2 + nth % 2, 1_000 + index / 25 * 2 + nth / 2, 90),
+    )
+  }
+
+  design
+}
+
+fn try_the_most_bubbles(api: web.Client) {
+  _ = api.post_json<Reel>("/reels", json.encode(Reel { id: "bass", name: "Bass" }))
+  started = Clock.monotonic()
+  draft = put_design(api, spread_design(), "bass")
+  if Clock.monotonic() - started > 10s { panic("placing 2,000 bubbles took over 10 s") }
+  if draft.parts.sum(row => row.callouts().size) != max_shapes { panic("a copy has no bubble") }
+  if draft.clash_count != 0 { panic("bubbles that have room clash") }
+
+  _ = api.post("/reels/bass/releases", :json(`{"prototype":"P1","draft_version":1}`))
+  if put_design(api, spread_design(), "bass").parts != draft.parts { panic("a bubble moved") }
+
+  // The work runs out long before this is placed.
+  heap = put_design(api, heaped_design(), "bass")
+  if heap.clash_count == 0 { panic("a clash was missed") }
+  if heap.parts.any(row => row.callouts().sum(callout => callout.anchors.size) != 4) {
+    panic("a copy in the heap has no pointer")
+  }
+}
+
+fn send_design(api: web.Client, design: Design, reel: Str = "trout") -> web.Response {
   body = json.encode(design)
-  sent = api.send("/reels/trout/draft/design", web.Request { method: "PUT", body: :json(body) })
+  sent = api.send("/reels/{reel}/draft/design", web.Request { method: "PUT", body: :json(body) })
   :response(response) = sent else panic("the server didn't answer")
   response
 }
 
-fn put_design(api: web.Client, design: Design) -> Draft {
-  response = send_design(api, design)
+fn put_design(api: web.Client, design: Design, reel: Str = "trout") -> Draft {
+  response = send_design(api, design, reel)
   if response.status != 200 { panic("the design got {response.status}") }
   json.decode<Draft>(response.body)
 }
@@ -127,6 +178,8 @@ fn main() {
   }
 
   _ = put_design(api, largest_design("b", spacing: 50, corners: 90))
+
+  try_the_most_bubbles(api)
 
   // On Windows, :term is a kill.
   stopped = exec.stop(server, :term, 10s)
