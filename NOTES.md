@@ -1,7 +1,9 @@
 # Notes
 
 ## Open questions
-None.
+1. Copies have no names, so is a copy that's taken out while another is added one that moved? For
+   now it is. Its bubble goes with it, and keeps its pin and its place as the main one. To drop the
+   bubble, take the copy out in one save and add the other in the next.
 
 ## Rules that must always hold
 1. Every part on the assembly list has a callout, and only one number.
@@ -43,26 +45,30 @@ None.
   150 units longer. New parts give way first, and then parts that have moved. On a crowded
   sheet, making room for one bubble can move many others.
 - A bubble that the last release had on or near an outline, without a pin, may stay there while that
-  outline does. So after a release, no bubble moves until a part is added or redrawn, the sheet
-  shrinks, or a pin changes.
+  outline does. So after a release, no bubble moves until a part or a copy is added or redrawn, the
+  sheet shrinks, or a pin changes.
 - A pin holds until it's taken out, its bubble is left with no copy, or a new design puts the bubble
   off the sheet or over all of its copies' anchors. Taking one out leaves the bubble there if it may
   stay.
-- A pin acts on the bubble that points at the copy that's named, which then goes on pointing at it
-  from any distance. If none is named, it acts on the main bubble, and points that at the nearest of
-  its own copies that it doesn't cover.
+- A pinned bubble goes on pointing at the copy that it was pinned for, even if another would avoid
+  a clash. With no copy named, that's the nearest of the main bubble's own that it doesn't cover, and
+  a pin that covers them all gets `invalid_pin`.
+- A `copy` below 0 gets 404, and one that's empty or isn't a number gets 400.
 - A bubble always points at one copy of its part. It points at others that it has a clear way to
   within 330 units, pinned or not. Copies that are left over get further bubbles, even if those
   clash. Copies that share an anchor share a pointer, and each counts.
-- A further bubble shows how many copies it points at, and the main one shows the rest, drawn or not.
+- A way is clear if the pointer would cross no other part or pointer, and stay over 6 units from
+  every other bubble and anchor.
 - A new part's main bubble is the one that points at its first copy, and it stays the main one while
   it lasts. A bubble that's left with no copy goes. If it was the main one, the bubble of the part's
   first copy takes over.
 - A copy that hasn't moved keeps its bubble while that may stay and has a clear way to it. Reordering
   `shapes` moves no bubble.
-- Releases and drafts from before parts had further bubbles have one for each part, with its whole
-  quantity. A draft's next edit adds those that are missing. Until then it can't be released if a
-  copy has no pointer.
+- A copy is known by its anchor. Those that have moved are matched with the new anchors, all by one
+  shift if that fits, and otherwise nearest first. If a copy's bubble can't stay, the copy joins
+  another of its part's that has a clear way to it, or else the bubble moves.
+- In an older draft, pinning a copy that has no pointer gives it a further bubble there. The bubbles
+  that an edit adds are placed like a new part's, so on a crowded sheet they can move others.
 - Placing stops after a few seconds' work, and saves what it has. Saving again starts from there, so
   it can move bubbles in an unreleased layout that still has a clash or covers a part. It may also
   find nothing better.
