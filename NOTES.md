@@ -1,9 +1,11 @@
 # Notes
 
 ## Open questions
-1. Copies have no names, so is a copy that's taken out while another is added one that moved? For
-   now it is. Its bubble goes with it, and keeps its pin and its place as the main one. To drop the
-   bubble, take the copy out in one save and add the other in the next.
+1. Should a rename also show on releases that have already gone out? The ticket that added renaming
+   says that the reel goes by its new name "in its releases", but rule 5 says that a release never
+   changes, and its name is printed on its drawing. For now rule 5 wins: a release keeps the name
+   that it went out under, and later ones have the new name. To get a drawing under the new name,
+   release the draft again, as P2b say.
 
 ## Rules that must always hold
 1. Every part on the assembly list has a callout, and only one number.
@@ -13,7 +15,7 @@
    A part is known by its code, and while that's retired by its name too (rule 9).
 4. Nothing is released while bubbles overlap or pointer lines cross, even those of one part.
 5. Only the shop lead releases. What goes out is the draft that they reviewed, layout and parts list
-   together, and it never changes afterward.
+   together, and it never changes afterward. Nor does the reel's name on it.
 6. A tester is told of every part that was added, removed or changed since their prototype.
 7. Only designers and the lead see or change a draft.
 8. The shop is never left without a lead.
@@ -23,6 +25,8 @@
 10. A refused design leaves the draft and the reel's numbers as they were.
 11. In every new release, each drawn copy has exactly one pointer, from a bubble with its part's
     number.
+12. Only a lead changes a reel's name.
+13. A rename changes no part's number, and moves no bubble.
 
 ## Other rules
 - Anyone may read a release, with no account.
@@ -67,6 +71,7 @@
 - A copy is known by its anchor. Those that have moved are matched with the new anchors, all by one
   shift if that fits, and otherwise nearest first. If a copy's bubble can't stay, the copy joins
   another of its part's that has a clear way to it, or else the bubble moves.
+- A copy that's taken out while another of its part is added in the same save has moved.
 - In an older draft, pinning a copy that has no pointer gives it a further bubble there. The bubbles
   that an edit adds are placed like a new part's, so on a crowded sheet they can move others.
 - Placing stops after a few seconds' work, and saves what it has. Saving again starts from there, so
@@ -80,6 +85,11 @@
   So is drawing fewer copies one way and more another. Only drawing more copies, or only fewer,
   isn't, as long as the part has the same outlines as before.
 - A prototype has one release, so a correction needs a new name, such as P2b. None is named `latest`.
-- Reels and releases can't be renamed or deleted. They stay when their author's account is deleted.
+- A release has the name that its reel has at that moment, even if the reel was renamed after the
+  lead reviewed the draft. The public's list of reels shows a new name at once.
+- A rename with a bad name gets 400 even if the reel doesn't exist. Of two that overlap, both get
+  200, and the one that's saved last stands.
+- A reel's id and a prototype's name can't be changed. Reels and releases can't be deleted, and they
+  stay when their author's account is deleted.
 - Leads can't change their own role or delete their own account. Another lead has to change their
   role first.
