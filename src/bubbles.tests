@@ -202,6 +202,38 @@ test "a pinned main bubble goes with its last copy, and the first copy's takes o
   })
 }
 
+test "a copy that's swapped for another in one save has moved, and in two saves it hasn't" {
+  with_server(() => {
+    lead = open_shop()
+    _ = put_design(lead, reel_with(three_screws))
+    _ = put_pin(lead, 2, 200, 530)
+    is_released = each(false, true)
+    if is_released { expect post_release(lead, "P1", 2).status() == 201 }
+
+    // A released place is used again, but without its pin.
+    new_place = if is_released { "200,530" } else { "200,845" }
+    takes_two_saves = each(false, true)
+    if takes_two_saves { _ = put_design(lead, reel_with(three_screws[1..])) }
+    expect bubbles(put_design(lead, reel_with(four_screws[1..])))
+      == if takes_two_saves {
+        ["1700,145 x4 to 1700,200 1780,200", "{new_place} x1 to 200,900"]
+      } else {
+        ["pinned 200,530 x3 to 200,900", pair_bubble]
+      }
+  })
+}
+
+test "a part's only copy loses its pin if the part is left out for a save" {
+  with_server(() => {
+    lead = open_shop()
+    _ = put_design(lead, reel_with([at(200, 200)]))
+    _ = put_pin(lead, 2, 200, 530)
+    _ = put_design(lead, design_of([part("SPOOL", 500, 300)]))
+    draft = put_design(lead, reel_with([at(200, 900)]))
+    expect draft.int_at("parts.1.number") == 2 and bubbles(draft) == ["200,845 x5 to 200,900"]
+  })
+}
+
 test "a pinned bubble keeps its copy from any distance, and others only while it can reach them" {
   with_server(() => {
     lead = open_shop()
