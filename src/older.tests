@@ -44,7 +44,7 @@ fn save_as_before(caller: Designer, request: Request, reel: Code, design: Design
 fn release_as_before(lead: Lead, request: Request, reel: Code) -> Response {
   database.write(request, lead.caller, (state, tx) => {
     Draft { version, drawing } = state.draft(reel)
-    release = Release("P1", tx.now, version, drawing) catch _ { panic("it has no clash") }
+    release = Release(none, "P1", tx.now, version, drawing) catch _ { panic("it has no clash") }
     state.releases.insert((reel, 1), release)
     http.empty(204)
   })

@@ -2,13 +2,15 @@
 import server/store
 import ./drawing { Drawing }
 import ./layout
-import ./names { Code }
+import ./names { Code, Name }
 
 pub type Release {
   pub readonly prototype: Code,
   pub readonly released_at: Moment,
   pub readonly draft_version: Int,
   pub readonly drawing: Drawing,
+  // What the reel was called at the time. It's none in a release from before reels were renamed.
+  pub readonly reel_name: Name? = none,
 }
   // No bubbles overlap, no pointer lines cross, and none runs through another's bubble.
   claim layout.is_clear(@drawing.callouts())
@@ -17,13 +19,21 @@ pub Release is store.Row, Equal
 
 pub data Blocked { clash_count: Int }
 
-pub fn Release.new(prototype: Code, now: Moment, draft_version: Int, drawing: Drawing) -> Release {
+pub fn Release.new(
+  reel_name: Name?,
+  prototype: Code,
+  now: Moment,
+  draft_version: Int,
+  drawing: Drawing,
+) -> Release {
   claim succeeds == layout.is_clear(drawing.callouts())
   claim if succeeds {
-    identical(result.drawing, drawing) and result.draft_version == draft_version
+    identical(result.drawing, drawing)
+      and result.draft_version == draft_version
+      and result.reel_name == reel_name
   }
 
   clashes = drawing.clashes()
   if not clashes.is_empty() { fail Blocked { clash_count: clashes.size } }
-  Release { prototype, released_at: now, draft_version, drawing }
+  Release { prototype, released_at: now, draft_version, drawing, reel_name }
 }

@@ -37,7 +37,7 @@ pub data ReleaseView is Json {
 fn view(state: State, reel: Code, release: Release) -> ReleaseView {
   ReleaseView {
     reel,
-    name: state.reel(reel).name,
+    name: state.reel(reel).name_on(release),
     prototype: release.prototype,
     released_at: release.released_at,
     sheet: release.drawing.sheet,
@@ -100,7 +100,8 @@ fn release_draft(edit state: State, reel: Code, new: NewRelease, now: Moment) ->
     )
   }
 
-  release = Release(new.prototype, now, version, drawing) catch Blocked(blocked) {
+  name = state.reels.get(reel)?.name else panic("a draft's reel is never removed")
+  release = Release(name, new.prototype, now, version, drawing) catch Blocked(blocked) {
     fail error.conflict("pairs of callouts that clash: {blocked.clash_count}", code: "blocked")
   }
 
@@ -159,7 +160,7 @@ pub fn view_of(state: State, reel: Code, prototype: Code) -> ReleaseView {
 
 pub fn image_of(state: State, reel: Code, prototype: Code) -> Text {
   release = state.release(reel, prototype)
-  svg.render(release.drawing, "{state.reel(reel).name}, prototype {release.prototype}")
+  svg.render(release.drawing, "{state.reel(reel).name_on(release)}, prototype {release.prototype}")
 }
 
 pub data ChangesView is Json { since: Code, prototype: Code, changes: format.Flat<Changes> }

@@ -10,6 +10,9 @@ import ./release { Release }
 
 pub data Reel { name: Name, register: Register = Register() }
 
+// The name that one of the reel's releases went out under.
+pub fn Reel.name_on(self, release: Release) -> Name { release.reel_name else @name }
+
 // `version` counts the edits, from 1.
 pub data Draft { version: Int, drawing: Drawing }
 
@@ -197,6 +200,15 @@ pub State is saved_state.Stored {
 
     kept_is_the_draft = tx.keeps_rule("a release is its reel's draft", is_the_draft)
     proved require kept_is_the_draft
+
+    is_named = releases.all_changes(before.releases, ((id, _), _, new_release) => {
+      new_release is some(release)
+        and before.reels.get(id) is some(reel)
+        and reel.name_on(release) == reel.name
+    })
+
+    kept_is_named = tx.keeps_rule("a release goes out under its reel's name", is_named)
+    proved require kept_is_named
 
     // `latest` is found by counting a reel's releases, so a gap would hide the newest.
     is_newest = releases.all_changes(before.releases, ((id, place), _, new_release) => {

@@ -64,7 +64,7 @@ test "a draft can't be numbered from another register" {
 
 test "only the lead releases, and only the draft" {
   drawing = with_draft().draft("trout").drawing
-  release = Release("P1", Moment.epoch(), 1, drawing)
+  release = Release("Trout", "P1", Moment.epoch(), 1, drawing)
   expect broken_rule(with_draft(), :lead, state => state.releases.put(("trout", 1), release))
     is none
   expect broken_rule(with_draft(), :designer, state => state.releases.put(("trout", 1), release))
@@ -72,16 +72,25 @@ test "only the lead releases, and only the draft" {
 
   var register = Register()
   other = drawing_of(design_of([spool]), edit register)
-  wrong = each(Release("P1", Moment.epoch(), 2, drawing), Release("P1", Moment.epoch(), 1, other))
+  wrong = each(
+    Release("Trout", "P1", Moment.epoch(), 2, drawing),
+    Release("Trout", "P1", Moment.epoch(), 1, other),
+  )
   expect broken_rule(with_draft(), :lead, state => state.releases.put(("trout", 1), wrong))
     == "a release is its reel's draft"
+}
+
+test "a release can't go out under another name than its reel's" {
+  release = Release("Bass", "P1", Moment.epoch(), 1, with_draft().draft("trout").drawing)
+  expect broken_rule(with_draft(), :lead, state => state.releases.put(("trout", 1), release))
+    == "a release goes out under its reel's name"
 }
 
 test "a release can't be replaced or removed" {
   var released = with_draft()
   drawing = released.draft("trout").drawing
-  released.releases.put(("trout", 1), Release("P1", Moment.epoch(), 1, drawing))
-  renamed = Release("P2", Moment.epoch(), 1, drawing)
+  released.releases.put(("trout", 1), Release("Trout", "P1", Moment.epoch(), 1, drawing))
+  renamed = Release("Trout", "P2", Moment.epoch(), 1, drawing)
   expect broken_rule(released, :lead, state => state.releases.put(("trout", 1), renamed))
     == "a release never changes"
   expect broken_rule(released, :lead, state => state.releases.remove(("trout", 1)))
@@ -90,7 +99,7 @@ test "a release can't be replaced or removed" {
 
 test "a release has to come next, and can't take the name latest" {
   (place, prototype) = each((0, "P1"), (2, "P1"), (1, "latest"))
-  release = Release(prototype, Moment.epoch(), 1, with_draft().draft("trout").drawing)
+  release = Release("Trout", prototype, Moment.epoch(), 1, with_draft().draft("trout").drawing)
   expect broken_rule(with_draft(), :lead, state => state.releases.put(("trout", place), release))
     == "a new release is the one that's called latest"
 }
