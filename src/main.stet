@@ -35,6 +35,7 @@ const open_routes: List<Text> = [
 
 // A claim can't see which role these ask for, so main.tests tries them as a designer and a visitor.
 const lead_routes: List<Text> = [
+  "PUT /reels/:reel/name",
   "POST /reels/:reel/releases",
   "GET /members",
   "PUT /members/:name/role",

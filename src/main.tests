@@ -8,7 +8,7 @@ import ./access { Role }
 import ./design { Part }
 import ./samples { design_of, pawl, spool, spring }
 import ./shop {
-  hire, log_in, numbered, open_shop, post_release, publish, put_parts, sign_up, with_server,
+  hire, log_in, numbered, open_shop, post_release, publish, put_parts, rename, sign_up, with_server,
 }
 
 with scenarios
@@ -179,11 +179,13 @@ fn set_up_team(name: Str) -> Customer {
   // The test of access needs to see the draft read, or it finds no `replaces` that a design can
   // have.
   expect designer.get("/reels/{name}/draft").int_at("version") == 4
+  expect rename(lead, "{name} 2500", name).status() == 200
   expect visitor.get("/reels/{name}/releases/P2/changes?since=P1").status() == 200
   Customer {
     people: [lead, designer, visitor],
     refused: [
       (designer, "POST /reels/:reel/releases"),
+      (designer, "PUT /reels/:reel/name"),
       (designer, "/members/*"),
       (visitor, "POST PUT DELETE /reels/*"),
       (visitor, "/reels/:reel/draft/*"),
@@ -236,6 +238,7 @@ test "outsiders can't tell that there's a new draft or an unreleased reel" {
     expect put_parts(lead, [spool, pawl]).status() == 200
     expect lead.post("/reels", `{"id":"zander","name":"Zander"}`).status() == 201
     expect lead.put("/reels/zander/draft/design", json.encode(design_of([pawl]))).status() == 200
+    expect rename(lead, "Zander 2500", "zander").status() == 200
     expect seen_by(outsider) == before
   })
 }

@@ -15,7 +15,7 @@ import ./main
 import ./names { Code }
 import ./release { Release }
 import ./samples { at, pawl, spool, spring }
-import ./shop { open_shop, post_release, publish, put_parts, put_pin }
+import ./shop { open_shop, post_release, publish, put_parts, put_pin, rename }
 import ./state { database, Draft }
 
 with scenarios
@@ -155,6 +155,23 @@ test "so it does when a pin changes, even for a copy that has no bubble yet" {
 
     expect bubbles(draft).join("; ") == expected.join("; ")
       and post_release(lead, "P2", 2).status() == 201
+  })
+}
+
+test "an older release keeps the name that it went out under, however often its reel is renamed" {
+  with_old_release(lead => {
+    before = anonymous().get("/reels/trout/releases/P1").body
+    expect rename(lead, "Heron").status() == 200
+    _ = put_design(lead, reel_with(three_screws))
+    expect post_release(lead, "P2", 2).status() == 201
+    expect rename(lead, "Egret").status() == 200
+    kill()
+    start([])
+
+    expect anonymous().get("/reels/trout/releases/P1").body == before
+    expect anonymous().get("/reels/trout/releases/P1/drawing.svg").body == old_image
+    expect anonymous().get("/reels/trout/releases/P2").text_at("name") == "Heron"
+    expect anonymous().get("/reels").text_at("items.0.name") == "Egret"
   })
 }
 

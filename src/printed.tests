@@ -13,6 +13,7 @@ pub data TextLine { x: Int, y: Int, text: Text = "" }
 pub data Printed {
   width: Int = 0,
   height: Int = 0,
+  title: Text = "",
   polygons: List<Polygon> = [],
   pointers: List<Segment> = [],
   dots: List<Point> = [],
@@ -73,7 +74,7 @@ const radius_for_labels: Coordinate = 15
 fn Printed.add_text(edit self, text: Str, open: [html.Tag]) {
   match open.last_items(2).map(tag => tag.name) {
     ["polygon", "title"] => @polygons[@polygons.size - 1].title += text
-    ["svg", "title"] => {}
+    ["svg", "title"] => @title += text
     [_, "text"] if is_centered(open) => {
       edit labels = @bubbles[@bubbles.size - 1].labels
       labels[labels.size - 1] += text

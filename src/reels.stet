@@ -4,7 +4,7 @@ import format
 import json { Json }
 import server/http { Anyone, Created, Reply, Request, Response }
 import server/verbs { Verbs }
-import ./access { Designer }
+import ./access { Designer, Lead }
 import ./drawing { Listing }
 import ./names { Code, Name }
 import ./numbers { Number }
@@ -13,6 +13,7 @@ import ./state { database, Reel, State }
 
 pub fn add_routes(edit router: http.Router<Text>) {
   router.write("POST /reels", create)
+  router.write("PUT /reels/:reel/name", put_name)
   router.read("GET /reels", list_published)
   router.read("GET /drafts", list_all)
   router.read("GET /reels/:reel/numbers/:number", look_up)
@@ -26,6 +27,20 @@ fn create(caller: Designer, request: Request, new: ReelView) -> Response {
     state.reels.insert(new.id, Reel { name: new.name })
     Created(new).respond()
   })
+}
+
+data NewName is Json { name: Name }
+
+fn put_name(lead: Lead, request: Request, reel: Code, new: NewName) -> Response {
+  database.write(request, lead.caller, (state, _) => {
+    rename(edit state, reel, new.name)
+    http.json_of(200, ReelView { id: reel, name: new.name })
+  })
+}
+
+pub fn rename(edit state: State, id: Code, name: Name) {
+  reel = state.reel(id)
+  state.reels.put(id, Reel { ..reel, name, created_as: reel.first_name() })
 }
 
 pub data PublishedReel is Json { id: Text, name: Name, latest_prototype: Code }

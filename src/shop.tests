@@ -30,6 +30,10 @@ pub fn open_shop() -> TestClient {
   lead
 }
 
+pub fn rename(client: TestClient, name: Str, reel: Str = "trout") -> Reply {
+  client.put("/reels/{reel}/name", json.object().put("name", name).finish())
+}
+
 pub fn put_parts(client: TestClient, parts: [Part], query: Str = "") -> Reply {
   client.put("/reels/trout/draft/design{query}", json.encode(design_of(parts)))
 }

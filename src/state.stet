@@ -8,10 +8,13 @@ import ./names { Code, Name }
 import ./numbers { Number, Register }
 import ./release { Release }
 
-pub data Reel { name: Name, register: Register = Register() }
+// `created_as` is none until the reel is first renamed.
+pub data Reel { name: Name, register: Register = Register(), created_as: Name? = none }
+
+pub fn Reel.first_name(self) -> Name { @created_as else @name }
 
 // The name that one of the reel's releases went out under.
-pub fn Reel.name_on(self, release: Release) -> Name { release.reel_name else @name }
+pub fn Reel.name_on(self, release: Release) -> Name { release.reel_name else @first_name() }
 
 // `version` counts the edits, from 1.
 pub data Draft { version: Int, drawing: Drawing }
@@ -160,12 +163,19 @@ pub State is saved_state.Stored {
     kept_numbers_last = tx.keeps_rule("a number is never taken from its part", numbers_last)
     proved require kept_numbers_last
 
-    // A release shows its reel's name, so a new one would change what had gone out.
-    names_last = reels.all_changes(before.reels, (_, old_reel, new_reel) => {
-      old_reel is none or new_reel?.name == old_reel?.name
+    renamed_by_lead = reels.all_changes(before.reels, (_, old_reel, new_reel) => {
+      old_reel is none or new_reel?.name == old_reel?.name or tx.role >= Role.lead.level
     })
 
-    kept_names_last = tx.keeps_rule("a reel keeps its name", names_last)
+    tx.guard_rule("only the lead renames a reel", renamed_by_lead)
+
+    // An older release shows its reel's first name, so losing that would change what had gone out.
+    names_last = reels.all_changes(before.reels, (_, old_reel, new_reel) => {
+      earlier = old_reel else return true
+      new_reel is some(reel) and reel.first_name() == earlier.first_name()
+    })
+
+    kept_names_last = tx.keeps_rule("a reel remembers its first name", names_last)
     proved require kept_names_last
 
     uses_register = drafts.all_changes(before.drafts, (id, _, new_draft) => {

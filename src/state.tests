@@ -49,10 +49,18 @@ test "a register can't be removed, shortened or reordered" {
   expect broken_rule(with_draft(), :lead, state => state.reels.remove("trout")) == rule
 }
 
-test "a reel can't be renamed" {
-  renamed = Reel { ..with_draft().reel("trout"), name: "Bass" }
+test "only the lead renames a reel" {
+  renamed = Reel { ..with_draft().reel("trout"), name: "Bass", created_as: "Trout" }
+  expect broken_rule(with_draft(), :lead, state => state.reels.put("trout", renamed)) is none
+  expect broken_rule(with_draft(), :designer, state => state.reels.put("trout", renamed))
+    == "only the lead renames a reel"
+}
+
+test "a reel can't lose the name that its older releases show" {
+  (name, created_as) = each<(Name, Name?)>(("Bass", none), ("Bass", "Bass"), ("Trout", "Bass"))
+  renamed = Reel { ..with_draft().reel("trout"), name, created_as }
   expect broken_rule(with_draft(), :lead, state => state.reels.put("trout", renamed))
-    == "a reel keeps its name"
+    == "a reel remembers its first name"
 }
 
 test "a draft can't be numbered from another register" {
