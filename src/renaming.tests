@@ -1,10 +1,11 @@
 // Scenes in which the lead renames a reel.
 import json
+import tasks
 import server/scenarios { TestClient, anonymous, kill, start }
 import ./printed { Printed }
-import ./samples { design_of, part, spool, spring }
+import ./samples { design_of, part, pawl, spool, spring }
 import ./shop {
-  hire, log_in, numbered, open_shop, post_release, publish, rename, sign_up, with_server,
+  hire, log_in, numbered, open_shop, post_release, publish, put_parts, rename, sign_up, with_server,
 }
 
 with scenarios
@@ -140,5 +141,52 @@ test "a release keeps its name, and the same draft can go out again under the ne
     expect title_at(anonymous(), "/reels/trout/releases/latest") == "Heron 2500, prototype P1b"
     expect anonymous().get("/reels/trout/releases/P1b/changes?since=P1").body
       == `{"since":"P1","prototype":"P1b","added":[],"removed":[],"changed":[]}`
+  })
+}
+
+test "a rename that races a save loses neither the name nor a number" {
+  with_server(() => {
+    lead = open_shop()
+    ann = hire(lead, "ann", "designer")
+    _ = put_parts(ann, [spool, spring])
+    replies = simulate(only: [], () => tasks.map_index(2, i => {
+      if i == 0 { put_parts(ann, [spool, pawl], "?replaces=1") } else { rename(lead, "Heron") }
+    }))
+
+    expect replies.map(reply => reply.status()) == [200, 200]
+    draft = put_parts(ann, [pawl, spring], "?replaces=2")
+    expect draft.text_at("name") == "Heron" and numbered(draft) == "2 spring, 3 pawl"
+  })
+}
+
+test "a release that races two renames keeps the name that its reply had" {
+  with_server(() => {
+    lead = open_shop()
+    ann = hire(lead, "ann", "lead")
+    _ = put_parts(lead, [spool])
+    replies = simulate(only: [], () => tasks.map_index(3, i => match i {
+      0 => post_release(lead, "P1", 1)
+      1 => rename(lead, "Heron")
+      else => rename(ann, "Egret")
+    }))
+
+    expect replies.map(reply => reply.status()) == [201, 200, 200]
+    expect anonymous().get("/reels").text_at("items.0.name") is "Heron" | "Egret"
+    expect anonymous().get("/reels/trout/releases/P1").body == replies[0].body
+    expect title_at(anonymous(), "/reels/trout/releases/P1")
+      == "{replies[0].text_at("name")}, prototype P1"
+  })
+}
+
+test "whatever fails, a rename that was confirmed stands, and a release is as it was" {
+  with_server(() => {
+    lead = open_shop()
+    publish(lead, "P1", [spool])
+    before = released_pages()
+    reply = simulate(() => rename(lead, "Heron"))
+
+    name = lead.get("/reels/trout/draft").text_at("name")
+    expect name == "Heron" or (name == "Trout 3" and reply.end is not :status(200))
+    expect released_pages() == before
   })
 }

@@ -7,7 +7,7 @@ import ./drawing { Listing, Row }
 import ./geometry { Point, Segment }
 import ./printed { Printed }
 import ./samples { at, design_of, square }
-import ./shop { open_shop, post_release, put_pin, with_server }
+import ./shop { open_shop, post_release, put_pin, rename, with_server }
 
 with scenarios
 
@@ -21,6 +21,7 @@ type Action =
   | save(Sketches)
   | pin(index: Few, nth: Few?, column: Few)
   | unpin(index: Few, nth: Few?)
+  | rename(name: Few)
   | release
   | crash
 
@@ -52,6 +53,7 @@ fn design_from(sketches: [Sketch]) -> Design {
 // `codes` has every part that was ever saved, in the order of their numbers. A pin is under its
 // part's number and the copy that it was put there for.
 type Model {
+  name: Text = "Trout 3",
   codes: List<Text> = [],
   version: Int = 0,
   draft: Design? = none,
@@ -94,6 +96,7 @@ fn Model.act(edit self, lead: TestClient, action: Action) {
     :save(sketches) => @save(lead, design_from(sketches))
     :pin(index, nth, column) => @set_pin(lead, index + 1, nth, at(300 + 100 * column, 100))
     :unpin(index, nth) => @set_pin(lead, index + 1, nth, none)
+    :rename(name) => @rename(lead, "Trout {name}")
     :release => @release(lead)
     :crash => {
       kill()
@@ -154,6 +157,13 @@ fn Model.set_pin(edit self, lead: TestClient, number: Int, nth: Int?, bubble: Po
   @pins[(number, nth else group.min() else panic("a bubble has a copy"))] = bubble else return
 }
 
+fn Model.rename(edit self, lead: TestClient, name: Str) {
+  before = @draft.map(_ => lead.get("/reels/trout/draft").json_at("parts"))
+  expect rename(lead, name).status() == 200
+  expect @draft.map(_ => lead.get("/reels/trout/draft").json_at("parts")) == before
+  @name = name
+}
+
 fn Model.release(edit self, lead: TestClient) {
   prototype = "P{@releases.size}"
   reply = post_release(lead, prototype, @version)
@@ -168,14 +178,16 @@ fn Model.release(edit self, lead: TestClient) {
   expect reply.json_at("parts") == draft.json_at("parts")
   image = anonymous().get("/reels/trout/releases/{prototype}/drawing.svg").body
   @expect_shown(design, reply.body, image)
+  expect Printed(image).title == "{@name}, prototype {prototype}"
   @releases.push(Published { design, body: reply.body, image })
 }
 
-data Shown is Json { parts: List<Row> }
+data Shown is Json { name: Text, parts: List<Row> }
 
 // The JSON and the image both have the design's parts list, and they have the same callouts.
 fn Model.expect_shown(self, design: Design, body: Str, image: Str) {
   (rows, printed) = (json.decode<Shown>(body).parts, Printed(image))
+  expect json.decode<Shown>(body).name == @name and printed.title.starts_with("{@name}, ")
   expect printed.parts_list() == @parts_list(design)
   expect json.decode<List<Listing>>(json.encode(rows)) == @parts_list(design)
   expect printed.polygons.map(polygon => polygon.corners)
@@ -202,6 +214,11 @@ fn Model.expect_shown(self, design: Design, body: Str, image: Str) {
 }
 
 fn Model.expect_served(self, lead: TestClient) {
+  expect lead.get("/drafts").text_at("items.0.name") == @name
+  if not @releases.is_empty() {
+    expect anonymous().get("/reels").text_at("items.0.name") == @name
+  }
+
   if @draft is some(design) {
     draft = lead.get("/reels/trout/draft")
     expect draft.int_at("version") == @version

@@ -14,7 +14,7 @@ import /src/numbers { max_number }
 data Login is Json { name: Text, password: Text }
 data Session is Json { token: Text }
 data Reel is Json { id: Text, name: Text }
-data Draft is Json { version: Int, clash_count: Int, parts: List<Row> }
+data Draft is Json { name: Text, version: Int, clash_count: Int, parts: List<Row> }
 
 // Starts the server, and waits until it says that it's ready.
 fn start() -> exec.Child {
@@ -150,10 +150,17 @@ fn main() {
   if text.count("<polygon ") != max_shapes { panic("the image lacks an outline") }
   if text.count("  {"n".repeat(80)}</text>") != max_parts { panic("the parts list lacks a row") }
 
-  // The release is really on the disk.
+  // A rename leaves the release as it was. Both are really on the disk.
+  trade_name = "é".repeat(80)
+  new_name = json.object().put("name", trade_name).finish()
+  _ = api.request("/reels/trout/name", web.Request { method: "PUT", body: :json(new_name) })
   _ = exec.stop(server, :kill, 0s)
   server = start()
   if api.get("/reels/trout/releases/P1/drawing.svg").body != image { panic("the release is lost") }
+  restored = json.decode<Draft>(api.get("/reels/trout/draft").body)
+  if restored != (Draft { ..draft, name: trade_name }) {
+    panic("more or less than the name changed")
+  }
 
   // Use up the reel's numbers. Then new parts are refused, and old ones still have theirs.
   for batch in 2..max_number / max_parts { _ = put_design(api, simple_design("c{batch}")) }
