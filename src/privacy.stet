@@ -1,7 +1,7 @@
-// Proves that what the public is sent doesn't depend on work that hasn't been released. Nothing
-// calls this code.
+// Proves that what the public is sent doesn't depend on work that hasn't been released, and that a
+// rename leaves what has gone out alone. Nothing calls this code.
 import error
-import ./names { Code }
+import ./names { Code, Name }
 import ./numbers { Number }
 import ./paging { Page, Wanted }
 import ./reels { NumberView, PublishedReel }
@@ -52,10 +52,14 @@ pub fn a_draft_is_hidden(edit state: State, get: Get, id: Code, draft: Draft) ->
   proof_only(identical(before, after))
 }
 
-// That's a new reel, or the numbers that a draft has taken. Only a released reel's name is public.
+// That's a new reel, the numbers that a draft has taken, or a name that never went out. Only a
+// released reel's name is public, and its first name if an older release shows that.
 pub fn a_reel_is_hidden(edit state: State, get: Get, id: Code, reel: Reel) -> ProofOnly<Bool>
     fails nothing {
   claim result
+    or (reel.first_name() != (old state).reels.row(id)?.first_name() and any place: Int {
+      (old state).releases.row((id, place)) is some(release) and release.reel_name is none
+    })
 
   if state.releases.count_under(id) > 0 and state.reels.get(id)?.name != reel.name {
     return proof_only(true)
@@ -63,6 +67,22 @@ pub fn a_reel_is_hidden(edit state: State, get: Get, id: Code, reel: Reel) -> Pr
 
   before = outcome_of(state, get)
   state.reels.put(id, reel)
+  after = outcome_of(state, get)
+  proof_only(identical(before, after))
+}
+
+// A repairer's printed drawing still matches what's served. Only the list of reels has the new
+// name.
+pub fn a_rename_changes_no_release(
+  edit state: State,
+  get: Get,
+  id: Code,
+  name: Name,
+) -> ProofOnly<Bool> fails nothing {
+  claim result or get is :reel_list(_)
+
+  before = outcome_of(state, get)
+  reels.rename(edit state, id, name) catch _ {}
   after = outcome_of(state, get)
   proof_only(identical(before, after))
 }

@@ -39,6 +39,20 @@ fn put_name(lead: Lead, request: Request, reel: Code, new: NewName) -> Response 
 }
 
 pub fn rename(edit state: State, id: Code, name: Name) {
+  // Any reel that exists can be given any name, and a refusal changes nothing.
+  claim succeeds == ((old state).reels.row(id) is not none)
+  claim if succeeds { state.reels.row(id)?.name == name } else { identical(state, old state) }
+
+  // No number changes, no bubble moves, and no other reel is touched.
+  claim identical(state.reels.row(id)?.register, (old state).reels.row(id)?.register)
+  claim identical(state.drafts, (old state).drafts)
+    and identical(state.releases, (old state).releases)
+  claim every other: Text {
+    if other != id {
+      identical(state.reels.row(other), (old state).reels.row(other))
+    }
+  }
+
   reel = state.reel(id)
   state.reels.put(id, Reel { ..reel, name, created_as: reel.first_name() })
 }

@@ -76,6 +76,9 @@ fn release_draft(edit state: State, reel: Code, new: NewRelease, now: Moment) ->
       and state.releases.row((reel, (old state).releases.count_in(:under(reel)) + 1)) == result
   }
 
+  // It has the name that its reel has now.
+  claim if succeeds { result.reel_name == (old state).reels.row(reel)?.name }
+
   // No retired number comes back under another name.
   claim if succeeds and (old state).has_stable_numbers() {
     (old state).keeps_retired_names(reel, result.drawing)
