@@ -1,11 +1,7 @@
 # Notes
 
 ## Open questions
-1. Should a rename also show on releases that have already gone out? The ticket that added renaming
-   says that the reel goes by its new name "in its releases", but rule 5 says that a release never
-   changes, and its name is printed on its drawing. For now rule 5 wins: a release keeps the name
-   that it went out under, and later ones have the new name. To get a drawing under the new name,
-   release the draft again, as P2b say.
+None.
 
 ## Rules that must always hold
 1. Every part on the assembly list has a callout, and only one number.
