@@ -2,8 +2,8 @@ import random
 import tasks
 import server/scenarios { TestClient, anonymous }
 import ./design { Design, Part, Sheet }
-import ./geometry { Coordinate }
-import ./samples { design_of, part, pawl, spool, spring, square }
+import ./geometry { Coordinate, Point, Segment }
+import ./samples { at, design_of, part, pawl, spool, spring, square }
 import ./shop { hire, numbered, open_shop, post_release, publish, put_parts, put_pin, with_server }
 
 with scenarios
@@ -57,6 +57,51 @@ test "each kind of clash blocks release until it's resolved" {
 
     _ = put_pin(lead, 2, 600, 100)
     expect post_release(lead, "P1", 4).status() == 201
+  })
+}
+
+test "placing keeps a pointer off another part's dot" {
+  with_server(() => {
+    lead = open_shop()
+    publish(lead, "P1", [part("SPRING", 300, 300)])
+    draft = put_parts(lead, [part("SPRING", 300, 400), part("SHIM", 302, 330)])
+    expect draft.int_at("clash_count") == 0
+    for (index, anchor, dot) in [(0, at(300, 400), at(302, 330)), (1, at(302, 330), at(300, 400))] {
+      bubble = json.decode<Point>(draft.json_at("parts.{index}.callout.bubble"))
+      expect not Segment { from: bubble, to: anchor }.passes_within(4, dot)
+    }
+
+    expect post_release(lead, "P2", 2).status() == 201
+  })
+}
+
+const first_two_cross = `[{"kind":"pointers_cross","numbers":[1,2]}]`
+
+test "a pointer within 4 units of another's anchor blocks release" {
+  with_server(() => {
+    lead = open_shop()
+    x: Coordinate = each(301, 304, 305)
+    _ = put_parts(lead, [part("A", 300, 300), part("B", x, 400)])
+    _ = put_pin(lead, 1, 200, 300)
+    expect put_pin(lead, 2, x, 100).json_at("clashes")
+      == if x < 305 { first_two_cross } else { "[]" }
+
+    reply = post_release(lead, "P1", 3)
+    expect reply.status() == if x < 305 { 409 } else { 201 }
+    if x < 305 { expect reply.text_at("error") == "blocked" }
+  })
+}
+
+test "anchors within 4 units of each other clash, even within one part" {
+  with_server(() => {
+    lead = open_shop()
+    x: Coordinate = each(304, 305)
+    expect put_parts(lead, [part("A", 300, 300), part("B", x, 300)]).json_at("clashes")
+      == if x == 304 { first_two_cross } else { "[]" }
+
+    pair = Part { ..spool, shapes: [square(300, 300), square(x, 300)] }
+    expect put_parts(lead, [pair]).json_at("clashes")
+      == if x == 304 { `[{"kind":"pointers_cross","numbers":[3,3]}]` } else { "[]" }
   })
 }
 
