@@ -79,6 +79,27 @@ pub spec fn is_clear(callouts: [Callout]) -> Bool {
   }
 }
 
+// No pointer of `a` comes within 4 units of an anchor of `b`.
+pub spec fn misses_dots(a: Callout, b: Callout) -> Bool {
+  every mine in a.anchors {
+    every theirs in b.anchors {
+      not Segment { from: a.bubble, to: mine }.passes_within(4, theirs)
+    }
+  }
+}
+
+// A repairer can tell which pointers are whose.
+pub spec fn are_distinct(a: Callout, b: Callout) -> Bool {
+  are_apart(a, b) and misses_dots(a, b) and misses_dots(b, a)
+}
+
+// What a new release needs. An older one may only be clear.
+pub spec fn is_legible(callouts: [Callout]) -> Bool {
+  every second in 0..callouts.size {
+    every first in 0..second { are_distinct(callouts[first], callouts[second]) }
+  }
+}
+
 // `first` and `second` are positions in the list of callouts.
 pub data Clash { kind: ClashKind, first: Int, second: Int }
 

@@ -4,6 +4,7 @@ import server/saved_state { Tx }
 import server/store
 import ./access { Role }
 import ./drawing { Drawing }
+import ./layout
 import ./names { Code, Name }
 import ./numbers { Number, Register }
 import ./release { Release }
@@ -235,6 +236,12 @@ pub State is saved_state.Stored {
       proved require every key: (Text, Int) {
         if before.releases.row(key) is none and releases.row(key) is some(release) {
           release.drawing.has_one_pointer_per_copy()
+        }
+      }
+
+      proved require every key: (Text, Int) {
+        if before.releases.row(key) is none and releases.row(key) is some(release) {
+          layout.is_legible(release.drawing.callouts())
         }
       }
 
