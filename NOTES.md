@@ -9,7 +9,8 @@ None.
    Its bubbles add up to that too, and none shows less than 1.
 3. A part keeps its number, and a number is never given to a different part, even once it's retired.
    A part is known by its code, and while that's retired by its name too (rule 9).
-4. Nothing is released while bubbles overlap or pointer lines cross, even those of one part.
+4. Nothing is released while bubbles overlap or pointer lines cross, even those of one part. No new
+   release has a pointer within 4 units of an anchor that another bubble points at.
 5. Only the shop lead releases. What goes out is the draft that they reviewed, layout and parts list
    together, and it never changes afterward. Nor does the reel's name on it.
 6. A tester is told of every part that was added, removed or changed since their prototype.
@@ -37,8 +38,7 @@ None.
 - A design is refused if a listed part isn't drawn, a drawn part isn't listed, more copies are drawn
   than are listed, an outline leaves the sheet, or an anchor is over 2 units outside its outline.
 - A pointer line that runs through another bubble blocks release.
-- Touching counts as overlapping or crossing. So two parts that can only be pointed at on the same
-  spot clash until an anchor is moved.
+- Touching counts as overlapping or crossing.
 - A bubble that covers a part, or a pointer that crosses one, is avoided but doesn't block release.
 - A bubble stays where it was in the last draft, or failing that in the last release. It moves if
   it would clash, come within 6 units of an outline, leave the sheet, or need a pointer more than

@@ -2,7 +2,7 @@
 import ./design { Part }
 import ./geometry { Bounds, Outline, Point, Segment }
 import ./history { History }
-import ./layout { bubble_radius, Callout }
+import ./layout { bubble_radius, Callout, dot_clearance }
 
 // The white space that a bubble should have around it.
 const gap = 6
@@ -243,13 +243,14 @@ pub fn Board.weigh_faults(edit self) -> Faults {
 
 // Whether two callouts that clash would do so wherever the unpinned ones were put.
 fn must_clash(a: Callout, b: Callout) -> Bool {
-  a.anchors[0] == b.anchors[0]
+  a.anchors[0].is_within(dot_clearance, b.anchors[0])
     or (a.is_pinned and (b.is_pinned or touches(a, b.anchors[0])))
     or (b.is_pinned and touches(b, a.anchors[0]))
 }
 
 fn touches(callout: Callout, anchor: Point) -> Bool {
-  callout.bubble.is_within(bubble_radius, anchor) or first_pointer(callout).passes_within(0, anchor)
+  callout.bubble.is_within(bubble_radius, anchor)
+    or first_pointer(callout).passes_within(dot_clearance, anchor)
 }
 
 // The `trouble` in the score of the slot's own callout, for much less work than scoring it.
@@ -261,7 +262,7 @@ pub fn Board.trouble(edit self, slot: Int) -> Int {
 
 fn Board.clash_weight(self, a: Int, b: Int) -> Int { @clash_weights[max(a, b)][min(a, b)] }
 
-fn Board.clashing_slots(edit self, slot: Int, below: Int) -> List<Int> {
+pub fn Board.clashing_slots(edit self, slot: Int, below: Int) -> List<Int> {
   own = @placed[slot] else panic("the slot has been given a callout")
   var found = List<Int>()
   @work += below

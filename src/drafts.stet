@@ -79,7 +79,11 @@ fn show_design(_: Designer, request: Request, reel: Code) -> Design {
 fn show_image(_: Designer, request: Request, reel: Code) -> Response {
   svg.respond(database.read(request, state => {
     Draft { version, drawing } = state.draft(reel)
-    svg.render(drawing, "{state.reel(reel).name}, DRAFT {version}, not for ordering")
+    svg.render(
+      drawing,
+      "{state.reel(reel).name}, DRAFT {version}, not for ordering",
+      drawing.clashes(),
+    )
   }))
 }
 

@@ -5,6 +5,9 @@ import ./geometry { Point, Segment }
 
 pub const bubble_radius = 20
 
+// An anchor is printed as a dot, so a pointer that comes this near looks joined to it.
+pub const dot_clearance = 4
+
 pub type Anchors = List<Point> where it.size >= 1
 
 // A bubble, with a pointer line from its center to each anchor. Nearby copies of a part share one
@@ -41,16 +44,20 @@ pub ClashKind is Json
 
 // Touching counts as clashing.
 pub fn Callout.clash_with(self, other: Callout) -> ClashKind? {
-  claim (result is none) == are_apart(self, other)
+  claim (result is none) == are_distinct(self, other)
 
   if @bubble.is_within(2 * bubble_radius, other.bubble) { return :bubbles_overlap }
-  if @crosses(other) { return :pointers_cross }
+  if @crosses(other) or @meets_dot_of(other) or other.meets_dot_of(self) { return :pointers_cross }
   if @runs_through(other) or other.runs_through(self) { return :pointer_through_bubble }
   none
 }
 
 fn Callout.crosses(self, other: Callout) -> Bool {
   @anchors.any(mine => other.anchors.any(theirs => @pointer(mine).meets(other.pointer(theirs))))
+}
+
+fn Callout.meets_dot_of(self, other: Callout) -> Bool {
+  @anchors.any(mine => other.anchors.any(dot => @pointer(mine).passes_within(dot_clearance, dot)))
 }
 
 fn Callout.runs_through(self, other: Callout) -> Bool {
@@ -105,17 +112,17 @@ pub data Clash { kind: ClashKind, first: Int, second: Int }
 
 // Returns one clash for each pair of callouts that has any.
 pub fn clashes(callouts: [Callout]) -> List<Clash> {
-  claim result.is_empty() == is_clear(callouts)
+  claim result.is_empty() == is_legible(callouts)
 
   // A designer is shown every pair that they have to resolve, and no other.
   claim every clash in result {
     0 <= clash.first < clash.second < callouts.size
-      and not are_apart(callouts[clash.first], callouts[clash.second])
+      and not are_distinct(callouts[clash.first], callouts[clash.second])
   }
 
   claim every j in 0..callouts.size {
     every i in 0..j {
-      are_apart(callouts[i], callouts[j])
+      are_distinct(callouts[i], callouts[j])
         or any clash in result { clash.first == i and clash.second == j }
     }
   }

@@ -19,8 +19,13 @@ test "pointers clash if they cross, touch, share an anchor or run along each oth
   expect clash_with_upright(callout(at(200, 200), each(at(50, 200), at(100, 200), at(100, 300))))
     == :pointers_cross
   expect clash_with_upright(callout(at(100, 400), at(100, 290))) == :pointers_cross
-  expect clash_with_upright(callout(at(200, 200), at(101, 200))) is none
-  expect clash_with_upright(callout(at(100, 400), at(100, 301))) is none
+}
+
+test "a pointer clashes with an anchor that's within 4 units of its side or its end" {
+  expect clash_with_upright(callout(at(200, 200), at(each(101, 104), 200))) == :pointers_cross
+  expect clash_with_upright(callout(at(100, 400), at(100, each(301, 304)))) == :pointers_cross
+  expect clash_with_upright(callout(at(200, 200), at(105, 200))) is none
+  expect clash_with_upright(callout(at(100, 400), each(at(100, 305), at(103, 303)))) is none
 }
 
 test "a pointer clashes with a bubble in its way" {
@@ -29,7 +34,7 @@ test "a pointer clashes with a bubble in its way" {
 }
 
 test "every pointer of a group counts" {
-  group = Callout { bubble: at(200, 200), anchors: [at(300, 200), at(50, 200)] }
+  group = Callout { bubble: at(200, 200), anchors: [at(300, 200), each(at(50, 200), at(104, 200))] }
   expect clash_with_upright(group) == :pointers_cross
 }
 

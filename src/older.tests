@@ -1,4 +1,5 @@
-// Scenes on drafts and releases that were saved when a part had only one bubble.
+// Scenes on drafts and releases that were saved when a part had only one bubble, and a pointer
+// could run through another's dot.
 import server/http { Request, Response }
 import server/members
 import server/saved_state
@@ -14,11 +15,16 @@ import ./layout { Callout, Callouts }
 import ./main
 import ./names { Code }
 import ./release { Release }
-import ./samples { at, pawl, spool, spring }
+import ./samples { at, design_of, pawl, spool, spring }
 import ./shop { open_shop, post_release, publish, put_parts, put_pin, rename }
 import ./state { database, Draft }
 
 with scenarios
+
+// The older build puts this part's bubble on its left. The shim's pointer then passes 4 from its
+// dot.
+const sideways = samples.part("sideways", 300, 300)
+const shim = samples.part("shim", 304, 320)
 
 // Gives each part one bubble, above its first copy, as an older build did if the others were far
 // off. It doesn't check for retired codes either.
@@ -26,7 +32,13 @@ fn save_as_before(caller: Designer, request: Request, reel: Code, design: Design
   design.validate()
   callouts = design.parts.map(part => {
     anchor = part.shapes[0].anchor
-    Callouts { main: Callout { bubble: at(anchor.x, anchor.y - 55), anchors: [anchor] } }
+    bubble = if part == sideways {
+      at(anchor.x - 55, anchor.y)
+    } else {
+      at(anchor.x, anchor.y - 55)
+    }
+
+    Callouts { main: Callout { bubble, anchors: [anchor] } }
   })
 
   database.write(request, caller, (state, _) => {
@@ -44,8 +56,7 @@ fn save_as_before(caller: Designer, request: Request, reel: Code, design: Design
 fn release_as_before(lead: Lead, request: Request, reel: Code) -> Response {
   database.write(request, lead.caller, (state, tx) => {
     Draft { version, drawing } = state.draft(reel)
-    release = Release(none, "P1", tx.now, version, drawing) catch _ { panic("it has no clash") }
-    state.releases.insert((reel, 1), release)
+    state.releases.insert((reel, 1), release.as_before(tx.now, version, drawing))
     http.empty(204)
   })
 }
@@ -83,12 +94,12 @@ fn with_old_build(steps: fn()) {
   start(["BUILD=new"])
 }
 
-// The three screws are draft 1, which went out as P1.
-fn with_old_release(scene: fn(TestClient)) {
+// The design is draft 1, which went out as P1.
+fn with_old_release(design: Design, scene: fn(TestClient)) {
   scenarios.run(either_build, settings: shop.lead_settings, () => {
     lead = open_shop()
     with_old_build(() => {
-      expect put_design(lead, reel_with(three_screws)).status() == 204
+      expect put_design(lead, design).status() == 204
       expect post_release(lead, "P1", 1).status() == 204
     })
 
@@ -123,7 +134,7 @@ const old_image = """
 const whole_bubble = "200,145 x5 to 200,200"
 
 test "an older release keeps its drawing, and an older draft gains bubbles when it's saved" {
-  with_old_release(lead => {
+  with_old_release(reel_with(three_screws), lead => {
     for path in ["releases/P1", "draft"] {
       reply = lead.get("/reels/trout/{path}")
       expect bubbles(reply) == [whole_bubble] and reply.json_at("parts.1.more_callouts") == "[]"
@@ -142,7 +153,7 @@ test "an older release keeps its drawing, and an older draft gains bubbles when 
 }
 
 test "so it does when a pin changes, even for a copy that has no bubble yet" {
-  with_old_release(lead => {
+  with_old_release(reel_with(three_screws), lead => {
     (draft, expected) = match each(0..3) {
       0 => (put_pin(lead, 2, 1_700, 600), ["pinned 1700,600 x3 to 200,200", pair_bubble])
       1 => (
@@ -159,7 +170,7 @@ test "so it does when a pin changes, even for a copy that has no bubble yet" {
 }
 
 test "an older release keeps the name that it went out under, however often its reel is renamed" {
-  with_old_release(lead => {
+  with_old_release(reel_with(three_screws), lead => {
     before = anonymous().get("/reels/trout/releases/P1").body
     expect rename(lead, "Heron").status() == 200
     _ = put_design(lead, reel_with(three_screws))
@@ -172,6 +183,25 @@ test "an older release keeps the name that it went out under, however often its 
     expect anonymous().get("/reels/trout/releases/P1/drawing.svg").body == old_image
     expect anonymous().get("/reels/trout/releases/P2").text_at("name") == "Heron"
     expect anonymous().get("/reels").text_at("items.0.name") == "Egret"
+  })
+}
+
+test "an older release with a pointer through a dot stands, and its draft is blocked until an edit" {
+  with_old_release(design_of([sideways, shim]), lead => {
+    released = anonymous().get("/reels/trout/releases/P1")
+    expect bubbles(released, 1) + bubbles(released, 2)
+      == ["245,300 x1 to 300,300", "304,265 x1 to 304,320"]
+    expect not anonymous().get("/reels/trout/releases/P1/drawing.svg").contains("#c4161c")
+
+    expect lead.get("/reels/trout/draft").json_at("clashes")
+      == `[{"kind":"pointers_cross","numbers":[1,2]}]`
+    expect lead.get("/reels/trout/draft/drawing.svg").contains("#c4161c")
+    expect post_release(lead, "P2", 1).text_at("error") == "blocked"
+
+    draft = put_parts(lead, [sideways, shim])
+    expect draft.int_at("clash_count") == 0 and bubbles(draft, 1) == bubbles(released, 1)
+    expect post_release(lead, "P2", 2).status() == 201
+    expect anonymous().get("/reels/trout/releases/P1").body == released.body
   })
 }
 

@@ -122,6 +122,7 @@ fn Placer.settle(edit self) {
   work_limit = (@board.work + @max_work) / 2
   @untangle(work_limit)
   @send_home()
+  for slot in 0..@slots.size { @reclaim_home(slot, work_limit) }
   @tidy(work_limit)
   @send_home()
 }
@@ -160,6 +161,24 @@ fn Placer.send_home(edit self) {
 
     if not has_moved { return }
   }
+}
+
+// A bubble goes home after all if the ones that have come into its way can go somewhere else.
+fn Placer.reclaim_home(edit self, slot: Int, work_limit: Int) {
+  if @is_home(slot) or @board.work >= work_limit { return }
+  home = @slots[slot].homes.callouts.first() else return
+  var earlier: List<(Int, Callout)> = [(slot, @board.callout(slot))]
+  @board.put(slot, home)
+  for other in @board.clashing_slots(slot, below: @slots.size) {
+    if @is_home(other) { break }
+    choice = @best_choice(other, @first_anchor(other))
+    if choice.score.trouble > 0 { break }
+    earlier.push((other, @board.callout(other)))
+    @board.put(other, choice.callout)
+  }
+
+  if @board.trouble(slot) == 0 { return }
+  for (moved, callout) in earlier { @board.put(moved, callout) }
 }
 
 // Untangling can leave a bubble farther out than it now has to be.

@@ -12,7 +12,8 @@ pub type Release {
   // What the reel was called at the time. It's none in a release from before reels were renamed.
   pub readonly reel_name: Name? = none,
 }
-  // No bubbles overlap, no pointer lines cross, and none runs through another's bubble.
+  // No bubbles overlap, no pointer lines cross, and none runs through another's bubble. This is
+  // tested on each release that's read back, so a stricter rule belongs in `State.rules`.
   claim layout.is_clear(@drawing.callouts())
 
 pub Release is store.Row, Equal
@@ -26,7 +27,7 @@ pub fn Release.new(
   draft_version: Int,
   drawing: Drawing,
 ) -> Release {
-  claim succeeds == layout.is_clear(drawing.callouts())
+  claim succeeds == layout.is_legible(drawing.callouts())
   claim if succeeds {
     identical(result.drawing, drawing)
       and result.draft_version == draft_version

@@ -4,7 +4,7 @@ import unicode
 import server/http
 import ./design { Shape }
 import ./drawing { CalloutView, Drawing, Item, Row }
-import ./layout { bubble_radius }
+import ./layout { bubble_radius, Clash }
 import ./numbers { Number }
 
 const margin = 20
@@ -16,10 +16,11 @@ const character_width = 9
 const ink = "#1b2a3a"
 const warning = "#c4161c"
 
-// `title` is printed above the parts list. Callouts that clash are red.
-pub fn render(drawing: Drawing, title: Str) -> Text {
+// `title` is printed above the parts list. The callouts in `clashes` are red. A release has none,
+// even if today's rules would refuse it, since its drawing never changes.
+pub fn render(drawing: Drawing, title: Str, clashes: [Clash] = []) -> Text {
   var clashing = Set<Int>()
-  for clash in drawing.clashes() { clashing.extend([clash.first, clash.second]) }
+  for clash in clashes { clashing.extend([clash.first, clash.second]) }
 
   // Bubbles go last, to cover the ends of their pointers.
   var outlines = List<Html>(), pointers = List<Html>(), bubbles = List<Html>()

@@ -9,7 +9,8 @@ import ./samples { at, design_of, drawing_of, part, pawl, spool, spring, square 
 
 fn image_of(design: Design, title: Str = "Trout") -> Text {
   var register = Register()
-  render(drawing_of(design, edit register), title)
+  drawing = drawing_of(design, edit register)
+  render(drawing, title, drawing.clashes())
 }
 
 // What each text element says, with runs of spaces made single.
@@ -53,7 +54,8 @@ test "of a part's bubbles too" {
   ]
 
   var register = Register()
-  printed = Printed(render(Drawing(design, callouts, edit register), "Trout"))
+  drawing = Drawing(design, callouts, edit register)
+  printed = Printed(render(drawing, "Trout", drawing.clashes()))
   expect printed.bubbles.map(bubble => bubble.color == warning) == [false, true, true, false]
 }
 
