@@ -105,6 +105,20 @@ test "anchors within 4 units of each other clash, even within one part" {
   })
 }
 
+test "a washer can go on the other side of its spring" {
+  with_server(() => {
+    lead = open_shop()
+    y: Coordinate = each(321, 340, 380)
+    _ = put_parts(lead, [part("WASHER", 300, 300), part("SPRING", 300, y), part("SPOOL", 800, 300)])
+    if each(true, false) { expect post_release(lead, "P1", 1).status() == 201 }
+
+    draft =
+      put_parts(lead, [part("WASHER", 300, y), part("SPRING", 300, 300), part("SPOOL", 800, 300)])
+    expect draft.int_at("clash_count") == 0 and bubbles_in(draft)["SPOOL"] == `{"x":800,"y":245}`
+    expect post_release(lead, "P2", 2).status() == 201
+  })
+}
+
 test "only the lead releases, once for each prototype, and only the version that they name" {
   with_server(() => {
     lead = open_shop()
