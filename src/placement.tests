@@ -131,6 +131,31 @@ test "of two bubbles that now clash, the one whose part moved gives way" {
   expect is_readable(design, callouts) and callouts[1] == history.draft["spool"].main
 }
 
+type Spacing = Int where 5 <= it <= 80
+type Step = Int where -1 <= it <= 1
+type StackSize = Int where 2 <= it <= 5
+
+// Neighboring parts are `spacing` apart on a line, which runs any of eight ways.
+test "however a stack is rearranged on a roomy sheet, nothing clashes and a far bubble stays" (
+  size: StackSize,
+  spacing: Spacing,
+  way: (Step, Step),
+  seed: u64,
+) {
+  (across, down) = if way == (0, 0) { (0, 1) } else { way }
+  var rng = random.new(seed), places = List.filled_by(5, i => (i - 2) * spacing)
+  var history = History {}
+  for _ in 0..4 {
+    rng.shuffle(edit places)
+    stack =
+      List.filled_by(size, i => part("part-{i}", 300 + places[i] * across, 300 + places[i] * down))
+    design = design_of([part("spool", 900, 300)] + stack)
+    callouts = place_single(design, history)
+    expect is_readable(design, callouts) and callouts[0].bubble == at(900, 245)
+    history.draft = by_code(design, callouts.map(only))
+  }
+}
+
 test "a part that comes back returns to its released place, without its pin" {
   history = History { release: spool_bubble_at(400, 300, is_pinned: true).draft }
   expect place_single(design_of([part("spool", 500, 300)]), history)
