@@ -36,7 +36,7 @@ pub fn Score.worst() -> Score { Score { trouble: Int.max_value() } }
 
 // `is_released` means that the last release had this outline in the same place.
 type Drawn { part: Int, outline: Outline, anchor: Point, bounds: Bounds, is_released: Bool }
-type Placed { callout: Callout, bounds: Bounds, hides_part: Bool }
+type Placed { callout: Callout, bounds: Bounds, hides_part: Bool, is_lifted: Bool = false }
 
 // A pointer to another copy than the one that its bubble was placed for. It gives way to anything,
 // since its copy can have another bubble, so it's never in a clash.
@@ -102,6 +102,12 @@ pub fn Board.put(edit self, slot: Int, take callout: Callout) {
   @placed[slot] = Placed { bounds: bounds_of(callout), hides_part, callout }
 }
 
+// Until the slot is given a callout again, scores only count its anchor, which can't move.
+pub fn Board.lift(edit self, slot: Int) {
+  edit placed = @placed[slot] else panic("the slot has been given a callout")
+  placed.is_lifted = true
+}
+
 // An extra pointer doesn't follow its bubble. So after any have moved, clear them and start again.
 pub fn Board.add_extra(edit self, slot: Int, anchor: Point) {
   pointer = @callout(slot).pointer(anchor)
@@ -126,6 +132,7 @@ pub fn Board.score_below(edit self, slot: Int, callout: Callout, limit: Score) -
     other = placed else continue
     if index == slot or not bounds.meets(other.bounds, 2 * bubble_radius + gap) { continue }
     @work += work_per_pair
+    if other.is_lifted and not touches(callout, other.callout.anchors[0]) { continue }
     if callout.clash_with(other.callout) is some(kind) {
       score.trouble += @clash_weight(slot, index)
       if kind is not :pointers_cross { score.cost += cost_of_obscuring }
@@ -261,6 +268,13 @@ pub fn Board.trouble(edit self, slot: Int) -> Int {
 }
 
 fn Board.clash_weight(self, a: Int, b: Int) -> Int { @clash_weights[max(a, b)][min(a, b)] }
+
+// The slots that clash with this one, and might not if they moved too.
+pub fn Board.rivals(edit self, slot: Int) -> List<Int> {
+  others = @clashing_slots(slot, below: @placed.size)
+  own = @callout(slot)
+  others.filter(other => not @callout(other).is_pinned and not must_clash(own, @callout(other)))
+}
 
 pub fn Board.clashing_slots(edit self, slot: Int, below: Int) -> List<Int> {
   own = @placed[slot] else panic("the slot has been given a callout")

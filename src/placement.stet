@@ -139,6 +139,7 @@ fn Placer.untangle(edit self, work_limit: Int) {
       if trouble == 0 { continue }
       choice = @best_choice(slot, @first_anchor(slot), round)
       if choice.score.trouble < trouble { @board.put(slot, choice.callout) }
+      if round > Standing.unmoved.patience { @move_with_rival(slot, round) }
     }
 
     faults = @board.weigh_faults()
@@ -146,6 +147,25 @@ fn Placer.untangle(edit self, work_limit: Int) {
   }
 
   for slot, callout in best { @board.put(slot, callout) }
+}
+
+// Two callouts can be in each other's way wherever just one of them goes, as when each runs over
+// the other's anchor. So this moves both, if that's less trouble.
+fn Placer.move_with_rival(edit self, slot: Int, round: Int) {
+  rivals = @board.rivals(slot)
+  if rivals.is_empty() { return }
+  rival = rivals[round % rivals.size]
+  (own, theirs) = (@board.callout(slot), @board.callout(rival))
+  trouble = @board.trouble(slot) + @board.trouble(rival)
+
+  @board.lift(rival)
+  for mover in [slot, rival] {
+    @board.put(mover, @best_choice(mover, @first_anchor(mover), round).callout)
+  }
+
+  if @board.trouble(slot) + @board.trouble(rival) < trouble { return }
+  @board.put(slot, own)
+  @board.put(rival, theirs)
 }
 
 // Untangling can move a callout that turns out not to be in the way.

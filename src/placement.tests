@@ -156,6 +156,15 @@ test "however a stack is rearranged on a roomy sheet, nothing clashes and a far 
   }
 }
 
+// Neither pointer touches the other's anchor, but each pens it in against the edge.
+test "two parts can swap places at the edge of the sheet" {
+  var history = History {}
+  history.draft["washer"] = only(Callout { bubble: at(21, 178), anchors: [at(10, 239)] })
+  history.draft["spring"] = only(Callout { bubble: at(21, 325), anchors: [at(10, 278)] })
+  design = design_of([part("washer", 10, 278), part("spring", 10, 239)])
+  expect is_readable(design, place_single(design, history))
+}
+
 test "a part that comes back returns to its released place, without its pin" {
   history = History { release: spool_bubble_at(400, 300, is_pinned: true).draft }
   expect place_single(design_of([part("spool", 500, 300)]), history)
