@@ -7,13 +7,12 @@ import ./access { Designer }
 import ./changes { Changes }
 import ./design { Design, Sheet }
 import ./drawing { Drawing, Row }
+import ./edits { Base }
 import ./geometry { Point }
-import ./history { History }
 import ./layout { bubble_radius, Callouts, ClashKind }
 import ./names { Code, Name }
 import ./numbers { max_number, Number, OutOfNumbers }
 import ./pins
-import ./placement
 import ./retired
 import ./state { database, Draft, latest, State }
 import ./svg
@@ -167,19 +166,10 @@ fn change_callout(
   lay_out(caller, request, reel, expected, base, :pin_change, drawing.design())
 }
 
-// What a new layout is worked out from.
-data Base { version: Int, history: History }
-
 fn base_of(state: State, reel: Code) -> Base {
   _ = state.reel(reel)
-  draft = state.drafts.get(reel) else return Base { version: 0, history: History {} }
-  var history = History { draft: draft.drawing.callouts_by_part() }
-  if state.find_release(reel, latest) is some(release) {
-    history.release = release.drawing.callouts_by_part()
-    history.released_outlines = release.drawing.outlines()
-  }
-
-  Base { version: draft.version, history }
+  draft = state.drafts.get(reel) else return Base {}
+  Base(draft.version, draft.drawing, state.find_release(reel, latest)?.drawing)
 }
 
 // A pin's change keeps the draft's own design, so it isn't refused for the parts in that.
@@ -198,7 +188,7 @@ fn lay_out(
 ) -> Response {
   proved require design.is_consistent()
 
-  callouts = request.compute(() => placement.place(design, base.history))
+  callouts = request.compute(() => base.lay_out(design))
   database.write(request, caller, (state, _) => {
     save(edit state, reel, base.version, expected, kind, design, callouts)
     http.json_of(200, view(state, reel))
