@@ -164,6 +164,41 @@ test "a mistaken draft doesn't cost a bubble its released place" {
   })
 }
 
+test "a bubble goes back to its released place once that's free, or its pin is taken out" {
+  with_server(() => {
+    lead = open_shop()
+    (a, released) = (part("A", 300, 300), `{"x":300,"y":245}`)
+    publish(lead, "P1", [a])
+    expect bubbles_in(put_parts(lead, [a, part("B", 300, 245)]))["A"] != released
+    parts = [a, part("B", 800, 300)]
+    expect bubbles_in(put_parts(lead, parts))["A"] == released
+
+    _ = put_pin(lead, 1, 400, 300)
+    expect bubbles_in(put_parts(lead, parts))["A"] == `{"x":400,"y":300}`
+    expect bubbles_in(lead.delete("/reels/trout/draft/pins/1"))["A"] == released
+  })
+}
+
+fn washers_and_screws(across: Int, down: Int) -> List<Part> {
+  screws = Part {
+    ..part("SCREW", 450, 300),
+    shapes: [450, 530].map(x => square(x + across, 300 + down)),
+  }
+
+  List.filled_by(6, i => part("W{i}", 100 + 50 * i + across, 300 + down)) + [screws]
+}
+
+test "undoing a trial puts every bubble back" {
+  with_server(() => {
+    lead = open_shop()
+    _ = put_parts(lead, washers_and_screws(0, 0))
+    released = post_release(lead, "P1", 1)
+    (across, down) = each((0, -55), (0, -250), (200, 0))
+    expect put_parts(lead, washers_and_screws(across, down)).status() == 200
+    expect put_parts(lead, washers_and_screws(0, 0)).json_at("parts") == released.json_at("parts")
+  })
+}
+
 // On the smallest sheet, there often isn't room for every bubble to be clear of the parts.
 fn crowded_design(squares: [(Coordinate, Coordinate, Coordinate)]) -> Design {
   parts = List.filled_by(squares.size, index => {
