@@ -1,0 +1,175 @@
+import random
+import ./design { Part }
+import ./geometry { Point }
+import ./layout { Callout }
+import ./numbers { Register }
+import ./pins
+import ./samples { at, design_of, part, square }
+
+// A reel's draft and its latest release, edited as the routes do.
+type Reel { register: Register, draft: Drawing, release: Drawing? = none }
+
+fn Reel.new(design: Design) -> Reel {
+  design.validate()
+  var register = Register()
+  draft = Drawing(design, Base {}.lay_out(design), edit register)
+  Reel { register, draft }
+}
+
+fn Reel.save(edit self, design: Design) {
+  design.validate()
+  @draft = Drawing(design, Base(1, @draft, @release).lay_out(design), edit @register)
+}
+
+// Pins the bubble of the copy at `anchor`, or with no `bubble` unpins it.
+fn Reel.set_pin(edit self, code: Str, anchor: Point, bubble: Point?) {
+  var base = Base(1, @draft, @release)
+  match bubble {
+    some(spot) => pins.pin(edit base.history.draft[code], anchor, spot, @draft.sheet)
+    none => pins.unpin(edit base.history.draft[code], anchor)
+  }
+
+  design = @draft.design()
+  @draft = Drawing(design, base.lay_out(design), edit @register)
+}
+
+fn Reel.callouts(self, code: Str) -> List<Callout> { @draft.callouts_by_part()[code].all() }
+
+// Its outlines are 20 by 20, and its anchors are their centers.
+fn copies(code: Str, anchors: [Point]) -> Part {
+  Part { ..part("part", 10, 10), code, shapes: anchors.map(anchor => square(anchor.x, anchor.y)) }
+}
+
+// Eight parts of one to three copies, on a grid that leaves room for every trial.
+fn released_reel(seed: u64, has_pin: Bool = false) -> Reel {
+  var cells = List.filled_by(7 * 4, cell => at(250 + cell % 7 * 70, 200 + cell / 7 * 65))
+  var rng = random.new(seed)
+  rng.shuffle(edit cells)
+  parts = List.filled_by(8, i => copies("part-{i}", cells[3 * i..][..1 + i % 3]))
+  var reel = Reel(design_of(parts))
+  if has_pin {
+    reel.set_pin("part-2", cells[6], reel.callouts("part-2")[0].bubble)
+  }
+
+  expect reel.draft.clashes().is_empty()
+  reel.release = reel.draft
+  reel
+}
+
+type Nth = Int where 0 <= it < 8
+type Stride = Int where -2 <= it <= 2
+
+type Trial =
+  | shift_all(Stride, Stride)
+  | shift(Nth, Stride, Stride)
+  | drop_part(Nth)
+  | drop_copy(Nth)
+  | cover_bubble(Nth)
+  | pin(Nth, Stride)
+
+type Trials = List<Trial> where 1 <= it.size <= 3
+
+fn shifted(drawn: Part, across: Int, down: Int) -> Part {
+  copies(
+    drawn.code,
+    drawn.anchors().map(anchor => at(anchor.x + 35 * across, anchor.y + 27 * down)),
+  )
+}
+
+fn Reel.try_out(edit self, trial: Trial) {
+  var parts = copy @draft.design().parts[..]
+  match trial {
+    :shift_all(across, down) => for edit drawn in parts {
+      if drawn.code.starts_with("part") { drawn = shifted(drawn, across, down) }
+    }
+    :shift(nth, across, down) => parts[nth % 5] = shifted(parts[nth % 5], across, down)
+    :drop_part(nth) => _ = parts.remove(nth % parts.size)
+    :drop_copy(nth) => {
+      edit drawn = parts[nth % parts.size]
+      if drawn.shapes.size > 1 { drawn.shapes = copy drawn.shapes[1..] }
+    }
+    :cover_bubble(nth) => {
+      bubble = @draft.items[nth % parts.size].callout.bubble
+      parts.push(copies("cover-{@register.parts.size}", [bubble]))
+    }
+    :pin(nth, across) => {
+      drawn = parts[nth % 2]
+      return @set_pin(drawn.code, drawn.shapes[0].anchor, at(300 + 100 * across, 580))
+    }
+  }
+
+  @save(design_of(parts))
+}
+
+// Takes out the pins that the trials put in.
+fn Reel.take_out_trial_pins(edit self) {
+  for item in copy @draft.items {
+    for callout in item.callouts()
+        .filter(callout => callout.is_pinned and callout.bubble.y == 580) {
+      @set_pin(item.part.code, callout.anchors[0], none)
+    }
+  }
+}
+
+fn pinned_spots(drawing: Drawing) -> List<Point> {
+  drawing.callouts().filter(callout => callout.is_pinned).map(callout => callout.bubble)
+}
+
+test "whatever was tried, the released design and pins give the released drawing" (
+  seed: u64,
+  has_pin: Bool,
+  trials: Trials,
+) {
+  var reel = released_reel(seed, has_pin)
+  released = reel.draft
+  for trial in trials { reel.try_out(trial) }
+  reel.take_out_trial_pins()
+  if pinned_spots(reel.draft) != pinned_spots(released) { return }
+  reel.save(released.design())
+  expect reel.draft == released
+}
+
+test "the bubbles go back too if a new part comes with the released ones" (
+  seed: u64,
+  trials: Trials,
+) {
+  var reel = released_reel(seed)
+  released = reel.draft
+  for trial in trials { reel.try_out(trial) }
+  reel.take_out_trial_pins()
+  reel.save(design_of(released.design().parts + [part("knob", 980, 20)]))
+  for item in released.items {
+    expect Set.of(reel.callouts(item.part.code)) == Set.of(item.callouts())
+  }
+}
+
+// Whether the callout is well clear of every part, and of every other callout but `own`.
+fn has_room(callout: Callout, own: Callout, drawing: Drawing) -> Bool {
+  drawing.outlines().all(outline => not geometry.reaches(outline, 26, callout.bubble))
+    and drawing.callouts().all(other => {
+      other == own
+        or (callout.clash_with(other) is none and other.anchors.all(anchor => {
+          not other.pointer(anchor).passes_within(26, callout.bubble)
+            and not other.pointer(anchor).passes_within(6, callout.anchors[0])
+            and not callout.pointer(callout.anchors[0]).passes_within(6, anchor)
+        }))
+    })
+}
+
+test "after any edit, no bubble is away from a released place that has room for it" (
+  seed: u64,
+  trials: [Trial; 3],
+) {
+  var reel = released_reel(seed)
+  released = reel.draft
+  for trial in trials {
+    reel.try_out(trial)
+    for item in reel.draft.items {
+      was = released.item(item.number) else continue
+      for now in item.callouts().filter(callout => not callout.is_pinned) {
+        place = was.callouts().first_where(callout => callout.anchors == now.anchors) else continue
+        if now.anchors.size == 1 and has_room(place, now, reel.draft) { expect now == place }
+      }
+    }
+  }
+}
