@@ -40,7 +40,16 @@ None.
 - A pointer line that runs through another bubble blocks release.
 - Touching counts as overlapping or crossing.
 - A bubble that covers a part, or a pointer that crosses one, is avoided but doesn't block release.
-- A bubble stays where it was in the last draft, or failing that in the last release. It moves if
+- At every edit, an unpinned bubble whose copies are where the latest release had them goes back to
+  its place in that release, if it may stay there. It pushes no other bubble away, and cuts off no
+  other's pointer. New bubbles leave such a place free if they can.
+- Copies go back to the bubbles that they were released with, so bubbles may merge or split. A copy
+  that has no clear way there keeps the bubble that it has.
+- Saving the latest release's design, while the draft has that release's pins, gives the release's
+  callouts exactly, unless they'd be refused today. Names, revisions, quantities and the order of
+  the parts may differ. A pin that the designer has put in the same place for another bubble's copy
+  isn't the release's, unless that save also moves the part's copies.
+- Any other bubble stays where it was in the last draft, or failing that in the last release. It moves if
   it would clash, come within 6 units of an outline, leave the sheet, or need a pointer more than
   150 units longer. New parts give way first, and then parts that have moved. Two that are in each
   other's way both move if need be. On a crowded sheet, making room for one can move many others.
@@ -48,8 +57,8 @@ None.
   outline does. So after a release, no bubble moves until a part or a copy is added or redrawn, the
   sheet shrinks, or a pin changes.
 - A pin holds until it's taken out, its bubble is left with no copy, or a new design puts the bubble
-  off the sheet or over all of its copies' anchors. Taking one out leaves the bubble there if it may
-  stay.
+  off the sheet or over all of its copies' anchors. Taking one out sends the bubble back to its
+  released place, or failing that leaves it there if it may stay.
 - A pinned bubble goes on pointing at the copy that it was pinned for, even if another would avoid
   a clash. With no copy named, that's the nearest of the main bubble's own that it doesn't cover, and
   a pin that covers them all gets `invalid_pin`.
@@ -62,8 +71,8 @@ None.
 - A new part's main bubble is the one that points at its first copy, and it stays the main one while
   it lasts. A bubble that's left with no copy goes. If it was the main one, the bubble of the part's
   first copy takes over.
-- A copy that hasn't moved keeps its bubble while that may stay and has a clear way to it. Reordering
-  `shapes` moves no bubble.
+- A copy that hasn't moved keeps its bubble while that may stay and has a clear way to it, unless it
+  goes back to its released one. Reordering `shapes` moves no bubble.
 - A copy is known by its anchor. Those that have moved are matched with the new anchors, all by one
   shift if that fits, and otherwise nearest first. If a copy's bubble can't stay, the copy joins
   another of its part's that has a clear way to it, or else the bubble moves.

@@ -15,6 +15,7 @@ const cost_of_crossing_a_part = 120
 const cost_of_crowding = 120
 const cost_of_lining_up = 20
 const cost_of_blocking_an_extra = 250
+const cost_of_blocking_a_return = 500
 
 // Where some clash can't be avoided, the numbers should stay legible.
 const cost_of_obscuring = 500
@@ -42,6 +43,9 @@ type Placed { callout: Callout, bounds: Bounds, hides_part: Bool, is_lifted: Boo
 // since its copy can have another bubble, so it's never in a clash.
 type Extra { slot: Int, pointer: Segment, bounds: Bounds }
 
+// A released place that the slot's bubble will go back to if it's left free.
+type Reserved { slot: Int, callout: Callout, bounds: Bounds }
+
 // A part is known by its position in the design, and a bubble by its slot. The callouts that are
 // scored and placed have only their first pointer.
 pub type Board {
@@ -49,6 +53,7 @@ pub type Board {
   part_in_slot: List<Int> = [],
   placed: List<Placed?> = [],
   extras: List<Extra> = [],
+  reserved: List<Reserved> = [],
   released_bubbles: Set<Point>,
   // How much trouble it is for each pair of callouts to clash, and for each bubble to hide a part.
   // A pair is under its later slot.
@@ -102,6 +107,12 @@ pub fn Board.put(edit self, slot: Int, take callout: Callout) {
   @placed[slot] = Placed { bounds: bounds_of(callout), hides_part, callout }
 }
 
+pub fn Board.reserve(edit self, slot: Int, take callout: Callout) {
+  if not @hides_part(callout) {
+    @reserved.push(Reserved { slot, bounds: bounds_of(callout), callout })
+  }
+}
+
 // Until the slot is given a callout again, scores only count its anchor, which can't move.
 pub fn Board.lift(edit self, slot: Int) {
   edit placed = @placed[slot] else panic("the slot has been given a callout")
@@ -152,6 +163,13 @@ pub fn Board.score_below(edit self, slot: Int, callout: Callout, limit: Score) -
     if blocks(first_pointer(callout), extra.pointer) { score.cost += cost_of_blocking_an_extra }
   }
 
+  @work += @reserved.size
+  for place in @reserved {
+    if place.slot == slot or not bounds.meets(place.bounds, 2 * bubble_radius) { continue }
+    @work += work_per_pair
+    if callout.clash_with(place.callout) is not none { score.cost += cost_of_blocking_a_return }
+  }
+
   part = @part_in_slot[slot]
   for drawn in @drawn {
     if score >= limit { return none }
@@ -194,12 +212,18 @@ pub fn Board.has_clear_way(edit self, slot: Int, anchor: Point) -> Bool {
     if blocks(extra.pointer, pointer) { return false }
   }
 
-  part = @part_in_slot[slot]
+  @passes_the_parts(@part_in_slot[slot], pointer)
+}
+
+// Whether an extra pointer crosses no other part, and keeps its distance from its own part's
+// anchors.
+pub fn Board.passes_the_parts(edit self, part: Int, pointer: Segment) -> Bool {
+  bounds = pointer.bounds()
   for drawn in @drawn {
     if drawn.part == part {
       if not bounds.meets(drawn.anchor.bounds(), gap) { continue }
       @work += work_per_pair
-      if drawn.anchor != anchor and pointer.passes_within(gap, drawn.anchor) { return false }
+      if drawn.anchor != pointer.to and pointer.passes_within(gap, drawn.anchor) { return false }
     } else if bounds.meets(drawn.bounds) {
       @work += work_per_edge * drawn.outline.size
       if geometry.crosses(drawn.outline, pointer) { return false }
@@ -212,7 +236,7 @@ pub fn Board.has_clear_way(edit self, slot: Int, anchor: Point) -> Bool {
 fn first_pointer(callout: Callout) -> Segment { callout.pointer(callout.anchors[0]) }
 
 // Whether another bubble or its pointer is in the way of `extra`.
-fn blocks(other: Segment, extra: Segment) -> Bool {
+pub fn blocks(other: Segment, extra: Segment) -> Bool {
   extra.meets(other)
     or extra.passes_within(bubble_radius + gap, other.from)
     or extra.passes_within(gap, other.to)
@@ -292,7 +316,7 @@ pub fn Board.clashing_slots(edit self, slot: Int, below: Int) -> List<Int> {
 
 // Crowding an outline counts too. A designer may pin a bubble on top of a part, so that's no fault.
 // Nor is one that was released that way, since curing it would move bubbles that repairers know.
-fn Board.hides_part(edit self, callout: Callout) -> Bool {
+pub fn Board.hides_part(edit self, callout: Callout) -> Bool {
   if callout.is_pinned { return false }
   @work += @drawn.size
   for drawn in @drawn {
@@ -317,8 +341,11 @@ fn crowds(a: Callout, b: Callout) -> Bool {
 // Whether a pointer to another copy of the same part would run along one of the callout's.
 fn lines_up(callout: Callout, other: Point) -> Bool {
   callout.anchors.any(anchor => {
-    anchor != other
-      and (callout.pointer(other).passes_within(gap, anchor)
-        or callout.pointer(anchor).passes_within(gap, other))
+    anchor != other and run_together(callout.pointer(other), callout.pointer(anchor))
   })
+}
+
+// For two pointers from one bubble.
+pub fn run_together(a: Segment, b: Segment) -> Bool {
+  a.passes_within(gap, b.to) or b.passes_within(gap, a.to)
 }

@@ -7,7 +7,7 @@ import ./access { Designer }
 import ./changes { Changes }
 import ./design { Design, Sheet }
 import ./drawing { Drawing, Row }
-import ./edits { Base }
+import ./edits { Base, EditKind }
 import ./geometry { Point }
 import ./layout { bubble_radius, Callouts, ClashKind }
 import ./names { Code, Name }
@@ -172,9 +172,6 @@ fn base_of(state: State, reel: Code) -> Base {
   Base(draft.version, draft.drawing, state.find_release(reel, latest)?.drawing)
 }
 
-// A pin's change keeps the draft's own design, so it isn't refused for the parts in that.
-type EditKind = new_design | pin_change
-
 // Placing callouts is too slow to do while other writers wait, so it's done first, and the result
 // is saved only if the draft hasn't changed meanwhile.
 fn lay_out(
@@ -188,7 +185,7 @@ fn lay_out(
 ) -> Response {
   proved require design.is_consistent()
 
-  callouts = request.compute(() => base.lay_out(design))
+  callouts = request.compute(() => base.lay_out(kind, design))
   database.write(request, caller, (state, _) => {
     save(edit state, reel, base.version, expected, kind, design, callouts)
     http.json_of(200, view(state, reel))
@@ -235,6 +232,7 @@ fn save(
     fail error.conflict("the draft is now at version {version}", code: "draft_changed")
   }
 
+  // A pin's change isn't refused for the parts that are already in the draft.
   if kind is :new_design { retired.check_names(state, reel, design.parts) }
   var saved = state.reel(reel)
   drawing = Drawing(design, callouts, edit saved.register) catch OutOfNumbers(_) {

@@ -167,6 +167,22 @@ pub fn Drawing.callouts_by_part(self) -> Map<Text, Callouts> {
   )
 }
 
+// Each part's callouts in the design's order, if they'll do for it as they are. They will if it has
+// the same shapes on the same sheet, and every copy has its pointer.
+pub fn Drawing.callouts_for(self, design: Design) -> List<Callouts>? {
+  claim if result is some(callouts) { callouts.size == design.parts.size }
+
+  if @sheet != design.sheet or @items.size != design.parts.size { return none }
+  var callouts = List<Callouts>()
+  for part in design.parts {
+    item = try @items.first_where(item => item.part.code == part.code)
+    if item.part.shapes != part.shapes { return none }
+    callouts.push(Callouts { main: item.callout, more: item.more_callouts })
+  }
+
+  if @points_at_every_copy() { callouts } else { none }
+}
+
 pub fn Drawing.outlines(self) -> Set<Outline> {
   Set.of(@items.flat_map(item => item.part.shapes.map(shape => shape.outline)))
 }

@@ -1,12 +1,16 @@
 // Lays out an edit of a draft, from the reel's last draft and its latest release.
 import ./design { Design }
-import ./drawing { Drawing }
+import ./drawing { Drawing, Item }
 import ./history { History }
-import ./layout { Callouts }
+import ./layout { Callout, Callouts }
 import ./placement
+import ./returns
+
+// A pin's change keeps the draft's own design.
+pub type EditKind = new_design | pin_change
 
 // What a new layout is worked out from. A pin's change is made to the callouts in `history`.
-pub data Base { version: Int = 0, history: History = History {} }
+pub data Base { version: Int = 0, history: History = History {}, release: Drawing? = none }
 
 pub fn Base.new(version: Int, draft: Drawing, release: Drawing?) -> Base {
   var history = History { draft: draft.callouts_by_part() }
@@ -15,12 +19,36 @@ pub fn Base.new(version: Int, draft: Drawing, release: Drawing?) -> Base {
     history.released_outlines = released.outlines()
   }
 
-  Base { version, history }
+  Base { version, history, release }
 }
 
 // Returns each part's callouts, in the design's order.
-pub fn Base.lay_out(self, design: Design) -> List<Callouts> {
+pub fn Base.lay_out(self, kind: EditKind, design: Design) -> List<Callouts> {
   claim result.size == design.parts.size
 
-  placement.place(design, @history)
+  if kind is :new_design and @as_released(design) is some(callouts) { return callouts }
+  placed = placement.place(design, @history)
+  returns.go_back(design, placed, @release else return placed, @history)
+}
+
+// The latest release's callouts, if the design and the pins are its own and it could go out today.
+fn Base.as_released(self, design: Design) -> List<Callouts>? {
+  release = try @release
+  callouts = try release.callouts_for(design)
+  has_its_pins = release.items.all(item => {
+    has_pins_of(item, @history.draft.get(item.part.code)?.all() else [])
+  })
+
+  if has_its_pins and release.clashes().is_empty() { callouts } else { none }
+}
+
+// A pin follows its copy by guesswork, so while copies are on the move only its place counts.
+fn has_pins_of(released: Item, draft: [Callout]) -> Bool {
+  has_moved =
+    Set.of(draft.flat_map(callout => copy callout.anchors[..])) != Set.of(released.part.anchors())
+  was = released.callouts().filter(callout => callout.is_pinned)
+  now = draft.filter(callout => callout.is_pinned)
+  was.size == now.size and was.all(pin => now.any(kept => {
+    kept.bubble == pin.bubble and (has_moved or pin.anchors.has(kept.anchors[0]))
+  }))
 }

@@ -1,5 +1,5 @@
 import random
-import ./design { Part }
+import ./design { Part, Sheet }
 import ./geometry { Point }
 import ./layout { Callout }
 import ./numbers { Register }
@@ -12,13 +12,13 @@ type Reel { register: Register, draft: Drawing, release: Drawing? = none }
 fn Reel.new(design: Design) -> Reel {
   design.validate()
   var register = Register()
-  draft = Drawing(design, Base {}.lay_out(design), edit register)
+  draft = Drawing(design, Base {}.lay_out(:new_design, design), edit register)
   Reel { register, draft }
 }
 
 fn Reel.save(edit self, design: Design) {
   design.validate()
-  @draft = Drawing(design, Base(1, @draft, @release).lay_out(design), edit @register)
+  @draft = Drawing(design, Base(1, @draft, @release).lay_out(:new_design, design), edit @register)
 }
 
 // Pins the bubble of the copy at `anchor`, or with no `bubble` unpins it.
@@ -30,7 +30,7 @@ fn Reel.set_pin(edit self, code: Str, anchor: Point, bubble: Point?) {
   }
 
   design = @draft.design()
-  @draft = Drawing(design, base.lay_out(design), edit @register)
+  @draft = Drawing(design, base.lay_out(:pin_change, design), edit @register)
 }
 
 fn Reel.callouts(self, code: Str) -> List<Callout> { @draft.callouts_by_part()[code].all() }
@@ -172,4 +172,61 @@ test "after any edit, no bubble is away from a released place that has room for 
       }
     }
   }
+}
+
+// A is released, and its bubble is then pushed from (300, 245) to (300, 355).
+fn reel_with_displaced_bubble() -> Reel {
+  var reel = Reel(design_of([part("A", 300, 300)]))
+  reel.release = reel.draft
+  reel.save(design_of([part("A", 300, 300), part("cover", 300, 245)]))
+  expect reel.callouts("A")[0].bubble == at(300, 355)
+  reel
+}
+
+test "a bubble pushes no other away to go back, and goes as soon as that one has moved" {
+  var reel = reel_with_displaced_bubble()
+  parts = [part("A", 300, 300), part("B", 400, 245)]
+  reel.save(design_of(parts + [part("cover", 300, 245)]))
+  reel.set_pin("B", at(400, 245), at(339, 245))
+  reel.save(design_of(parts))
+  reel.set_pin("B", at(400, 245), none)
+  reel.save(design_of(parts))
+  expect ["A", "B"].map(code => reel.callouts(code)[0].bubble) == [at(300, 355), at(339, 245)]
+
+  reel.save(design_of(parts + [part("cover", 360, 235)]))
+  expect reel.callouts("A")[0].bubble == at(300, 245) and reel.draft.clashes().is_empty()
+}
+
+test "a new part's bubble leaves a released place free" {
+  var reel = reel_with_displaced_bubble()
+  reel.save(design_of([part("B", 330, 300), part("A", 300, 300)]))
+  expect reel.callouts("A")[0].bubble == at(300, 245) and reel.draft.clashes().is_empty()
+}
+
+test "a bubble stays where it is if one of its copies has moved, or its place is off the sheet" {
+  var reel = reel_with_displaced_bubble()
+  reel.save(design_of([part("A", 301, 300)]))
+  expect reel.callouts("A")[0].bubble == at(300, 355)
+
+  reel = Reel(design_of([part("A", 300, 300)]))
+  reel.set_pin("A", at(300, 300), at(900, 300))
+  reel.release = reel.draft
+  reel.set_pin("A", at(300, 300), at(400, 300))
+  reel.save(Design { ..reel.draft.design(), sheet: Sheet { width: 600, height: 600 } })
+  reel.set_pin("A", at(300, 300), none)
+  expect reel.callouts("A")[0].bubble == at(400, 300)
+}
+
+test "a pin that's put in a released pin's place for another copy keeps that copy" {
+  (near, far) = (at(100, 300), at(900, 300))
+  design = design_of([copies("screw", [near, far])])
+  var reel = Reel(design)
+  reel.set_pin("screw", near, at(500, 100))
+  reel.release = reel.draft
+  reel.set_pin("screw", near, at(100, 200))
+  reel.set_pin("screw", near, none)
+  reel.set_pin("screw", far, at(500, 100))
+  reel.save(design)
+  expect reel.callouts("screw")
+    .has(Callout { bubble: at(500, 100), anchors: [far], is_pinned: true })
 }

@@ -31,12 +31,14 @@ pub table Standing | patience: Int {
 
 // What one bubble starts from. `callouts` are the earlier places that it can use, best first, each
 // with one pointer. `copies` are the anchors that it has first claim to, and `unmoved_copies` are
-// those that it pointed at in the last draft.
+// those that it pointed at in the last draft. `released` are the places that it's away from, though
+// their copies are where they were released.
 pub data Homes {
   standing: Standing,
   callouts: List<Callout>,
   copies: List<Point>,
   unmoved_copies: List<Point> = [],
+  released: List<Callout> = [],
   is_main: Bool = false,
 }
 
@@ -68,7 +70,11 @@ pub fn History.past(self, part: Part, sheet: Sheet) -> Past {
     copies = places.map(place => place.anchors[0])
     for place in places {
       edit homes = bubbles[owners.get(place.anchors[0]) else continue]
-      if homes.standing is not :pinned { homes.callouts.push(place) }
+      if homes.standing is :pinned { continue }
+      homes.callouts.push(place)
+      if released.anchors.has(place.anchors[0]) and place.bubble != homes.callouts[0].bubble {
+        homes.released.push(place)
+      }
     }
 
     if places.is_empty() or spots.has(released.bubble) or copies.any(anchor => owners.has(anchor)) {

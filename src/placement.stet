@@ -77,6 +77,7 @@ pub fn place(
 
 fn Placer.add_slot(edit self, part: Int, take homes: Homes) {
   @board.add_slot(part)
+  for spot in homes.released { @board.reserve(@slots.size, spot) }
   @slots.push(Slot { part, homes })
 }
 

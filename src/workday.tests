@@ -2,7 +2,7 @@
 // list of the designs that were released.
 import json { Json }
 import server/scenarios { TestClient, anonymous, kill, start }
-import ./design { Design, Line, Part }
+import ./design { Design, Line, Part, Shapes }
 import ./drawing { Listing, Row }
 import ./geometry { Point, Segment }
 import ./printed { Printed }
@@ -19,6 +19,7 @@ type Sketches = List<Sketch> where 1 <= it.size <= 4
 
 type Action =
   | save(Sketches)
+  | undo
   | pin(index: Few, nth: Few?, column: Few)
   | unpin(index: Few, nth: Few?)
   | rename(name: Few)
@@ -61,7 +62,7 @@ type Model {
   releases: List<Published> = [],
 }
 
-data Published { design: Design, body: Text, image: Text }
+data Published { design: Design, pins: Map<(Int, Int), Point>, body: Text, image: Text }
 
 fn Model.parts_list(self, design: Design) -> List<Listing> {
   var listings = List<Listing>()
@@ -94,6 +95,7 @@ fn group_of(draft: Str, number: Int, nth: Int?) -> List<Int> {
 fn Model.act(edit self, lead: TestClient, action: Action) {
   match action {
     :save(sketches) => @save(lead, design_from(sketches))
+    :undo => @save(lead, @releases.last()?.design else return)
     :pin(index, nth, column) => @set_pin(lead, index + 1, nth, at(300 + 100 * column, 100))
     :unpin(index, nth) => @set_pin(lead, index + 1, nth, none)
     :rename(name) => @rename(lead, "Trout {name}")
@@ -113,6 +115,32 @@ fn Model.retired_name(self, code: Str) -> Text? {
   try names.last_where(name => name is not none)
 }
 
+fn callouts_in(body: Str) -> List<List<(Point, List<Point>, Bool)>> {
+  json.decode<Shown>(body).parts.map(row => {
+    row.callouts().map(callout => (callout.bubble, copy callout.anchors[..], callout.is_pinned))
+  })
+}
+
+fn shapes_by_code(design: Design) -> Map<Text, Shapes> {
+  Map.of(design.parts, part => (part.code, part.shapes))
+}
+
+// Whether the design draws what the release did, while the draft has its pins. A pin that has been
+// put there for another bubble's copy isn't the release's, unless the part's copies are moving.
+fn Model.is_back_at(self, published: Published, design: Design) -> Bool {
+  (was, now) = (shapes_by_code(@draft else return false), shapes_by_code(design))
+  pins = @pins.filter(((number, _), _) => now.has(@codes[number - 1]))
+  now == shapes_by_code(published.design)
+    and pins.size == published.pins.size
+    and published.pins.all(((number, nth), bubble) => {
+      code = @codes[number - 1]
+      group = group_of(published.body, number, nth)
+      pins.any(((owner, target), spot) => {
+        owner == number and spot == bubble and (was[code] != now[code] or group.has(target))
+      })
+    })
+}
+
 fn Model.save(edit self, lead: TestClient, design: Design) {
   before = lead.get("/reels/trout/draft").body
   reply = lead.put("/reels/trout/draft/design", json.encode(design))
@@ -127,7 +155,13 @@ fn Model.save(edit self, lead: TestClient, design: Design) {
 
   expect reply.status() == 200
   for part in design.parts { @codes.push_unique(part.code) }
+  is_undone = @releases.last() is some(published) and @is_back_at(published, design)
   (@draft, @version) = (design, @version + 1)
+  if is_undone and @releases.last() is some(published) {
+    expect callouts_in(reply.body) == callouts_in(published.body)
+    @pins = published.pins
+    return
+  }
 
   // A pin whose copy has gone passes to another of its bubble's, or goes too.
   for (number, nth), bubble in copy @pins {
@@ -179,7 +213,7 @@ fn Model.release(edit self, lead: TestClient) {
   image = anonymous().get("/reels/trout/releases/{prototype}/drawing.svg").body
   @expect_shown(design, reply.body, image)
   expect Printed(image).title == "{@name}, prototype {prototype}"
-  @releases.push(Published { design, body: reply.body, image })
+  @releases.push(Published { design, pins: @pins, body: reply.body, image })
 }
 
 data Shown is Json { name: Text, parts: List<Row> }

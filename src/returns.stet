@@ -1,0 +1,161 @@
+// Sends bubbles back to where the latest release had them, once the others have been placed. It
+// goes pointer by pointer, since a trial may have shared a part's copies out in another way.
+import ./board { Board }
+import ./design { Design, Part }
+import ./drawing { Drawing, Item }
+import ./geometry { Bounds, Point, Segment }
+import ./history { History }
+import ./layout { Callout, Callouts }
+
+// `part` is a position in the design. A bubble's first pointer is the only one that isn't extra.
+data Pointer { part: Int, line: Segment, bounds: Bounds, is_extra: Bool }
+
+fn Pointer.new(part: Int, bubble: Point, anchor: Point, is_extra: Bool) -> Pointer {
+  line = Segment { from: bubble, to: anchor }
+  Pointer { part, line, bounds: line.bounds(), is_extra }
+}
+
+fn Pointer.callout(self) -> Callout { Callout { bubble: @line.from, anchors: [@line.to] } }
+
+// A copy's pointer as it is now, and as it was released.
+data Trip { now: Pointer, back: Pointer, is_on: Bool = true }
+
+// No bubble is moved to anywhere but its released place, and none that goes there has a clash.
+pub fn go_back(
+  design: Design,
+  placed: [Callouts],
+  release: Drawing,
+  history: History,
+) -> List<Callouts> {
+  require placed.size == design.parts.size
+  claim result.size == placed.size
+
+  var trips = List<Trip>(), staying = List<Pointer>()
+  for index, part in design.parts {
+    released = release.items.first_where(item => item.part.code == part.code)
+    own = released.map(item => trips_for(index, placed[index], item)) else []
+    leaving = Set.of(own.map(trip => trip.now.line.to))
+    staying.append(pointers_of(index, placed[index]).filter(now => not leaving.has(now.line.to)))
+    trips.append(own)
+  }
+
+  // They all set off together, so that bubbles which are in each other's places can go.
+  var sheet = Board(design.parts, history)
+  for edit trip in trips {
+    trip.is_on = may_stay(trip.back, design, edit sheet)
+    if not trip.is_on { staying.push(trip.now) }
+  }
+
+  call_off(edit trips, staying)
+
+  // An older release's own pointers may clash today.
+  for index in 0..trips.size {
+    Trip { now, back, is_on } = trips[index]
+    if is_on and trips[..index].any(other => other.is_on and are_in_the_way(back, other.back)) {
+      trips[index].is_on = false
+      call_off(edit trips, [now])
+    }
+  }
+
+  List.filled_by(placed.size, index => {
+    arrivals = trips.filter(trip => trip.is_on and trip.back.part == index).map(trip => trip.back)
+    regroup(design.parts[index], placed[index], arrivals, history)
+  })
+}
+
+fn pointers_of(part: Int, own: Callouts) -> List<Pointer> {
+  own.all().flat_map(callout => {
+    callout.anchors.map(
+      anchor => Pointer(part, callout.bubble, anchor, anchor != callout.anchors[0])
+    )
+  })
+}
+
+// For the part's unpinned bubbles whose copies are all where they were released.
+fn trips_for(part: Int, own: Callouts, released: Item) -> List<Trip> {
+  (unmoved, was) = (Set.of(released.part.anchors()), released.callouts())
+  free = Set.of(
+    own.all()
+      .filter(callout => not callout.is_pinned and not was.has(callout))
+      .filter(callout => callout.anchors.all(anchor => unmoved.has(anchor)))
+      .flat_map(callout => copy callout.anchors[..])
+  )
+
+  now = Map.of(pointers_of(part, own), pointer => (pointer.line.to, pointer))
+  var trips = List<Trip>()
+  for Callout { bubble, anchors, .. } in was {
+    held = anchors.filter(anchor => free.has(anchor) or now.get(anchor)?.line.from == bubble)
+    for index, anchor in held {
+      if not free.has(anchor) { continue }
+      trips.push(Trip { now: now[anchor], back: Pointer(part, bubble, anchor, index > 0) })
+    }
+  }
+
+  trips
+}
+
+// As far as the sheet and the parts go.
+fn may_stay(pointer: Pointer, design: Design, edit sheet: Board) -> Bool {
+  layout.is_on_sheet(pointer.line.from, design.sheet)
+    and not sheet.hides_part(pointer.callout())
+    and (not pointer.is_extra or sheet.passes_the_parts(pointer.part, pointer.line))
+}
+
+// Calls off the trips that these pointers are in the way of, and so on for the ones that then stay.
+fn call_off(edit trips: List<Trip>, staying: [Pointer]) {
+  var unchecked = copy staying
+  while unchecked.pop() is some(pointer) {
+    for edit trip in trips {
+      if trip.is_on and are_in_the_way(trip.back, pointer) {
+        trip.is_on = false
+        unchecked.push(trip.now)
+      }
+    }
+  }
+}
+
+// Whether placing would part the two, because they clash or an extra one has no clear way.
+fn are_in_the_way(a: Pointer, b: Pointer) -> Bool {
+  if not a.bounds.meets(b.bounds, 2 * layout.bubble_radius) { return false }
+  if a.part == b.part and a.line.from == b.line.from {
+    return not (a.is_extra or b.is_extra) or board.run_together(a.line, b.line)
+  }
+
+  a.callout().clash_with(b.callout()) is not none
+    or (a.is_extra and board.blocks(b.line, a.line))
+    or (b.is_extra and board.blocks(a.line, b.line))
+}
+
+// The part's callouts, with `arrivals` in place of the pointers that their copies had.
+fn regroup(part: Part, own: Callouts, arrivals: [Pointer], history: History) -> Callouts {
+  if arrivals.is_empty() { return own }
+  arrived = Set.of(arrivals.map(pointer => pointer.line.to))
+  var callouts = own.all().filter_map(callout => {
+    anchors = try layout.Anchors.of(callout.anchors.filter(anchor => not arrived.has(anchor)))
+    Callout { ..callout, anchors }
+  })
+
+  for pointer in arrivals {
+    edit callout = callouts.first_where(there => there.bubble == pointer.line.from) else {
+      callouts.push(pointer.callout())
+      continue
+    }
+
+    callout.anchors.insert(if pointer.is_extra { callout.anchors.size } else { 0 }, pointer.line.to)
+  }
+
+  // If the main bubble's copies have parted, it's the one that was the main one in the release.
+  main_copy = history.release[part.code].main.anchors.first_where(
+    anchor => own.main.anchors.has(anchor)
+  ) else own.main.anchors[0]
+  order = part.anchors()
+  callouts.sort_by(
+    callout => order.find_where(anchor => callout.anchors.has(anchor))
+      else panic("it's the part's own")
+  )
+  main = callouts.remove(
+    callouts.find_where(callout => callout.anchors.has(main_copy))
+      else panic("every copy has a pointer")
+  )
+  Callouts { main, more: callouts }
+}
