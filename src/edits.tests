@@ -4,7 +4,7 @@ import ./geometry { Point }
 import ./layout { Callout }
 import ./numbers { Register }
 import ./pins
-import ./samples { at, design_of, part, square }
+import ./samples { at, design_of, part, rectangle, square }
 
 // A reel's draft and its latest release, edited as the routes do.
 type Reel { register: Register, draft: Drawing, release: Drawing? = none }
@@ -229,4 +229,47 @@ test "a pin that's put in a released pin's place for another copy keeps that cop
   reel.save(design)
   expect reel.callouts("screw")
     .has(Callout { bubble: at(500, 100), anchors: [far], is_pinned: true })
+}
+
+fn on_small_sheet(parts: [Part]) -> Design {
+  Design { ..design_of(parts), sheet: Sheet { width: 200, height: 200 } }
+}
+
+type Rectangles = [(Int, Int, Int, Int); 6]
+
+// The first four are released, and then all six are saved. Each is a width, a height and a center.
+const crowded_reels: List<Rectangles> = [
+  [
+    (20, 50, 50, 100),
+    (50, 80, 150, 50),
+    (20, 80, 100, 100),
+    (50, 80, 150, 150),
+    (50, 50, 50, 150),
+    (80, 20, 100, 150),
+  ],
+  [
+    (50, 80, 50, 150),
+    (50, 50, 100, 150),
+    (50, 20, 100, 50),
+    (80, 80, 150, 50),
+    (50, 20, 50, 50),
+    (20, 50, 150, 100),
+  ],
+]
+
+// Placing these takes more steps than a scene allows.
+test "saving a clear design again leaves it clear, even if its bubbles cover parts" {
+  rectangles = crowded_reels[each(0, 1)]
+  parts = List.filled_by(6, i => {
+    (width, height, x, y) = rectangles[i]
+    rectangle("part-{i}", width, height, x, y)
+  })
+
+  var reel = Reel(on_small_sheet(parts[..4]))
+  expect reel.draft.clashes().is_empty()
+  reel.release = reel.draft
+  for _ in 0..4 {
+    reel.save(on_small_sheet(parts))
+    expect reel.draft.clashes().is_empty()
+  }
 }

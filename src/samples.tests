@@ -23,6 +23,13 @@ pub fn square(x: Coordinate, y: Coordinate, half: Coordinate = 10) -> Shape {
   }
 }
 
+// Its anchor is its center too.
+pub fn rectangle(code: Code, width: Int, height: Int, x: Coordinate, y: Coordinate) -> Part {
+  (left, top, right, bottom) = (x - width / 2, y - height / 2, x + width / 2, y + height / 2)
+  outline = [at(left, top), at(right, top), at(right, bottom), at(left, bottom)]
+  Part { code, name: "The {code}", shapes: [Shape { outline: copy outline[..], anchor: at(x, y) }] }
+}
+
 pub fn part(code: Code, x: Coordinate, y: Coordinate) -> Part {
   Part { code, name: "The {code}", shapes: [square(x, y)] }
 }
