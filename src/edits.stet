@@ -10,7 +10,12 @@ import ./returns
 pub type EditKind = new_design | pin_change
 
 // What a new layout is worked out from. A pin's change is made to the callouts in `history`.
-pub data Base { version: Int = 0, history: History = History {}, release: Drawing? = none }
+pub data Base {
+  version: Int = 0,
+  history: History = History {},
+  draft: Drawing? = none,
+  release: Drawing? = none,
+}
 
 pub fn Base.new(version: Int, draft: Drawing, release: Drawing?) -> Base {
   var history = History { draft: draft.callouts_by_part() }
@@ -19,12 +24,19 @@ pub fn Base.new(version: Int, draft: Drawing, release: Drawing?) -> Base {
     history.released_outlines = released.outlines()
   }
 
-  Base { version, history, release }
+  Base { version, history, draft, release }
 }
 
 // Returns each part's callouts, in the design's order.
 pub fn Base.lay_out(self, kind: EditKind, design: Design) -> List<Callouts> {
   claim result.size == design.parts.size
+
+  // Saving the same design again never adds to the clashes, unless it has pointers to add.
+  claim if kind is :new_design and @draft is some(draft) and draft.has_one_pointer_per_copy() {
+    every before: List<Callouts> {
+      if draft.shows(design, before) { clash_count(result) <= clash_count(before) }
+    }
+  }
 
   if kind is :new_design and @as_released(design) is some(callouts) { return callouts }
   placed = placement.place(design, @history)
@@ -51,4 +63,8 @@ fn has_pins_of(released: Item, draft: [Callout]) -> Bool {
   was.size == now.size and was.all(pin => now.any(kept => {
     kept.bubble == pin.bubble and (has_moved or pin.anchors.has(kept.anchors[0]))
   }))
+}
+
+fn clash_count(placed: [Callouts]) -> Size {
+  layout.clashes(placed.flat_map(own => own.all())).size
 }
