@@ -24,6 +24,8 @@ None.
     number.
 12. Only a lead changes a reel's name.
 13. A rename changes no part's number, and moves no bubble.
+14. Saving the same design again never raises `clash_count`, unless an older draft is getting its
+    missing pointers. So it never gives a clash to a draft that could be released.
 
 ## Other rules
 - Anyone may read a release, with no account.
@@ -81,7 +83,7 @@ None.
   that an edit adds are placed like a new part's, so on a crowded sheet they can move others.
 - Placing stops after a few seconds' work, and saves what it has. Saving again starts from there, so
   it can move bubbles in an unreleased layout that still has a clash or covers a part. It may also
-  find nothing better.
+  find nothing better, and if it only finds more clashes, the layout stays as it was.
 - A clash is a pair of bubbles, so it may have one number twice. A draft lists its first 200, and
   `clash_count` counts them all.
 - Of two edits to a draft that overlap in time, one may get 409 `draft_changed`.

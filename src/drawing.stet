@@ -171,6 +171,9 @@ pub fn Drawing.callouts_by_part(self) -> Map<Text, Callouts> {
 // the same shapes on the same sheet, and every copy has its pointer.
 pub fn Drawing.callouts_for(self, design: Design) -> List<Callouts>? {
   claim if result is some(callouts) { callouts.size == design.parts.size }
+  claim every shown: List<Callouts> {
+    if @shows(design, shown) and @has_one_pointer_per_copy() { result == shown }
+  }
 
   if @sheet != design.sheet or @items.size != design.parts.size { return none }
   var callouts = List<Callouts>()

@@ -38,7 +38,15 @@ pub fn Base.lay_out(self, kind: EditKind, design: Design) -> List<Callouts> {
     }
   }
 
-  if kind is :new_design and @as_released(design) is some(callouts) { return callouts }
+  if kind is :pin_change { return @place(design) }
+  placed = @as_released(design) else @place(design)
+
+  // Moving a bubble off a part can leave a clash, which is worse.
+  kept = @draft?.callouts_for(design) else return placed
+  if clash_count(placed) <= clash_count(kept) { placed } else { kept }
+}
+
+fn Base.place(self, design: Design) -> List<Callouts> {
   placed = placement.place(design, @history)
   returns.go_back(design, placed, @release else return placed, @history)
 }

@@ -273,3 +273,25 @@ test "saving a clear design again leaves it clear, even if its bubbles cover par
     expect reel.draft.clashes().is_empty()
   }
 }
+
+type Side = Int where 0 <= it <= 2
+
+test "on a packed sheet, pinning a bubble where it is never adds a clash" (
+  sides: [(Side, Side); 6],
+  seed: u64,
+) {
+  set_time_limit(120s)
+  var cells = List.filled_by(9, cell => at(50 + cell % 3 * 50, 50 + cell / 3 * 50))
+  var rng = random.new(seed)
+  rng.shuffle(edit cells)
+  parts = List.filled_by(6, i => {
+    rectangle("part-{i}", 20 + 30 * sides[i].0, 20 + 30 * sides[i].1, cells[i].x, cells[i].y)
+  })
+
+  var reel = Reel(on_small_sheet(parts[..4]))
+  if reel.draft.clashes().is_empty() { reel.release = reel.draft }
+  reel.save(on_small_sheet(parts))
+  before = reel.draft.clashes().size
+  reel.set_pin("part-0", cells[0], reel.callouts("part-0")[0].bubble)
+  expect reel.draft.clashes().size <= before
+}

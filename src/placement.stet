@@ -82,13 +82,17 @@ fn Placer.add_slot(edit self, part: Int, take homes: Homes) {
 }
 
 fn Placer.place_all(edit self) {
-  var kept = List<Int>()
+  var kept = List<Int>(), in_trouble = List<Int>()
   for standing in [Standing.pinned, :unmoved, :moved] {
     for slot in @slots_with(standing) {
-      @board.put(slot, @free_home(slot) else @slots[slot].homes.callouts[0])
+      @board.put(slot, @slots[slot].homes.callouts[0])
       kept.push(slot)
+      if @board.trouble(slot) > 0 { in_trouble.push(slot) }
     }
   }
+
+  // Another home only counts as free once all of these are on the board.
+  for slot in in_trouble { @board.put(slot, @free_home(slot) else continue) }
 
   // New bubbles then keep out of the way of the extra pointers too.
   @keep_copies(kept)
