@@ -42,6 +42,7 @@ None.
 - A pointer line that runs through another bubble blocks release.
 - Touching counts as overlapping or crossing.
 - A bubble that covers a part, or a pointer that crosses one, is avoided but doesn't block release.
+  A clash is always the worse, so a bubble covers a part if that gets it out of one.
 - At every edit, an unpinned bubble whose copies are where the latest release had them goes back to
   its place in that release, if it may stay there. It pushes no other bubble away, and cuts off no
   other's pointer. New bubbles leave such a place free if they can.

@@ -24,6 +24,9 @@ const cost_of_obscuring = 500
 const clash_weight = 2
 const hiding_weight = 3
 
+// Less than any clash weighs.
+pub const light_weight = 1
+
 // Roughly how much work these tests are, where comparing two rectangles is 1.
 const work_per_edge = 3
 const work_per_pair = 60
@@ -270,6 +273,10 @@ pub fn Board.weigh_faults(edit self) -> Faults {
   }
 
   faults
+}
+
+pub fn Board.make_light_of_hiding(edit self) {
+  for edit weight in @hiding_weights { weight = light_weight }
 }
 
 // Whether two callouts that clash would do so wherever the unpinned ones were put.

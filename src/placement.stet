@@ -1,7 +1,7 @@
 // Chooses where the bubbles go. This is a heuristic, and may leave clashes on a crowded sheet.
 // Nothing relies on it to be right, since a release looks for clashes itself.
 import math { tau }
-import ./board { Board, Faults, max_reach_to_copy, Score }
+import ./board { Board, Faults, light_weight, max_reach_to_copy, Score }
 import ./design { Design, Sheet }
 import ./geometry { Coordinate, Point }
 import ./history { History, Homes, Standing }
@@ -116,6 +116,9 @@ fn Placer.score(edit self, slot: Int) -> Score { @board.score(slot, @board.callo
 
 fn Placer.is_spent(self) -> Bool { @board.work >= @max_work }
 
+// The work that will have been done once half of what's left has.
+fn Placer.halfway(self) -> Int { (@board.work + @max_work) / 2 }
+
 fn Placer.is_home(self, slot: Int) -> Bool { @slots[slot].homes.callouts.has(@board.callout(slot)) }
 
 // The copy that the slot's bubble is placed for. It points at that from any distance.
@@ -124,7 +127,7 @@ fn Placer.first_anchor(self, slot: Int) -> Point { @board.callout(slot).anchors[
 // This only uses half of the work that's left, so that a clash that can't be resolved leaves some
 // for the bubbles that are still to come.
 fn Placer.settle(edit self) {
-  work_limit = (@board.work + @max_work) / 2
+  work_limit = @halfway()
   @untangle(work_limit)
   @send_home()
   for slot in 0..@slots.size { @reclaim_home(slot, work_limit) }
@@ -152,6 +155,19 @@ fn Placer.untangle(edit self, work_limit: Int) {
   }
 
   for slot, callout in best { @board.put(slot, callout) }
+  if fewest.clashes > 0 { @cover_parts() }
+}
+
+// A clash blocks release and a covered part doesn't. So a bubble that's left in a clash covers a
+// part instead, if that's all it takes.
+fn Placer.cover_parts(edit self) {
+  work_limit = @halfway()
+  @board.make_light_of_hiding()
+  for slot in [Standing.new, :moved, :unmoved].flat_map(standing => @slots_with(standing)) {
+    if @board.work >= work_limit or @board.trouble(slot) <= light_weight { continue }
+    choice = @best_choice(slot, @first_anchor(slot))
+    if choice.score.trouble <= light_weight { @board.put(slot, choice.callout) }
+  }
 }
 
 // Two callouts can be in each other's way wherever just one of them goes, as when each runs over

@@ -1,5 +1,5 @@
 import random
-import ./design { Part }
+import ./design { Part, Shape }
 import ./samples { at, design_of, part, square }
 
 fn all_of(placed: [Callouts]) -> List<Callout> { placed.flat_map(own => own.all()) }
@@ -49,6 +49,17 @@ test "a bubble is moved off a large part" {
     part("pin", 520, 300),
   ])
   expect is_readable(design, place_single(design))
+}
+
+test "where it can't get off a large part without a clash, it stays on it" {
+  plate = Part {
+    ..part("plate", 10, 10),
+    shapes: [Shape { ..square(290, 290, 230), anchor: at(60, 60) }],
+  }
+
+  grid = List.filled_by(25, i => part("pin-{i}", 110 + i % 5 * 80, 110 + i / 5 * 80))
+  design = Design { ..design_of(grid + [plate]), sheet: Sheet { width: 560, height: 560 } }
+  expect layout.clashes(all_of(place(design, max_work: 50_000_000))).is_empty()
 }
 
 test "parts that share an anchor get callouts that clash" {
