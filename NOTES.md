@@ -54,8 +54,9 @@ None.
   isn't the release's, unless that save also moves the part's copies.
 - Any other bubble stays where it was in the last draft, or failing that in the last release. It moves if
   it would clash, come within 6 units of an outline, leave the sheet, or need a pointer more than
-  150 units longer. New parts give way first, and then parts that have moved. Two that are in each
-  other's way both move if need be. On a crowded sheet, making room for one can move many others.
+  150 units longer. New parts give way first, then those that come back, and then those that have
+  moved. Two that are in each other's way both move if need be. On a crowded sheet, making room for
+  one can move many others.
 - A bubble that the last release had on or near an outline, without a pin, may stay there while that
   outline does. So after a release, no bubble moves until a part or a copy is added or redrawn, the
   sheet shrinks, or a pin changes.

@@ -197,6 +197,14 @@ test "a bubble pushes no other away to go back, and goes as soon as that one has
   expect reel.callouts("A")[0].bubble == at(300, 245) and reel.draft.clashes().is_empty()
 }
 
+test "the bubble of a part that comes back pushes no other away either" {
+  var reel = Reel(design_of([part("A", 300, 300)]))
+  reel.release = reel.draft
+  reel.save(design_of([part("B", 330, 300)]))
+  reel.save(design_of([part("B", each(330, 335), 300), part("A", 300, 300)]))
+  expect reel.callouts("B")[0].bubble == at(330, 245) and reel.draft.clashes().is_empty()
+}
+
 test "a new part's bubble leaves a released place free" {
   var reel = reel_with_displaced_bubble()
   reel.save(design_of([part("B", 330, 300), part("A", 300, 300)]))

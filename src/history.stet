@@ -26,6 +26,7 @@ pub table Standing | patience: Int {
   pinned           | 0  // It never moves.
   unmoved          | 8
   moved            | 4
+  returning        | 2  // The last release had it, and the last draft didn't.
   new              | 0
 }
 
@@ -83,7 +84,7 @@ pub fn History.past(self, part: Part, sheet: Sheet) -> Past {
 
     is_main =
       not bubbles.any(homes => homes.is_main) and copies.any(anchor => main_copies.has(anchor))
-    bubbles.push(Homes { standing: :moved, callouts: places, copies, is_main })
+    bubbles.push(Homes { standing: :returning, callouts: places, copies, is_main })
   }
 
   Past { bubbles, main_copies }

@@ -83,7 +83,7 @@ fn Placer.add_slot(edit self, part: Int, take homes: Homes) {
 
 fn Placer.place_all(edit self) {
   var kept = List<Int>(), in_trouble = List<Int>()
-  for standing in [Standing.pinned, :unmoved, :moved] {
+  for standing in [Standing.pinned, :unmoved, :moved, :returning] {
     for slot in @slots_with(standing) {
       @board.put(slot, @slots[slot].homes.callouts[0])
       kept.push(slot)
@@ -163,7 +163,7 @@ fn Placer.untangle(edit self, work_limit: Int) {
 fn Placer.cover_parts(edit self) {
   work_limit = @halfway()
   @board.make_light_of_hiding()
-  for slot in [Standing.new, :moved, :unmoved].flat_map(standing => @slots_with(standing)) {
+  for slot in [Standing.new, :returning, :moved, :unmoved].flat_map(standing => @slots_with(standing)) {
     if @board.work >= work_limit or @board.trouble(slot) <= light_weight { continue }
     choice = @best_choice(slot, @first_anchor(slot))
     if choice.score.trouble <= light_weight { @board.put(slot, choice.callout) }
