@@ -1,4 +1,5 @@
 import ./design { Design, Line, max_shapes, Shape }
+import ./geometry { Segment }
 import ./numbers { Register }
 import ./samples { at, design_of, drawing_of, part, pawl, spool, spring, square }
 
@@ -58,13 +59,37 @@ table Figure | corners: List<(Int, Int)> {
 type Position = Int where 0 <= it <= 500
 type Corner = Int where 0 <= it < 6
 
+// A corner that's added some tenths of the way along a side, or on the corner at either end.
+type Tenths = Int where 0 <= it <= 10
+type Padding = List<(Corner, Tenths)> where it.size <= 6
+
 // One copy of a part. Only its figure should matter to a tester.
-data Sketch { figure: Figure, x: Position, y: Position, first: Corner, is_reversed: Bool }
+data Sketch {
+  figure: Figure,
+  x: Position,
+  y: Position,
+  first: u8,
+  is_reversed: Bool,
+  padding: Padding = [],
+  is_closed: Bool = false,
+}
+
 type Sketches = List<Sketch> where 1 <= it.size <= 4
 
 fn Sketch.shape(self) -> Shape {
-  corners = @figure.corners.map(((x, y)) => at(@x + x, @y + y))
-  outline = corners[@first..] + corners[..@first]
+  var corners = List<Point>()
+  for side, (x, y) in @figure.corners {
+    (next_x, next_y) = @figure.corners[(side + 1) % 6]
+    steps = (next_x - x).abs().gcd((next_y - y).abs())
+    added = @padding.filter(corner => corner.0 == side).map(corner => Int(corner.1))
+    for tenths in [0] + added.sorted() {
+      step = steps * tenths / 10
+      corners.push(at(@x + x + (next_x - x) * step / steps, @y + y + (next_y - y) * step / steps))
+    }
+  }
+
+  first = @first % corners.size
+  outline = corners[first..] + corners[..if @is_closed { first + 1 } else { first }]
   Shape { outline: if @is_reversed { outline.reversed() } else { outline }, anchor: outline[0] }
 }
 
@@ -105,6 +130,38 @@ test "a change to one copy is reported, whatever the other copies are" (
 test "a figure is the same wherever it is, and whichever way it's traced" (sketch: Sketch) {
   plain = Sketch { figure: sketch.figure, x: 0, y: 0, first: 0, is_reversed: false }
   expect redrawn([plain.shape()], [sketch.shape()]).is_empty()
+}
+
+type Offset = Int where -12 <= it <= 40
+
+test "a corner that's added is a change just when it isn't on the side that it's added to" (
+  sketch: Sketch,
+  after: u8,
+  x: Offset,
+  y: Offset,
+) {
+  was = Sketch { ..sketch, x: 100, y: 100 }.shape()
+  (side, corner) = (after % was.outline.size, at(100 + x, 100 + y))
+  var now = copy was
+  now.outline.insert(side + 1, corner)
+
+  Segment { from, to } = geometry.edge(was.outline, side)
+  is_on_side = (to.x - from.x) * (corner.y - from.y) == (to.y - from.y) * (corner.x - from.x)
+    and min(from, to) <= corner <= max(from, to)
+  expect redrawn([was], [now]) == if is_on_side { [] } else { [Difference.outline] }
+}
+
+test "an outline with no width keeps its length" {
+  (dot, short, long) = (at(100, 100), at(110, 100), at(120, 100))
+  traced = [[dot, dot, dot, dot], [dot, short, short, dot], [dot, short, long, short]]
+  plain = [[dot, dot, dot], [short, dot, dot], [long, long, dot]]
+  (was, now) = (each(0..3), each(0..3))
+  differences = redrawn(
+    [Shape { outline: copy traced[was][..], anchor: dot }],
+    [Shape { outline: copy plain[now][..], anchor: dot }],
+  )
+
+  expect differences.is_empty() == (was == now)
 }
 
 test "a change to any one copy's outline is reported" {
