@@ -93,6 +93,9 @@ None.
   bubbles. Turning or mirroring its outline is.
   So is drawing fewer copies one way and more another. Only drawing more copies, or only fewer,
   isn't, as long as the part has the same outlines as before.
+- Nor is a corner that repeats the one before it, closes the outline, or lies exactly on the straight
+  line between its neighbors, even in releases that have gone out. A corner that's off that line by
+  any amount is, and so is a spike along it. Designs and drawings keep the corners that were sent.
 - A prototype has one release, so a correction needs a new name, such as P2b. None is named `latest`.
 - A release has the name that its reel has at that moment, even if the reel was renamed after the
   lead reviewed the draft. The public's list of reels shows a new name at once.

@@ -151,7 +151,7 @@ fn change_to(now: Item, before: Drawing) -> Changed? {
 }
 
 // An outline's edges, in a way that doesn't depend on where it is on the sheet, which corner comes
-// first or which way round it goes.
+// first, which way round it goes or what corners it has along its sides.
 type Form = List<(Point, Point)>
 
 // Designers needn't draw every copy, so only drawing more of them, or only fewer, isn't a change.
@@ -192,20 +192,21 @@ spec fn joins(outline: [Point], index: Int, ends: (Point, Point), across: Int, d
 fn form_of(outline: Outline) -> Form {
   claim never panics
 
-  // It's the outline's own edges, all moved together. So two outlines that have one form differ
-  // only in where they are.
+  // It's the edges between the outline's own turns, all moved together. So two outlines that have
+  // one form differ only in where they are, and in corners where they don't turn.
   spec box = Bounds.around(outline)
-  claim every index in 0..outline.size {
-    any ends in result { joins(outline, index, ends, -box.left, -box.top) }
+  spec corners = geometry.turns(outline)
+  claim every index in 0..corners.size {
+    any ends in result { joins(corners, index, ends, -box.left, -box.top) }
   }
 
   claim every ends in result {
-    any index in 0..outline.size { joins(outline, index, ends, -box.left, -box.top) }
+    any index in 0..corners.size { joins(corners, index, ends, -box.left, -box.top) }
   }
 
   bounds = Bounds.around(outline)
-  moved: Outline =
-    outline.map(corner => Point { x: corner.x - bounds.left, y: corner.y - bounds.top })
+  moved = geometry.turns(outline)
+    .map(corner => Point { x: corner.x - bounds.left, y: corner.y - bounds.top })
   List
     .filled_by(moved.size, index => {
       edge = geometry.edge(moved, index)

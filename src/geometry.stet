@@ -64,6 +64,7 @@ pub data Bounds { left: Coordinate, top: Coordinate, right: Coordinate, bottom: 
 
 pub fn Bounds.around(points: [Point]) -> Bounds {
   require not points.is_empty()
+  claim every point in points { result.left <= point.x and result.top <= point.y }
 
   var bounds = points[0].bounds()
   for point in points {
@@ -91,11 +92,56 @@ pub fn Bounds.meets(self, other: Bounds, margin: Coordinate = 0) -> Bool {
 // The corners of a closed polygon.
 pub type Outline = List<Point> where 3 <= it.size <= 1_000
 
-pub fn edge(outline: Outline, index: Int) -> Segment {
+pub fn edge(outline: [Point], index: Int) -> Segment {
   Segment {
     from: outline[index],
     to: outline[if index + 1 == outline.size { 0 } else { index + 1 }],
   }
+}
+
+// The corners where the outline turns or doubles back, in order and without repeats.
+pub fn turns(outline: Outline) -> List<Point> {
+  claim never panics
+  claim every corner in result { outline.has(corner) }
+
+  // No corner is lost that's off the straight line between its neighbors.
+  claim every index in 0..outline.size {
+    shortcut(outline, index).passes_within(0, outline[index]) or result.has(outline[index])
+  }
+
+  // So an outline that has only such corners is left as it is.
+  claim result == outline
+    or any index in 0..outline.size { shortcut(outline, index).passes_within(0, outline[index]) }
+
+  var corners = List<Point>()
+  for index, corner in outline {
+    invariant corners == outline[..index] or any earlier in 0..index {
+      shortcut(outline, earlier).passes_within(0, outline[earlier])
+    }
+
+    Segment { from, to } = shortcut(outline, index)
+    if from == corner { continue }
+    next = if to == corner { next_other(outline, index) } else { to }
+    if not Segment { from, to: next }.passes_within(0, corner) { corners.push(corner) }
+  }
+
+  corners
+}
+
+// From the corner before the one at `index` to the corner after it.
+fn shortcut(outline: Outline, index: Int) -> Segment {
+  Segment {
+    from: outline[if index == 0 { outline.size - 1 } else { index - 1 }],
+    to: edge(outline, index).to,
+  }
+}
+
+// The first corner after the one at `index` that isn't a repeat of it, if there is one.
+fn next_other(outline: Outline, index: Int) -> Point {
+  corner = outline[index]
+  outline[index..].first_where(other => other != corner)
+    else outline.first_where(other => other != corner)
+    else corner
 }
 
 // Whether `point` is inside the outline, or `distance` or less from its edge. Where an outline

@@ -163,7 +163,9 @@ fn Placer.untangle(edit self, work_limit: Int) {
 fn Placer.cover_parts(edit self) {
   work_limit = @halfway()
   @board.make_light_of_hiding()
-  for slot in [Standing.new, :returning, :moved, :unmoved].flat_map(standing => @slots_with(standing)) {
+  for slot in [Standing.new, :returning, :moved, :unmoved].flat_map(
+    standing => @slots_with(standing)
+  ) {
     if @board.work >= work_limit or @board.trouble(slot) <= light_weight { continue }
     choice = @best_choice(slot, @first_anchor(slot))
     if choice.score.trouble <= light_weight { @board.put(slot, choice.callout) }
