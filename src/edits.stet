@@ -38,12 +38,19 @@ pub fn Base.lay_out(self, kind: EditKind, design: Design) -> List<Callouts> {
     }
   }
 
+  // So it never blocks a draft that could have been released.
+  claim if kind is :new_design and @draft is some(draft) and draft.has_one_pointer_per_copy() {
+    every before: List<Callouts> {
+      if draft.shows(design, before) and is_legible(before) { is_legible(result) }
+    }
+  }
+
   if kind is :pin_change { return @place(design) }
   placed = @as_released(design) else @place(design)
 
   // Moving a bubble off a part can leave a clash, which is worse.
   kept = @draft?.callouts_for(design) else return placed
-  if clash_count(placed) <= clash_count(kept) { placed } else { kept }
+  if placed == kept or clash_count(placed) <= clash_count(kept) { placed } else { kept }
 }
 
 fn Base.place(self, design: Design) -> List<Callouts> {
@@ -74,5 +81,11 @@ fn has_pins_of(released: Item, draft: [Callout]) -> Bool {
 }
 
 fn clash_count(placed: [Callouts]) -> Size {
+  claim (result == 0) == is_legible(placed)
+
   layout.clashes(placed.flat_map(own => own.all())).size
+}
+
+spec fn is_legible(placed: [Callouts]) -> Bool {
+  layout.is_legible(placed.flat_map(own => [own.main] + own.more))
 }
