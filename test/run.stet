@@ -116,6 +116,18 @@ fn try_the_most_bubbles(api: web.Client) {
   if heap.parts.any(row => row.callouts().sum(callout => callout.anchors.size) != 4) {
     panic("a copy in the heap has no pointer")
   }
+
+  if put_design(api, heaped_design(), "bass").clash_count > heap.clash_count {
+    panic("saving the heap again added clashes")
+  }
+
+  // With one part left out, it isn't the released design, so each bubble has to find its way back.
+  var fewer = spread_design()
+  fewer.parts.truncate(max_parts - 1)
+  fewer.assembly.truncate(max_shapes - 4)
+  if put_design(api, fewer, "bass").parts != draft.parts[..max_parts - 1] {
+    panic("a bubble didn't go back")
+  }
 }
 
 fn send_design(api: web.Client, design: Design, reel: Str = "trout") -> web.Response {
