@@ -50,8 +50,8 @@ None.
   that has no clear way there keeps the bubble that it has.
 - Saving the latest release's design, while the draft has that release's pins, gives the release's
   callouts exactly, unless they'd be refused today. Names, revisions, quantities and the order of
-  the parts may differ. A pin that the designer has put in the same place for another bubble's copy
-  isn't the release's, unless that save also moves the part's copies.
+  the parts may differ. A pin that's in the same place but for another bubble's copy isn't the
+  release's, unless that save also moves the part's copies.
 - Any other bubble stays where it was in the last draft, or failing that in the last release. It moves if
   it would clash, come within 6 units of an outline, leave the sheet, or need a pointer more than
   150 units longer. New parts give way first, then those that come back, and then those that have

@@ -1,5 +1,9 @@
 # Reviews
 
+The three bugs below have since been fixed, and so have the second look's first two points for the
+owner. A bubble now covers a part sooner than clash, and the owner has settled that a release keeps
+its name.
+
 ## 2027-01-09, of b47c39c
 
 ### What was tried
