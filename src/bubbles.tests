@@ -288,3 +288,37 @@ test "a pin that races a reordering acts on the copy that was at its index" {
     expect pinned.map(callout => callout.anchors) == [[four_screws[if was_first { 3 } else { 0 }]]]
   })
 }
+
+fn screws_at(anchors: [Point]) -> Design {
+  screw = Part {
+    ..part("SCREW", 200, 200),
+    shapes: anchors.map(anchor => square(anchor.x, anchor.y)),
+  }
+
+  Design { ..design_of([screw]), assembly: [Line { part: "SCREW", quantity: 2 }] }
+}
+
+test "the released design gets its main bubble back, after a trial without that one's copy" {
+  with_server(() => {
+    lead = open_shop()
+    anchors = [at(200, 200), at(700, 200)]
+    _ = put_design(lead, screws_at(anchors))
+    released = post_release(lead, "P1", 1)
+    expect bubbles(released, 1) == ["200,145 x1 to 200,200", "700,145 x1 to 700,200"]
+    expect bubbles(put_design(lead, screws_at(anchors[1..])), 1) == ["700,145 x2 to 700,200"]
+    expect put_design(lead, screws_at(anchors)).json_at("parts") == released.json_at("parts")
+  })
+}
+
+test "bubbles that a pin has split merge again when it's taken out" {
+  with_server(() => {
+    lead = open_shop()
+    _ = put_design(lead, screws_at([at(450, 300), at(530, 300)]))
+    released = post_release(lead, "P1", 1)
+    expect bubbles(released, 1) == ["450,245 x2 to 450,300 530,300"]
+    expect bubbles(put_pin(lead, 1, 900, 500, "?copy=1"), 1)
+      == ["pinned 900,500 x1 to 530,300", "450,245 x1 to 450,300"]
+    expect lead.delete("/reels/trout/draft/pins/1?copy=1").json_at("parts")
+      == released.json_at("parts")
+  })
+}

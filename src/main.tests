@@ -103,6 +103,22 @@ test "a lead can leave once another has changed their role" {
   })
 }
 
+test "a draft and a release stay when their author's account is deleted" {
+  with_server(() => {
+    lead = log_in("lead")
+    ann = hire(lead, "ann", "lead")
+    expect ann.post("/reels", trout).status() == 201
+    publish(ann, "P1", [samples.part("SPOOL", 200, 300)])
+    paths = ["draft", "releases/P1", "releases/P1/drawing.svg"].map(page => "/reels/trout/{page}")
+    before = paths.map(path => lead.get(path))
+    expect before.all(reply => reply.status() == 200)
+
+    expect lead.put("/members/ann/role", `{"role":"visitor"}`).status() == 200
+    expect ann.delete("/me").status() == 204
+    expect paths.map(path => lead.get(path).body) == before.map(reply => reply.body)
+  })
+}
+
 type Person = lead | ann | bo
 type Step = leave(Person) | give_role(by: Person, to: Person, role: Role)
 

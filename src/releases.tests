@@ -404,3 +404,35 @@ test "over any run of prototypes, the published numbers, quantities and changes 
     }
   })
 }
+
+test "changes need a release to start from, which may be a later one" {
+  with_server(() => {
+    lead = open_shop()
+    _ = put_parts(lead, [part("SPOOL", 200, 300), part("SPRING", 500, 300)])
+    expect lead.get("/reels/trout/draft/changes").status() == 404
+    expect post_release(lead, "P1", 1).status() == 201
+
+    var design = design_of([part("SPOOL", 200, 300), part("PAWL", 800, 300)])
+    design.assembly[0].quantity = 2
+    _ = put_design(lead, design)
+    expect post_release(lead, "P2", 2).status() == 201
+
+    report = lead.get("/reels/trout/releases/P1/changes?since=P2")
+    expect codes_in(report, "added") == ["SPRING"] and codes_in(report, "removed") == ["PAWL"]
+    expect codes_in(report, "changed", "now.code") == ["SPOOL"]
+    expect report.json_at("changed.0.differences") == `["quantity"]`
+    expect report.int_at("changed.0.was.quantity") == 2
+      and report.int_at("changed.0.now.quantity") == 1
+    expect lead.get("/reels/trout/releases/P1/changes").status() == 400
+  })
+}
+
+test "codes and prototypes that differ only in case are different" {
+  with_server(() => {
+    lead = open_shop()
+    draft = put_parts(lead, [part("spring", 200, 300), part("SPRING", 500, 300)])
+    expect numbered(draft) == "1 spring, 2 SPRING"
+    expect ["P1", "p1", "P1"].map(name => post_release(lead, name, 1).status()) == [201, 201, 409]
+    expect lead.get("/reels/trout/releases/latest").text_at("prototype") == "p1"
+  })
+}

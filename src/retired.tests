@@ -184,3 +184,18 @@ test "an older build's draft with a renamed code can be pinned, but not saved ag
     expect numbered(post_release(lead, "P3", version)) == "1 SPOOL, 3 KNOB"
   })
 }
+
+test "a different part that takes over a live code gets its number, and testers are told" {
+  with_server(() => {
+    lead = open_shop()
+    publish(lead, "P1", [spool, samples.part("S", 500, 300)])
+    publish(lead, "P2", [spool, samples.rectangle("S", 40, 10, 500, 300).named("Pawl")])
+    expect lead.get("/reels/trout/numbers/2").body
+      == `{"number":2,"code":"S","name":"Pawl","quantity":1,"prototype":"P2","is_retired":false}`
+
+    changes = lead.get("/reels/trout/releases/P2/changes?since=P1")
+    expect changes.json_at("added") == "[]" and changes.json_at("removed") == "[]"
+    expect changes.int_at("changed.size") == 1 and changes.text_at("changed.0.now.code") == "S"
+    expect changes.json_at("changed.0.differences") == `["name","outline"]`
+  })
+}
