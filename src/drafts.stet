@@ -7,7 +7,7 @@ import ./access { Designer }
 import ./changes { Changes }
 import ./design { Design, Sheet }
 import ./drawing { Drawing, Row }
-import ./edits { Base, EditKind }
+import ./edits { Base }
 import ./geometry { Point }
 import ./layout { bubble_radius, Callouts, ClashKind }
 import ./names { Code, Name }
@@ -109,7 +109,11 @@ fn put_design(
 ) -> Response {
   base = database.read(request, state => base_of(state, reel))
   design.validate()
-  lay_out(caller, request, reel, expected, base, :new_design, design)
+  callouts = request.compute(() => base.lay_out_design(design))
+  database.write(request, caller, (state, _) => {
+    save_design(edit state, reel, base.version, expected, design, callouts)
+    http.json_of(200, view(state, reel))
+  })
 }
 
 // With `?copy=2`, a pin acts on the bubble that points at the third of the part's shapes.
@@ -129,7 +133,7 @@ fn pin(
   expected: Expected,
   bubble: Point,
 ) -> Response {
-  change_callout(caller, request, reel, number, which, expected, (own, target, sheet) => {
+  change_pins(caller, request, reel, number, which, expected, (own, target, sheet) => {
     pins.pin(edit own, target, bubble, sheet)
   })
 }
@@ -142,13 +146,12 @@ fn unpin(
   which: WhichCopy,
   expected: Expected,
 ) -> Response {
-  change_callout(caller, request, reel, number, which, expected, (own, target, _) => {
+  change_pins(caller, request, reel, number, which, expected, (own, target, _) => {
     pins.unpin(edit own, target)
   })
 }
 
-// Lays the draft out again, so that the other callouts make way for the one that changed.
-fn change_callout(
+fn change_pins(
   caller: Designer,
   request: Request,
   reel: Code,
@@ -157,67 +160,92 @@ fn change_callout(
   expected: Expected,
   change: fn(edit Callouts, Point?, Sheet) fails error.Error,
 ) -> Response {
-  (drawing, current) =
-    database.read(request, state => (state.draft(reel).drawing, base_of(state, reel)))
-  part = error.found(drawing.item(number)).part
-  target = which.index.map(index => error.found(part.shapes.get(index)?.anchor))
-  var base = current
-  change(edit base.history.draft[part.code], target, drawing.sheet)
-  lay_out(caller, request, reel, expected, base, :pin_change, drawing.design())
-}
+  base = database.read(request, state => base_of(state, reel))
+  drawing = error.found(base.draft)
+  item = error.found(drawing.item(number))
+  target = which.index.map(index => error.found(item.part.shapes.get(index)?.anchor))
+  var own = copy drawing.callouts_by_part()[item.part.code]
+  change(edit own, target, drawing.sheet)
 
-fn base_of(state: State, reel: Code) -> Base {
-  _ = state.reel(reel)
-  draft = state.drafts.get(reel) else return Base {}
-  Base(draft.version, draft.drawing, state.find_release(reel, latest)?.drawing)
-}
-
-// Placing callouts is too slow to do while other writers wait, so it's done first, and the result
-// is saved only if the draft hasn't changed meanwhile.
-fn lay_out(
-  caller: Designer,
-  request: Request,
-  reel: Code,
-  expected: Expected,
-  base: Base,
-  kind: EditKind,
-  design: Design,
-) -> Response {
-  proved require design.is_consistent()
-
-  callouts = request.compute(() => base.lay_out(kind, design))
+  design = drawing.design()
+  callouts = request.compute(() => base.lay_out_pins(design, item.part.code, own))
   database.write(request, caller, (state, _) => {
-    save(edit state, reel, base.version, expected, kind, design, callouts)
+    save_draft(edit state, reel, base.version, expected, design, callouts)
     http.json_of(200, view(state, reel))
   })
 }
 
-// `base_version` is the version that the callouts were worked out from.
-fn save(
+// Placing callouts is too slow to do while other writers wait. So an edit reads its base and is
+// laid out first, and the result is saved only if the draft is still at the base's version.
+fn base_of(state: State, reel: Code) -> Base {
+  _ = state.reel(reel)
+  Draft { version, drawing } = state.drafts.get(reel) else return Base {}
+  Base { version, draft: drawing, release: state.find_release(reel, latest)?.drawing }
+}
+
+// The edit has seen the draft that it replaces.
+spec fn is_current(state: State, reel: Text, base_version: Int, expected: Expected) -> Bool {
+  version = state.drafts.row(reel)?.version else 0
+  version == base_version and version == (expected.replaces else version)
+}
+
+spec fn has_spare_numbers(state: State, reel: Text, design: Design) -> Bool {
+  state.reels.row(reel) is some(saved)
+    and saved.register.parts.size + design.parts.size <= max_number
+}
+
+fn check_version(state: State, reel: Code, base_version: Int, expected: Expected) {
+  version = state.drafts.get(reel)?.version else 0
+  if version != base_version or version != (expected.replaces else version) {
+    fail error.conflict("the draft is now at version {version}", code: "draft_changed")
+  }
+}
+
+// `save_draft` for a design that was sent, whose names have to be checked. A pin's change isn't
+// refused for the parts that are already in the draft.
+fn save_design(
   edit state: State,
   reel: Code,
   base_version: Int,
   expected: Expected,
-  kind: EditKind,
   design: Design,
   callouts: [Callouts],
 ) {
   proved require design.is_consistent()
   require callouts.size == design.parts.size
 
-  // No edit overwrites one that it hasn't seen, and no design renames a retired code. Nothing else
-  // stops it while there are numbers.
-  spec current = (old state).drafts.row(reel)?.version else 0
-  spec is_current = current == base_version and current == (expected.replaces else current)
-  spec keeps_names = kind is :pin_change
-    or every part in design.parts { not retired.reuses_code(old state, reel, part) }
-  claim if succeeds { is_current and keeps_names }
-  claim if is_current
-      and keeps_names
-      and (old state).reels.row(reel) is some(earlier)
-      and earlier.register.parts.size + design.parts.size <= max_number {
-    succeeds
+  // No design renames a retired code. Otherwise it's saved just as any other edit is.
+  spec is_allowed = is_current(old state, reel, base_version, expected)
+    and every part in design.parts { not retired.reuses_code(old state, reel, part) }
+  claim if succeeds { is_allowed }
+  claim if is_allowed and has_spare_numbers(old state, reel, design) { succeeds }
+  claim if fails { identical(state, old state) }
+  claim if succeeds {
+    state.drafts.row(reel) is some(draft) and draft.drawing.shows(design, callouts)
   }
+
+  // `draft_changed` comes before `retired_code`.
+  check_version(state, reel, base_version, expected)
+  retired.check_names(state, reel, design.parts)
+  save_draft(edit state, reel, base_version, expected, design, callouts)
+}
+
+// `base_version` is the version that the callouts were worked out from.
+fn save_draft(
+  edit state: State,
+  reel: Code,
+  base_version: Int,
+  expected: Expected,
+  design: Design,
+  callouts: [Callouts],
+) {
+  proved require design.is_consistent()
+  require callouts.size == design.parts.size
+
+  // No edit overwrites one that it hasn't seen. Nothing else stops it while there are numbers.
+  spec is_allowed = is_current(old state, reel, base_version, expected)
+  claim if succeeds { is_allowed }
+  claim if is_allowed and has_spare_numbers(old state, reel, design) { succeeds }
 
   // An edit that's refused takes no numbers, and leaves the draft as it was.
   claim if fails { identical(state, old state) }
@@ -227,18 +255,12 @@ fn save(
     state.drafts.row(reel) is some(draft) and draft.drawing.shows(design, callouts)
   }
 
-  version = state.drafts.get(reel)?.version else 0
-  if version != base_version or version != (expected.replaces else version) {
-    fail error.conflict("the draft is now at version {version}", code: "draft_changed")
-  }
-
-  // A pin's change isn't refused for the parts that are already in the draft.
-  if kind is :new_design { retired.check_names(state, reel, design.parts) }
+  check_version(state, reel, base_version, expected)
   var saved = state.reel(reel)
   drawing = Drawing(design, callouts, edit saved.register) catch OutOfNumbers(_) {
     fail error.conflict("a reel has only {max_number} numbers to give", code: "out_of_numbers")
   }
 
   state.reels.put(reel, saved)
-  state.drafts.put(reel, Draft { version: version + 1, drawing })
+  state.drafts.put(reel, Draft { version: base_version + 1, drawing })
 }

@@ -72,7 +72,7 @@ test "a draft lists 200 of its clashes, and counts them all" {
   state.reels.put("trout", Reel { name: "Trout 3" })
   callouts =
     List.filled(21, Callouts { main: Callout { bubble: at(500, 245), anchors: [at(500, 300)] } })
-  save(edit state, "trout", 0, Expected {}, :new_design, design, callouts)
+  save_design(edit state, "trout", 0, Expected {}, design, callouts)
   draft = view(state, "trout")
   expect draft.clashes.size == 200 and draft.clash_count == 21 * 20 / 2
 }

@@ -6,65 +6,55 @@ import ./layout { Callout, Callouts }
 import ./placement
 import ./returns
 
-// A pin's change keeps the draft's own design.
-pub type EditKind = new_design | pin_change
-
-// What a new layout is worked out from. A pin's change is made to the callouts in `history`.
-pub data Base {
-  version: Int = 0,
-  history: History = History {},
-  draft: Drawing? = none,
-  release: Drawing? = none,
-}
-
-pub fn Base.new(version: Int, draft: Drawing, release: Drawing?) -> Base {
-  var history = History { draft: draft.callouts_by_part() }
-  if release is some(released) {
-    history.release = released.callouts_by_part()
-    history.released_outlines = released.outlines()
-  }
-
-  Base { version, history, draft, release }
-}
+// What a new layout is worked out from. `version` is the draft's, or 0 if there's none.
+pub data Base { version: Int = 0, draft: Drawing? = none, release: Drawing? = none }
 
 // Returns each part's callouts, in the design's order.
-pub fn Base.lay_out(self, kind: EditKind, design: Design) -> List<Callouts> {
+pub fn Base.lay_out_design(self, design: Design) -> List<Callouts> {
   claim result.size == design.parts.size
 
   // Saving the same design again never adds to the clashes, unless it has pointers to add.
-  claim if kind is :new_design and @draft is some(draft) and draft.has_one_pointer_per_copy() {
+  claim if @draft is some(draft) and draft.has_one_pointer_per_copy() {
     every before: List<Callouts> {
       if draft.shows(design, before) { clash_count(result) <= clash_count(before) }
     }
   }
 
   // So it never blocks a draft that could have been released.
-  claim if kind is :new_design and @draft is some(draft) and draft.has_one_pointer_per_copy() {
+  claim if @draft is some(draft) and draft.has_one_pointer_per_copy() {
     every before: List<Callouts> {
       if draft.shows(design, before) and is_legible(before) { is_legible(result) }
     }
   }
 
-  if kind is :pin_change { return @place(design) }
-  placed = @as_released(design) else @place(design)
+  placed = @as_released(design) else place(design, History(@draft, @release))
 
   // Moving a bubble off a part can leave a clash, which is worse.
   kept = @draft?.callouts_for(design) else return placed
   if placed == kept or clash_count(placed) <= clash_count(kept) { placed } else { kept }
 }
 
-fn Base.place(self, design: Design) -> List<Callouts> {
-  placed = placement.place(design, @history)
-  returns.go_back(design, placed, @release else return placed, @history)
+// Lays the draft's own `design` out again, so that the other bubbles make way for a part whose pins
+// have changed. `own` are that part's callouts after the change.
+pub fn Base.lay_out_pins(self, design: Design, code: Str, own: Callouts) -> List<Callouts> {
+  claim result.size == design.parts.size
+
+  var history = History(@draft, @release)
+  history.draft[code] = own
+  place(design, history)
+}
+
+fn place(design: Design, history: History) -> List<Callouts> {
+  returns.go_back(design, placement.place(design, history), history)
 }
 
 // The latest release's callouts, if the design and the pins are its own and it could go out today.
 fn Base.as_released(self, design: Design) -> List<Callouts>? {
   release = try @release
   callouts = try release.callouts_for(design)
-  has_its_pins = release.items.all(item => {
-    has_pins_of(item, @history.draft.get(item.part.code)?.all() else [])
-  })
+  draft = (try @draft).callouts_by_part()
+  has_its_pins =
+    release.items.all(item => { has_pins_of(item, draft.get(item.part.code)?.all() else []) })
 
   if has_its_pins and release.clashes().is_empty() { callouts } else { none }
 }

@@ -12,25 +12,27 @@ type Reel { register: Register, draft: Drawing, release: Drawing? = none }
 fn Reel.new(design: Design) -> Reel {
   design.validate()
   var register = Register()
-  draft = Drawing(design, Base {}.lay_out(:new_design, design), edit register)
+  draft = Drawing(design, Base {}.lay_out_design(design), edit register)
   Reel { register, draft }
 }
 
+fn Reel.base(self) -> Base { Base { draft: @draft, release: @release } }
+
 fn Reel.save(edit self, design: Design) {
   design.validate()
-  @draft = Drawing(design, Base(1, @draft, @release).lay_out(:new_design, design), edit @register)
+  @draft = Drawing(design, @base().lay_out_design(design), edit @register)
 }
 
 // Pins the bubble of the copy at `anchor`, or with no `bubble` unpins it.
 fn Reel.set_pin(edit self, code: Str, anchor: Point, bubble: Point?) {
-  var base = Base(1, @draft, @release)
+  var own = copy @draft.callouts_by_part()[code]
   match bubble {
-    some(spot) => pins.pin(edit base.history.draft[code], anchor, spot, @draft.sheet)
-    none => pins.unpin(edit base.history.draft[code], anchor)
+    some(spot) => pins.pin(edit own, anchor, spot, @draft.sheet)
+    none => pins.unpin(edit own, anchor)
   }
 
   design = @draft.design()
-  @draft = Drawing(design, base.lay_out(:pin_change, design), edit @register)
+  @draft = Drawing(design, @base().lay_out_pins(design, code, own), edit @register)
 }
 
 fn Reel.callouts(self, code: Str) -> List<Callout> { @draft.callouts_by_part()[code].all() }

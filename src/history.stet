@@ -1,5 +1,6 @@
 // Where a reel's callouts were before, and which of those places a changed part can still use.
 import ./design { Part, Sheet }
+import ./drawing { Drawing }
 import ./geometry { Outline, Point }
 import ./layout { Callout, Callouts }
 import ./moves
@@ -12,7 +13,20 @@ const max_stretch = 150
 pub data History {
   draft: Map<Text, Callouts> = Map(),
   release: Map<Text, Callouts> = Map(),
+  // An older release may have copies that none of its callouts points at.
+  released_anchors: Map<Text, List<Point>> = Map(),
   released_outlines: Set<Outline> = Set(),
+}
+
+pub fn History.new(draft: Drawing?, release: Drawing?) -> History {
+  var history = History { draft: draft?.callouts_by_part() else Map() }
+  if release is some(released) {
+    history.release = released.callouts_by_part()
+    history.released_anchors = Map.of(released.items, item => (item.part.code, item.part.anchors()))
+    history.released_outlines = released.outlines()
+  }
+
+  history
 }
 
 // Pins are left out, so that a bubble that was pinned over a part moves off once unpinned.

@@ -2,7 +2,6 @@
 // goes pointer by pointer, since a trial may have shared a part's copies out in another way.
 import ./board { Board }
 import ./design { Design, Part }
-import ./drawing { Drawing, Item }
 import ./geometry { Bounds, Point, Segment }
 import ./history { History }
 import ./layout { Callout, Callouts }
@@ -21,19 +20,14 @@ fn Pointer.callout(self) -> Callout { Callout { bubble: @line.from, anchors: [@l
 data Trip { now: Pointer, back: Pointer, is_on: Bool = true }
 
 // No bubble is moved to anywhere but its released place, and none that goes there has a clash.
-pub fn go_back(
-  design: Design,
-  placed: [Callouts],
-  release: Drawing,
-  history: History,
-) -> List<Callouts> {
+pub fn go_back(design: Design, placed: [Callouts], history: History) -> List<Callouts> {
   require placed.size == design.parts.size
   claim result.size == placed.size
 
+  if history.release.is_empty() { return copy placed }
   var trips = List<Trip>(), staying = List<Pointer>()
   for index, part in design.parts {
-    released = release.items.first_where(item => item.part.code == part.code)
-    own = released.map(item => trips_for(index, placed[index], item)) else []
+    own = trips_for(index, part.code, placed[index], history)
     leaving = Set.of(own.map(trip => trip.now.line.to))
     staying.append(pointers_of(index, placed[index]).filter(now => not leaving.has(now.line.to)))
     trips.append(own)
@@ -72,8 +66,9 @@ fn pointers_of(part: Int, own: Callouts) -> List<Pointer> {
 }
 
 // For the part's unpinned bubbles whose copies are all where they were released.
-fn trips_for(part: Int, own: Callouts, released: Item) -> List<Trip> {
-  (unmoved, was) = (Set.of(released.part.anchors()), released.callouts())
+fn trips_for(part: Int, code: Str, own: Callouts, history: History) -> List<Trip> {
+  was = history.release.get(code)?.all() else return []
+  unmoved = Set.of(history.released_anchors[code])
   free = Set.of(
     own.all()
       .filter(callout => not callout.is_pinned and not was.has(callout))
