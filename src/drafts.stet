@@ -164,7 +164,7 @@ fn change_pins(
   drawing = error.found(base.draft)
   item = error.found(drawing.item(number))
   target = which.index.map(index => error.found(item.part.shapes.get(index)?.anchor))
-  var own = copy drawing.callouts_by_part()[item.part.code]
+  var own = item.callouts()
   change(edit own, target, drawing.sheet)
 
   design = drawing.design()

@@ -10,7 +10,9 @@ import ./numbers { max_number, Number, Register }
 // Each callout has a copy of its own.
 pub type MoreCallouts = List<Callout> where it.size < max_shapes
 
-// `callout` is the part's main one, and `more_callouts` are in the order of their first copies.
+// A part's Callouts are stored as the two fields `callout` and `more_callouts`, since the first is
+// all that older rows have. `Item.new` and `Item.callouts` convert, so that other modules see one
+// shape.
 pub data Item {
   number: Number,
   part: Part,
@@ -26,8 +28,11 @@ pub data Item {
     more_callouts.is_empty()
       or more_callouts.sum(further => part.copies_at(further.anchors)) < quantity
 
-// The main one comes first.
-pub fn Item.callouts(self) -> List<Callout> { [@callout] + @more_callouts }
+fn Item.new(number: Number, part: Part, quantity: Int, callouts: Callouts) -> Item {
+  Item { number, part, quantity, callout: callouts.main, more_callouts: callouts.more }
+}
+
+pub fn Item.callouts(self) -> Callouts { Callouts { main: @callout, more: @more_callouts } }
 
 pub type Items = List<Item> where it.size <= max_parts
 
@@ -89,13 +94,8 @@ pub fn Drawing.new(design: Design, callouts: [Callouts], edit register: Register
       item.part == design.parts[i] and register.gives(item.number, item.part.code)
     }
 
-    items.push(Item {
-      number: register.number_for(part.code),
-      part,
-      quantity: design.total_quantity(part.code),
-      callout: callouts[index].main,
-      more_callouts: callouts[index].more,
-    })
+    number = register.number_for(part.code)
+    items.push(Item(number, part, design.total_quantity(part.code), callouts[index]))
   }
 
   Drawing { sheet: design.sheet, assembly: design.assembly, items }
@@ -127,16 +127,13 @@ pub fn Drawing.design(self) -> Design {
 pub fn Drawing.callouts(self) -> List<Callout> {
   // A release's claim looks for clashes among these, so none may be left out.
   claim result == @items.flat_map(item => [item.callout] + item.more_callouts)
-  claim every item in @items {
-    result.has(item.callout) and every further in item.more_callouts { result.has(further) }
-  }
 
-  @items.flat_map(item => item.callouts())
+  @items.flat_map(item => item.callouts().all())
 }
 
 // The number in each bubble, in the order of `callouts`.
 pub fn Drawing.bubble_numbers(self) -> List<Number> {
-  @items.flat_map(item => item.callouts().map(_ => item.number))
+  @items.flat_map(item => List.filled(1 + item.more_callouts.size, item.number))
 }
 
 pub spec fn Drawing.has_one_pointer_per_copy(self) -> Bool {
@@ -161,10 +158,7 @@ fn Item.pointers_to(self, anchor: Point) -> Int {
 }
 
 pub fn Drawing.callouts_by_part(self) -> Map<Text, Callouts> {
-  Map.of(
-    @items,
-    item => (item.part.code, Callouts { main: item.callout, more: item.more_callouts }),
-  )
+  Map.of(@items, item => (item.part.code, item.callouts()))
 }
 
 // Each part's callouts in the design's order, if they'll do for it as they are. They will if it has
@@ -180,7 +174,7 @@ pub fn Drawing.callouts_for(self, design: Design) -> List<Callouts>? {
   for part in design.parts {
     item = try @items.first_where(item => item.part.code == part.code)
     if item.part.shapes != part.shapes { return none }
-    callouts.push(Callouts { main: item.callout, more: item.more_callouts })
+    callouts.push(item.callouts())
   }
 
   if @points_at_every_copy() { callouts } else { none }

@@ -63,10 +63,10 @@ fn Base.as_released(self, design: Design) -> List<Callouts>? {
 fn has_pins_of(released: Item, draft: [Callout]) -> Bool {
   has_moved =
     Set.of(draft.flat_map(callout => copy callout.anchors[..])) != Set.of(released.part.anchors())
-  was = released.callouts().filter(callout => callout.is_pinned)
+  was = released.callouts().all().filter(callout => callout.is_pinned)
   now = draft.filter(callout => callout.is_pinned)
   was.size == now.size and was.all(pin => now.any(kept => {
-    kept.bubble == pin.bubble and (has_moved or pin.anchors.has(kept.anchors[0]))
+    kept.bubble == pin.bubble and (has_moved or pin.anchors.has(kept.placed_for()))
   }))
 }
 

@@ -91,7 +91,7 @@ fn Reel.try_out(edit self, trial: Trial) {
       if drawn.shapes.size > 1 { drawn.shapes = copy drawn.shapes[1..] }
     }
     :cover_bubble(nth) => {
-      bubble = @draft.items[nth % parts.size].callout.bubble
+      bubble = @draft.items[nth % parts.size].callouts().main.bubble
       parts.push(copies("cover-{@register.parts.size}", [bubble]))
     }
     :pin(nth, across) => {
@@ -107,8 +107,9 @@ fn Reel.try_out(edit self, trial: Trial) {
 fn Reel.take_out_trial_pins(edit self) {
   for item in copy @draft.items {
     for callout in item.callouts()
+        .all()
         .filter(callout => callout.is_pinned and callout.bubble.y == 580) {
-      @set_pin(item.part.code, callout.anchors[0], none)
+      @set_pin(item.part.code, callout.placed_for(), none)
     }
   }
 }
@@ -141,7 +142,7 @@ test "the bubbles go back too if a new part comes with the released ones" (
   reel.take_out_trial_pins()
   reel.save(design_of(released.design().parts + [part("knob", 980, 20)]))
   for item in released.items {
-    expect Set.of(reel.callouts(item.part.code)) == Set.of(item.callouts())
+    expect Set.of(reel.callouts(item.part.code)) == Set.of(item.callouts().all())
   }
 }
 
@@ -152,8 +153,8 @@ fn has_room(callout: Callout, own: Callout, drawing: Drawing) -> Bool {
       other == own
         or (callout.clash_with(other) is none and other.anchors.all(anchor => {
           not other.pointer(anchor).passes_within(26, callout.bubble)
-            and not other.pointer(anchor).passes_within(6, callout.anchors[0])
-            and not callout.pointer(callout.anchors[0]).passes_within(6, anchor)
+            and not other.pointer(anchor).passes_within(6, callout.placed_for())
+            and not callout.pointer(callout.placed_for()).passes_within(6, anchor)
         }))
     })
 }
@@ -168,8 +169,9 @@ test "after any edit, no bubble is away from a released place that has room for 
     reel.try_out(trial)
     for item in reel.draft.items {
       was = released.item(item.number) else continue
-      for now in item.callouts().filter(callout => not callout.is_pinned) {
-        place = was.callouts().first_where(callout => callout.anchors == now.anchors) else continue
+      for now in item.callouts().all().filter(callout => not callout.is_pinned) {
+        place =
+          was.callouts().all().first_where(callout => callout.anchors == now.anchors) else continue
         if now.anchors.size == 1 and has_room(place, now, reel.draft) { expect now == place }
       }
     }

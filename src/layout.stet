@@ -1,6 +1,6 @@
 // Callouts, and the clashes between them that block a release.
 import json { Json }
-import ./design { Sheet }
+import ./design { Part, Sheet }
 import ./geometry { Point, Segment }
 
 pub const bubble_radius = 20
@@ -12,14 +12,36 @@ pub type Anchors = List<Point> where it.size >= 1
 
 // A bubble, with a pointer line from its center to each anchor. Nearby copies of a part share one
 // callout. A pinned one is where a designer put it.
+//
+// The first anchor is that of the copy which the bubble was placed or pinned for, and it points
+// there from any distance. Its pointers to the others are extra, and last only while they have a
+// clear way.
 pub data Callout { bubble: Point, anchors: Anchors, is_pinned: Bool = false }
+
+pub fn Callout.placed_for(self) -> Point { @anchors[0] }
 
 pub fn Callout.pointer(self, anchor: Point) -> Segment { Segment { from: @bubble, to: anchor } }
 
 pub fn Callout.pointers_to(self, anchor: Point) -> Int { @anchors.count(end => end == anchor) }
 
-// All of one part's callouts.
+// All of one part's callouts. `more` are in the order of their first copies.
 pub data Callouts { main: Callout, more: List<Callout> = [] }
+
+// Puts the part's callouts in order, with the one that points at `main_copy` as the main one.
+// Between them, they have to point at each of its anchors.
+pub fn Callouts.arrange(part: Part, callouts: [Callout], main_copy: Point) -> Callouts {
+  var owners = Map<Point, Int>()
+  for index, callout in callouts {
+    for anchor in callout.anchors { owners[anchor] = index }
+  }
+
+  main = owners[main_copy]
+  order = Set.of(part.shapes.map(shape => owners[shape.anchor])).keys()
+  Callouts {
+    main: callouts[main],
+    more: order.filter(index => index != main).map(index => callouts[index]),
+  }
+}
 
 // The main one comes first.
 pub fn Callouts.all(self) -> List<Callout> { [@main] + @more }

@@ -1,4 +1,4 @@
-import ./samples { at, sheet }
+import ./samples { at, spool, sheet, square }
 
 fn callout(bubble: Point, anchor: Point) -> Callout { Callout { bubble, anchors: [anchor] } }
 
@@ -47,4 +47,13 @@ test "each pair that clashes is listed once" {
 test "the whole bubble has to be on the sheet" {
   expect is_on_sheet(each(at(20, 20), at(980, 580)), sheet)
   expect not is_on_sheet(each(at(19, 20), at(20, 19), at(981, 580), at(980, 581)), sheet)
+}
+
+test "a part's callouts are put in the order of their first copies, after the main one" {
+  part = Part { ..spool, shapes: [100, 200, 300, 400].map(x => square(x, 300)) }
+  ends = Callout { bubble: at(250, 500), anchors: [at(400, 300), at(100, 300)] }
+  (second, third) = (callout(at(200, 245), at(200, 300)), callout(at(300, 245), at(300, 300)))
+  callouts = each([third, second, ends], [ends, second, third])
+  expect Callouts.arrange(part, callouts, at(300, 300)).all() == [third, ends, second]
+  expect Callouts.arrange(part, callouts, at(100, 300)).all() == [ends, second, third]
 }

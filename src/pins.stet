@@ -29,7 +29,7 @@ pub fn pin(edit own: Callouts, target: Point?, bubble: Point, sheet: Sheet) {
 }
 
 pub fn unpin(edit own: Callouts, target: Point?) {
-  if edit own.pointing_at(target else own.main.anchors[0]) is some(callout) {
+  if edit own.pointing_at(target else own.main.placed_for()) is some(callout) {
     callout.is_pinned = false
   }
 }

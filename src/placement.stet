@@ -29,6 +29,7 @@ type Placer {
   anchors: List<List<Point>>,
   pointed_at: List<Set<Point>>,
   slots: List<Slot> = [],
+  slots_of_part: List<List<Int>>,
   board: Board,
   max_work: Int,
 }
@@ -46,6 +47,7 @@ pub fn place(
     design,
     anchors: design.parts.map(part => part.anchors()),
     pointed_at: List.filled(design.parts.size, Set()),
+    slots_of_part: List.filled(design.parts.size, []),
     board: Board(design.parts, history),
     max_work,
   }
@@ -78,6 +80,7 @@ pub fn place(
 fn Placer.add_slot(edit self, part: Int, take homes: Homes) {
   @board.add_slot(part)
   for spot in homes.released { @board.reserve(@slots.size, spot) }
+  @slots_of_part[part].push(@slots.size)
   @slots.push(Slot { part, homes })
 }
 
@@ -298,27 +301,14 @@ fn Placer.add_bubbles(edit self) -> Bool {
 
 // Picks the part's own out of `callouts`, which has one for each slot.
 fn Placer.callouts_of(self, part: Int, callouts: [Callout], main_copies: [Point]) -> Callouts {
-  var slot_by_anchor = Map<Point, Int>()
-  for slot, callout in callouts {
-    if @slots[slot].part != part { continue }
-    for anchor in callout.anchors { slot_by_anchor[anchor] = slot }
-  }
-
-  // These are in the order of their first copies.
-  slots = Set.of(@anchors[part].map(anchor => {
-    slot_by_anchor.get(anchor) else panic("every anchor has a pointer")
-  })).keys()
+  slots = @slots_of_part[part]
+  added = slots.filter(slot => @slots[slot].homes.standing is :new)
 
   // If a new bubble has one of the main one's copies, it's the main one in a new place.
-  main = slots.first_where(slot => @slots[slot].homes.is_main)
-    else main_copies
-      .filter_map(anchor => slot_by_anchor.get(anchor))
-      .first_where(slot => @slots[slot].homes.standing is :new)
-    else slots[0]
-  Callouts {
-    main: callouts[main],
-    more: slots.filter(slot => slot != main).map(slot => callouts[slot]),
-  }
+  main_copy = slots.first_where(slot => @slots[slot].homes.is_main).map(slot => @first_anchor(slot))
+    else main_copies.first_where(anchor => added.any(slot => callouts[slot].anchors.has(anchor)))
+    else @anchors[part][0]
+  Callouts.arrange(@design.parts[part], slots.map(slot => callouts[slot]), main_copy)
 }
 
 fn Placer.best_choice(edit self, slot: Int, anchor: Point, round: Int = 0) -> Choice {

@@ -60,7 +60,7 @@ pub fn go_back(design: Design, placed: [Callouts], history: History) -> List<Cal
 fn pointers_of(part: Int, own: Callouts) -> List<Pointer> {
   own.all().flat_map(callout => {
     callout.anchors.map(
-      anchor => Pointer(part, callout.bubble, anchor, anchor != callout.anchors[0])
+      anchor => Pointer(part, callout.bubble, anchor, anchor != callout.placed_for())
     )
   })
 }
@@ -142,15 +142,6 @@ fn regroup(part: Part, own: Callouts, arrivals: [Pointer], history: History) -> 
   // If the main bubble's copies have parted, it's the one that was the main one in the release.
   main_copy = history.release[part.code].main.anchors.first_where(
     anchor => own.main.anchors.has(anchor)
-  ) else own.main.anchors[0]
-  order = part.anchors()
-  callouts.sort_by(
-    callout => order.find_where(anchor => callout.anchors.has(anchor))
-      else panic("it's the part's own")
-  )
-  main = callouts.remove(
-    callouts.find_where(callout => callout.anchors.has(main_copy))
-      else panic("every copy has a pointer")
-  )
-  Callouts { main, more: callouts }
+  ) else own.main.placed_for()
+  Callouts.arrange(part, callouts, main_copy)
 }
