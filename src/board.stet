@@ -1,8 +1,9 @@
-// A layout in progress, and how good a callout would be on it.
+// A layout in progress, and how good a place on it would be for a bubble.
 import ./design { Part }
 import ./geometry { Bounds, Outline, Point, Segment }
 import ./history { History }
 import ./layout { bubble_radius, Callout, dot_clearance }
+import ./place { Place }
 
 // The white space that a bubble should have around it.
 const gap = 6
@@ -31,7 +32,7 @@ pub const light_weight = 1
 const work_per_edge = 3
 const work_per_pair = 60
 
-// Lower is better. `trouble` weighs a callout's clashes and the part that its bubble hides, and
+// Lower is better. `trouble` weighs a place's clashes and the part that its bubble hides, and
 // `cost` only breaks a tie.
 pub data Score { trouble: Int = 0, cost: Int = 0 }
 pub Score is Ordered
@@ -40,17 +41,16 @@ pub fn Score.worst() -> Score { Score { trouble: Int.max_value() } }
 
 // `is_released` means that the last release had this outline in the same place.
 type Drawn { part: Int, outline: Outline, anchor: Point, bounds: Bounds, is_released: Bool }
-type Placed { callout: Callout, bounds: Bounds, hides_part: Bool, is_lifted: Bool = false }
+type Placed { place: Place, bounds: Bounds, hides_part: Bool, is_lifted: Bool = false }
 
 // A pointer to another copy than the one that its bubble was placed for. It gives way to anything,
 // since its copy can have another bubble, so it's never in a clash.
 type Extra { slot: Int, pointer: Segment, bounds: Bounds }
 
 // A released place that the slot's bubble will go back to if it's left free.
-type Reserved { slot: Int, callout: Callout, bounds: Bounds }
+type Reserved { slot: Int, place: Place, bounds: Bounds }
 
-// A part is known by its position in the design, and a bubble by its slot. The callouts that are
-// scored and placed have only their first pointer.
+// A part is known by its position in the design, and a bubble by its slot.
 pub type Board {
   drawn: List<Drawn>,
   part_in_slot: List<Int> = [],
@@ -58,7 +58,7 @@ pub type Board {
   extras: List<Extra> = [],
   reserved: List<Reserved> = [],
   released_bubbles: Set<Point>,
-  // How much trouble it is for each pair of callouts to clash, and for each bubble to hide a part.
+  // How much trouble it is for each pair of bubbles to clash, and for each bubble to hide a part.
   // A pair is under its later slot.
   clash_weights: List<List<Int>> = [],
   hiding_weights: List<Int> = [],
@@ -91,86 +91,83 @@ pub fn Board.add_slot(edit self, part: Int) {
   @placed.push(none)
 }
 
-pub fn Board.callout(self, slot: Int) -> Callout {
-  @placed[slot]?.callout else panic("the slot has been given a callout")
+pub fn Board.place(self, slot: Int) -> Place {
+  @placed[slot]?.place else panic("the slot has been given a place")
 }
 
+pub fn Board.places(self) -> List<Place> { List.filled_by(@placed.size, slot => @place(slot)) }
+
+// Each slot's place, with its extra pointers.
 pub fn Board.callouts(self) -> List<Callout> {
-  List.filled_by(@placed.size, slot => @callout(slot))
-}
-
-pub fn Board.callouts_with_extras(self) -> List<Callout> {
-  var callouts = @callouts()
+  var callouts = @places().map(place => place.callout())
   for extra in @extras { callouts[extra.slot].anchors.push(extra.pointer.to) }
   callouts
 }
 
-pub fn Board.put(edit self, slot: Int, take callout: Callout) {
-  hides_part = @hides_part(callout)
-  @placed[slot] = Placed { bounds: bounds_of(callout), hides_part, callout }
+pub fn Board.put(edit self, slot: Int, place: Place) {
+  hides_part = @hides_part(place)
+  @placed[slot] = Placed { bounds: place.bounds(), hides_part, place }
 }
 
-pub fn Board.reserve(edit self, slot: Int, take callout: Callout) {
-  if not @hides_part(callout) {
-    @reserved.push(Reserved { slot, bounds: bounds_of(callout), callout })
+pub fn Board.reserve(edit self, slot: Int, place: Place) {
+  if not @hides_part(place) {
+    @reserved.push(Reserved { slot, bounds: place.bounds(), place })
   }
 }
 
-// Until the slot is given a callout again, scores only count its anchor, which can't move.
+// Until the slot is given a place again, scores only count its anchor, which can't move.
 pub fn Board.lift(edit self, slot: Int) {
-  edit placed = @placed[slot] else panic("the slot has been given a callout")
+  edit placed = @placed[slot] else panic("the slot has been given a place")
   placed.is_lifted = true
 }
 
 // An extra pointer doesn't follow its bubble. So after any have moved, clear them and start again.
 pub fn Board.add_extra(edit self, slot: Int, anchor: Point) {
-  pointer = @callout(slot).pointer(anchor)
+  pointer = Segment { from: @place(slot).bubble, to: anchor }
   @extras.push(Extra { slot, pointer, bounds: pointer.bounds() })
 }
 
 pub fn Board.clear_extras(edit self) { @extras.clear() }
 
-fn bounds_of(callout: Callout) -> Bounds { Bounds.around(callout.anchors + [callout.bubble]) }
-
-// Scores `callout` in place of the one that the slot has.
-pub fn Board.score(edit self, slot: Int, callout: Callout) -> Score {
-  @score_below(slot, callout, Score.worst()) else panic("no score is that high")
+// Scores `place` in place of the one that the slot has.
+pub fn Board.score(edit self, slot: Int, place: Place) -> Score {
+  @score_below(slot, place, Score.worst()) else panic("no score is that high")
 }
 
 // The same, but returns none as soon as the score is sure to reach `limit`.
-pub fn Board.score_below(edit self, slot: Int, callout: Callout, limit: Score) -> Score? {
-  var score = Score { cost: length(callout) }
-  bounds = bounds_of(callout)
+pub fn Board.score_below(edit self, slot: Int, place: Place, limit: Score) -> Score? {
+  var score = Score { cost: length(place) }
+  bounds = place.bounds()
   @work += @placed.size
   for index, placed in @placed {
     other = placed else continue
     if index == slot or not bounds.meets(other.bounds, 2 * bubble_radius + gap) { continue }
     @work += work_per_pair
-    if other.is_lifted and not touches(callout, other.callout.anchors[0]) { continue }
-    if callout.clash_with(other.callout) is some(kind) {
+    if other.is_lifted and not touches(place, other.place.anchor) { continue }
+    if place.clash_with(other.place) is some(kind) {
       score.trouble += @clash_weight(slot, index)
       if kind is not :pointers_cross { score.cost += cost_of_obscuring }
     }
 
     if score >= limit { return none }
-    if crowds(callout, other.callout) { score.cost += cost_of_crowding }
-    if crowds(other.callout, callout) { score.cost += cost_of_crowding }
+    if crowds(place, other.place) { score.cost += cost_of_crowding }
+    if crowds(other.place, place) { score.cost += cost_of_crowding }
   }
 
-  if @hides_part(callout) { score.trouble += @hiding_weights[slot] }
+  if @hides_part(place) { score.trouble += @hiding_weights[slot] }
   if score >= limit { return none }
   @work += @extras.size
   for extra in @extras {
     if extra.slot == slot or not bounds.meets(extra.bounds, bubble_radius + gap) { continue }
     @work += work_per_pair
-    if blocks(first_pointer(callout), extra.pointer) { score.cost += cost_of_blocking_an_extra }
+    if blocks(place.pointer(), extra.pointer) { score.cost += cost_of_blocking_an_extra }
   }
 
   @work += @reserved.size
-  for place in @reserved {
-    if place.slot == slot or not bounds.meets(place.bounds, 2 * bubble_radius) { continue }
+  for reserved in @reserved {
+    if reserved.slot == slot or not bounds.meets(reserved.bounds, 2 * bubble_radius) { continue }
     @work += work_per_pair
-    if callout.clash_with(place.callout) is not none { score.cost += cost_of_blocking_a_return }
+    if place.clash_with(reserved.place) is not none { score.cost += cost_of_blocking_a_return }
   }
 
   part = @part_in_slot[slot]
@@ -179,15 +176,13 @@ pub fn Board.score_below(edit self, slot: Int, callout: Callout, limit: Score) -
     if drawn.part == part {
       if not bounds.meets(drawn.bounds, max_reach_to_copy) { continue }
       @work += work_per_pair
-      if lines_up(callout, drawn.anchor) { score.cost += cost_of_lining_up }
+      if lines_up(place, drawn.anchor) { score.cost += cost_of_lining_up }
       continue
     }
 
     if not bounds.meets(drawn.bounds) { continue }
     @work += work_per_edge * drawn.outline.size
-    if geometry.crosses(drawn.outline, first_pointer(callout)) {
-      score.cost += cost_of_crossing_a_part
-    }
+    if geometry.crosses(drawn.outline, place.pointer()) { score.cost += cost_of_crossing_a_part }
   }
 
   if score < limit { score } else { none }
@@ -196,7 +191,7 @@ pub fn Board.score_below(edit self, slot: Int, callout: Callout, limit: Score) -
 // Whether an extra pointer from the slot's bubble would keep its distance from every other bubble,
 // pointer and anchor, and cross no other part.
 pub fn Board.has_clear_way(edit self, slot: Int, anchor: Point) -> Bool {
-  own = first_pointer(@callout(slot))
+  own = @place(slot).pointer()
   if own.passes_within(gap, anchor) { return false }
   pointer = Segment { from: own.from, to: anchor }
   bounds = pointer.bounds()
@@ -206,7 +201,7 @@ pub fn Board.has_clear_way(edit self, slot: Int, anchor: Point) -> Bool {
     other = placed else continue
     if index == slot or not bounds.meets(other.bounds, bubble_radius + gap) { continue }
     @work += work_per_pair
-    if blocks(first_pointer(other.callout), pointer) { return false }
+    if blocks(other.place.pointer(), pointer) { return false }
   }
 
   for extra in @extras {
@@ -236,8 +231,6 @@ pub fn Board.passes_the_parts(edit self, part: Int, pointer: Segment) -> Bool {
   true
 }
 
-fn first_pointer(callout: Callout) -> Segment { callout.pointer(callout.anchors[0]) }
-
 // Whether another bubble or its pointer is in the way of `extra`.
 pub fn blocks(other: Segment, extra: Segment) -> Bool {
   extra.meets(other)
@@ -247,23 +240,21 @@ pub fn blocks(other: Segment, extra: Segment) -> Bool {
 }
 
 // To the nearest 5 units, so that rounding a bubble's place doesn't decide a tie.
-fn length(callout: Callout) -> Int {
-  (callout.anchors.sum(anchor => callout.bubble.distance(anchor)) + 2) / 5 * 5
-}
+fn length(place: Place) -> Int { (place.bubble.distance(place.anchor) + 2) / 5 * 5 }
 
 // What's wrong with a whole layout. Lower is better, and any clash outweighs hidden parts.
 // Clashes that no move can cure are left out.
 pub data Faults { clashes: Int = 0, hiding: Int = 0 }
 pub Faults is Ordered
 
-// Counts the faults, and makes each weigh more from now on. So a callout that's stuck in one comes
+// Counts the faults, and makes each weigh more from now on. So a bubble that's stuck in one comes
 // to prefer a clash with some other neighbor, which may have room to give way.
 pub fn Board.weigh_faults(edit self) -> Faults {
   var faults = Faults {}
   for slot in 0..@placed.size {
     for earlier in @clashing_slots(slot, below: slot) {
       @clash_weights[slot][earlier] += 1
-      if not must_clash(@callout(slot), @callout(earlier)) { faults.clashes += 1 }
+      if not must_clash(@place(slot), @place(earlier)) { faults.clashes += 1 }
     }
 
     if @placed[slot]?.hides_part == true {
@@ -279,19 +270,19 @@ pub fn Board.make_light_of_hiding(edit self) {
   for edit weight in @hiding_weights { weight = light_weight }
 }
 
-// Whether two callouts that clash would do so wherever the unpinned ones were put.
-fn must_clash(a: Callout, b: Callout) -> Bool {
-  a.anchors[0].is_within(dot_clearance, b.anchors[0])
-    or (a.is_pinned and (b.is_pinned or touches(a, b.anchors[0])))
-    or (b.is_pinned and touches(b, a.anchors[0]))
+// Whether two bubbles that clash would do so wherever the unpinned ones were put.
+fn must_clash(a: Place, b: Place) -> Bool {
+  a.anchor.is_within(dot_clearance, b.anchor)
+    or (a.is_pinned and (b.is_pinned or touches(a, b.anchor)))
+    or (b.is_pinned and touches(b, a.anchor))
 }
 
-fn touches(callout: Callout, anchor: Point) -> Bool {
-  callout.bubble.is_within(bubble_radius, anchor)
-    or first_pointer(callout).passes_within(dot_clearance, anchor)
+fn touches(place: Place, anchor: Point) -> Bool {
+  place.bubble.is_within(bubble_radius, anchor)
+    or place.pointer().passes_within(dot_clearance, anchor)
 }
 
-// The `trouble` in the score of the slot's own callout, for much less work than scoring it.
+// The `trouble` in the score of the slot's own place, for much less work than scoring it.
 pub fn Board.trouble(edit self, slot: Int) -> Int {
   hiding = if @placed[slot]?.hides_part == true { @hiding_weights[slot] } else { 0 }
   others = @clashing_slots(slot, below: @placed.size)
@@ -303,19 +294,19 @@ fn Board.clash_weight(self, a: Int, b: Int) -> Int { @clash_weights[max(a, b)][m
 // The slots that clash with this one, and might not if they moved too.
 pub fn Board.rivals(edit self, slot: Int) -> List<Int> {
   others = @clashing_slots(slot, below: @placed.size)
-  own = @callout(slot)
-  others.filter(other => not @callout(other).is_pinned and not must_clash(own, @callout(other)))
+  own = @place(slot)
+  others.filter(other => not @place(other).is_pinned and not must_clash(own, @place(other)))
 }
 
 pub fn Board.clashing_slots(edit self, slot: Int, below: Int) -> List<Int> {
-  own = @placed[slot] else panic("the slot has been given a callout")
+  own = @placed[slot] else panic("the slot has been given a place")
   var found = List<Int>()
   @work += below
   for index, placed in @placed[..below] {
     other = placed else continue
     if index == slot or not own.bounds.meets(other.bounds, 2 * bubble_radius) { continue }
     @work += work_per_pair
-    if own.callout.clash_with(other.callout) is not none { found.push(index) }
+    if own.place.clash_with(other.place) is not none { found.push(index) }
   }
 
   found
@@ -323,33 +314,29 @@ pub fn Board.clashing_slots(edit self, slot: Int, below: Int) -> List<Int> {
 
 // Crowding an outline counts too. A designer may pin a bubble on top of a part, so that's no fault.
 // Nor is one that was released that way, since curing it would move bubbles that repairers know.
-pub fn Board.hides_part(edit self, callout: Callout) -> Bool {
-  if callout.is_pinned { return false }
+pub fn Board.hides_part(edit self, place: Place) -> Bool {
+  if place.is_pinned { return false }
   @work += @drawn.size
   for drawn in @drawn {
-    if not drawn.bounds.meets(callout.bubble.bounds(), bubble_radius + gap) { continue }
-    if drawn.is_released and @released_bubbles.has(callout.bubble) { continue }
+    if not drawn.bounds.meets(place.bubble.bounds(), bubble_radius + gap) { continue }
+    if drawn.is_released and @released_bubbles.has(place.bubble) { continue }
     @work += work_per_edge * drawn.outline.size
-    if geometry.reaches(drawn.outline, bubble_radius + gap, callout.bubble) { return true }
+    if geometry.reaches(drawn.outline, bubble_radius + gap, place.bubble) { return true }
   }
 
   false
 }
 
-// Whether `a` comes so close to `b`'s bubble or anchors that they're hard to tell apart.
-fn crowds(a: Callout, b: Callout) -> Bool {
-  a.bubble.is_within(2 * bubble_radius + gap, b.bubble) or a.anchors.any(anchor => {
-    pointer = a.pointer(anchor)
-    pointer.passes_within(bubble_radius + gap, b.bubble)
-      or b.anchors.any(end => pointer.passes_within(gap, end))
-  })
+// Whether `a` comes so close to `b`'s bubble or anchor that they're hard to tell apart.
+fn crowds(a: Place, b: Place) -> Bool {
+  a.bubble.is_within(2 * bubble_radius + gap, b.bubble)
+    or a.pointer().passes_within(bubble_radius + gap, b.bubble)
+    or a.pointer().passes_within(gap, b.anchor)
 }
 
-// Whether a pointer to another copy of the same part would run along one of the callout's.
-fn lines_up(callout: Callout, other: Point) -> Bool {
-  callout.anchors.any(anchor => {
-    anchor != other and run_together(callout.pointer(other), callout.pointer(anchor))
-  })
+// Whether a pointer to another copy of the same part would run along the place's own.
+fn lines_up(place: Place, other: Point) -> Bool {
+  place.anchor != other and run_together(Segment { from: place.bubble, to: other }, place.pointer())
 }
 
 // For two pointers from one bubble.

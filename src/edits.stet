@@ -45,7 +45,7 @@ pub fn Base.lay_out_pins(self, design: Design, code: Str, own: Callouts) -> List
 }
 
 fn place(design: Design, history: History) -> List<Callouts> {
-  returns.go_back(design, placement.place(design, history), history)
+  returns.go_back(design, placement.lay_out(design, history), history)
 }
 
 // The latest release's callouts, if the design and the pins are its own and it could go out today.

@@ -4,6 +4,7 @@ import ./drawing { Drawing }
 import ./geometry { Outline, Point }
 import ./layout { Callout, Callouts }
 import ./moves
+import ./place { Place }
 
 // A bubble is left behind once keeping it would make its pointer this much longer.
 const max_stretch = 150
@@ -44,21 +45,21 @@ pub table Standing | patience: Int {
   new              | 0
 }
 
-// What one bubble starts from. `callouts` are the earlier places that it can use, best first, each
-// with one pointer. `copies` are the anchors that it has first claim to, and `unmoved_copies` are
-// those that it pointed at in the last draft. `released` are the places that it's away from, though
-// their copies are where they were released.
+// What one bubble starts from. `places` are the earlier ones that it can use, best first. `copies`
+// are the anchors that it has first claim to, and `unmoved_copies` are those that it pointed at in
+// the last draft. `released` are the places that it's away from, though their copies are where they
+// were released.
 pub data Homes {
   standing: Standing,
-  callouts: List<Callout>,
+  places: List<Place>,
   copies: List<Point>,
   unmoved_copies: List<Point> = [],
-  released: List<Callout> = [],
+  released: List<Place> = [],
   is_main: Bool = false,
 }
 
 pub fn Homes.new_for(anchor: Point) -> Homes {
-  Homes { standing: :new, callouts: [], copies: [anchor] }
+  Homes { standing: :new, places: [], copies: [anchor] }
 }
 
 // `bubbles` are those of a part's that still have a copy and a place, and no two share a copy.
@@ -70,7 +71,7 @@ pub fn History.past(self, part: Part, sheet: Sheet) -> Past {
   (draft, release) =
     (Earlier(@draft.get(part.code), anchors), Earlier(@release.get(part.code), anchors))
   var bubbles = draft.kept_bubbles(anchors, sheet)
-  spots = Set.of(bubbles.map(homes => homes.callouts[0].bubble))
+  spots = Set.of(bubbles.map(homes => homes.places[0].bubble))
   main_copies = if draft.callouts.is_empty() { release.main_copies() } else { draft.main_copies() }
 
   var owners = Map<Point, Int>()
@@ -82,12 +83,12 @@ pub fn History.past(self, part: Part, sheet: Sheet) -> Past {
   // any of its copies, the released bubble comes back.
   for released in release.callouts {
     places = release.places(released, sheet)
-    copies = places.map(place => place.anchors[0])
+    copies = places.map(place => place.anchor)
     for place in places {
-      edit homes = bubbles[owners.get(place.anchors[0]) else continue]
+      edit homes = bubbles[owners.get(place.anchor) else continue]
       if homes.standing is :pinned { continue }
-      homes.callouts.push(place)
-      if released.anchors.has(place.anchors[0]) and place.bubble != homes.callouts[0].bubble {
+      homes.places.push(place)
+      if released.anchors.has(place.anchor) and place.bubble != homes.places[0].bubble {
         homes.released.push(place)
       }
     }
@@ -98,7 +99,7 @@ pub fn History.past(self, part: Part, sheet: Sheet) -> Past {
 
     is_main =
       not bubbles.any(homes => homes.is_main) and copies.any(anchor => main_copies.has(anchor))
-    bubbles.push(Homes { standing: :returning, callouts: places, copies, is_main })
+    bubbles.push(Homes { standing: :returning, places, copies, is_main })
   }
 
   Past { bubbles, main_copies }
@@ -126,10 +127,10 @@ fn Earlier.kept_bubbles(self, anchors: [Point], sheet: Sheet) -> List<Homes> {
   taken = Set.of(@moves.values())
   var unclaimed = anchors.filter(anchor => not taken.has(anchor)), bubbles = List<Homes>()
   for index, callout in @callouts {
-    var callouts = @places(callout, sheet), copies = callouts.map(place => place.anchors[0])
+    var places = @places(callout, sheet), copies = places.map(place => place.anchor)
     var standing = Standing.moved
     if @pinned_anchor(callout, unclaimed, sheet) is some(anchor) {
-      (standing, callouts) = (:pinned, [Callout { ..callout, anchors: [anchor] }])
+      (standing, places) = (:pinned, [Place { bubble: callout.bubble, anchor, is_pinned: true }])
       copies.push_unique(anchor)
       unclaimed.retain(other => other != anchor)
     } else if callout.anchors.has(copies.first() else continue) {
@@ -137,7 +138,7 @@ fn Earlier.kept_bubbles(self, anchors: [Point], sheet: Sheet) -> List<Homes> {
     }
 
     unmoved_copies = copies.filter(anchor => callout.anchors.has(anchor))
-    bubbles.push(Homes { standing, callouts, copies, unmoved_copies, is_main: index == 0 })
+    bubbles.push(Homes { standing, places, copies, unmoved_copies, is_main: index == 0 })
   }
 
   bubbles
@@ -151,13 +152,13 @@ fn Earlier.pinned_anchor(self, callout: Callout, unclaimed: [Point], sheet: Shee
 }
 
 // The same bubble without a pin, and with a pointer to each of its copies in turn.
-fn Earlier.places(self, callout: Callout, sheet: Sheet) -> List<Callout> {
+fn Earlier.places(self, callout: Callout, sheet: Sheet) -> List<Place> {
   bubble = callout.bubble
   if not layout.is_on_sheet(bubble, sheet) { return [] }
   callout.anchors.filter_map(was => {
     now = try @moves.get(was)
     is_stretched = bubble.distance(now) > bubble.distance(was) + max_stretch
     if is_stretched or not layout.can_point(bubble, now) { return none }
-    Callout { bubble, anchors: [now] }
+    Place { bubble, anchor: now }
   })
 }

@@ -6,6 +6,7 @@ import ./design { Design, Sheet }
 import ./geometry { Coordinate, Point }
 import ./history { History, Homes, Standing }
 import ./layout { Callout, Callouts }
+import ./place { Place }
 
 // A bubble is tried at these distances from an anchor, in every direction.
 const distances = [55, 80, 110, 150, 200, 260, 330, 410, 500, 650, 850, 1_100, 1_500, 2_000]
@@ -18,7 +19,7 @@ const max_rounds = 300
 const usual_max_work = 6_000_000_000
 
 data Direction { across: F64, down: F64 }
-data Choice { callout: Callout, score: Score }
+data Choice { place: Place, score: Score }
 
 // A bubble that's being placed.
 data Slot { part: Int, homes: Homes }
@@ -36,7 +37,7 @@ type Placer {
 
 // Returns each part's callouts, in the design's order, with one pointer to each of its anchors.
 // A bubble stays where it was, unless that would leave a clash or hide a part.
-pub fn place(
+pub fn lay_out(
   design: Design,
   history: History = History {},
   max_work: Int = usual_max_work,
@@ -70,7 +71,7 @@ pub fn place(
     if not placer.add_bubbles() or placer.is_spent() { break }
   }
 
-  callouts = placer.board.callouts_with_extras()
+  callouts = placer.board.callouts()
   List.filled_by(
     design.parts.size,
     part => placer.callouts_of(part, callouts, pasts[part].main_copies),
@@ -88,7 +89,7 @@ fn Placer.place_all(edit self) {
   var kept = List<Int>(), in_trouble = List<Int>()
   for standing in [Standing.pinned, :unmoved, :moved, :returning] {
     for slot in @slots_with(standing) {
-      @board.put(slot, @slots[slot].homes.callouts[0])
+      @board.put(slot, @slots[slot].homes.places[0])
       kept.push(slot)
       if @board.trouble(slot) > 0 { in_trouble.push(slot) }
     }
@@ -100,7 +101,7 @@ fn Placer.place_all(edit self) {
   // New bubbles then keep out of the way of the extra pointers too.
   @keep_copies(kept)
   for slot in @slots_with(:new) {
-    @board.put(slot, @best_choice(slot, @slots[slot].homes.copies[0]).callout)
+    @board.put(slot, @best_choice(slot, @slots[slot].homes.copies[0]).place)
   }
 }
 
@@ -109,23 +110,22 @@ fn Placer.slots_with(self, standing: Standing) -> List<Int> {
 }
 
 // Two pointers to one anchor clash, so this never picks a copy that another bubble is placed for.
-fn Placer.free_home(edit self, slot: Int) -> Callout? {
-  @slots[slot].homes.callouts.first_where(
+fn Placer.free_home(edit self, slot: Int) -> Place? {
+  @slots[slot].homes.places.first_where(
     home => @board.score_below(slot, home, Score { trouble: 1 }) is not none
   )
 }
 
-fn Placer.score(edit self, slot: Int) -> Score { @board.score(slot, @board.callout(slot)) }
+fn Placer.score(edit self, slot: Int) -> Score { @board.score(slot, @board.place(slot)) }
 
 fn Placer.is_spent(self) -> Bool { @board.work >= @max_work }
 
 // The work that will have been done once half of what's left has.
 fn Placer.halfway(self) -> Int { (@board.work + @max_work) / 2 }
 
-fn Placer.is_home(self, slot: Int) -> Bool { @slots[slot].homes.callouts.has(@board.callout(slot)) }
+fn Placer.is_home(self, slot: Int) -> Bool { @slots[slot].homes.places.has(@board.place(slot)) }
 
-// The copy that the slot's bubble is placed for. It points at that from any distance.
-fn Placer.first_anchor(self, slot: Int) -> Point { @board.callout(slot).anchors[0] }
+fn Placer.placed_for(self, slot: Int) -> Point { @board.place(slot).anchor }
 
 // This only uses half of the work that's left, so that a clash that can't be resolved leaves some
 // for the bubbles that are still to come.
@@ -138,9 +138,9 @@ fn Placer.settle(edit self) {
   @send_home()
 }
 
-// Moves the callouts that are in trouble, round after round, and ends on the best layout it saw.
+// Moves the bubbles that are in trouble, round after round, and ends on the best layout it saw.
 fn Placer.untangle(edit self, work_limit: Int) {
-  var best = @board.callouts(), fewest = @board.weigh_faults()
+  var best = @board.places(), fewest = @board.weigh_faults()
   for round in 0..max_rounds {
     if fewest == Faults {} or @board.work >= work_limit { break }
     for slot in 0..@slots.size {
@@ -148,16 +148,16 @@ fn Placer.untangle(edit self, work_limit: Int) {
       if standing is :pinned or round < standing.patience or @board.work >= work_limit { continue }
       trouble = @board.trouble(slot)
       if trouble == 0 { continue }
-      choice = @best_choice(slot, @first_anchor(slot), round)
-      if choice.score.trouble < trouble { @board.put(slot, choice.callout) }
+      choice = @best_choice(slot, @placed_for(slot), round)
+      if choice.score.trouble < trouble { @board.put(slot, choice.place) }
       if round > Standing.unmoved.patience { @move_with_rival(slot, round) }
     }
 
     faults = @board.weigh_faults()
-    if faults < fewest { (best, fewest) = (@board.callouts(), faults) }
+    if faults < fewest { (best, fewest) = (@board.places(), faults) }
   }
 
-  for slot, callout in best { @board.put(slot, callout) }
+  for slot, place in best { @board.put(slot, place) }
   if fewest.clashes > 0 { @cover_parts() }
 }
 
@@ -170,23 +170,23 @@ fn Placer.cover_parts(edit self) {
     standing => @slots_with(standing)
   ) {
     if @board.work >= work_limit or @board.trouble(slot) <= light_weight { continue }
-    choice = @best_choice(slot, @first_anchor(slot))
-    if choice.score.trouble <= light_weight { @board.put(slot, choice.callout) }
+    choice = @best_choice(slot, @placed_for(slot))
+    if choice.score.trouble <= light_weight { @board.put(slot, choice.place) }
   }
 }
 
-// Two callouts can be in each other's way wherever just one of them goes, as when each runs over
+// Two bubbles can be in each other's way wherever just one of them goes, as when each runs over
 // the other's anchor. So this moves both, if that's less trouble.
 fn Placer.move_with_rival(edit self, slot: Int, round: Int) {
   rivals = @board.rivals(slot)
   if rivals.is_empty() { return }
   rival = rivals[round % rivals.size]
-  (own, theirs) = (@board.callout(slot), @board.callout(rival))
+  (own, theirs) = (@board.place(slot), @board.place(rival))
   trouble = @board.trouble(slot) + @board.trouble(rival)
 
   @board.lift(rival)
   for mover in [slot, rival] {
-    @board.put(mover, @best_choice(mover, @first_anchor(mover), round).callout)
+    @board.put(mover, @best_choice(mover, @placed_for(mover), round).place)
   }
 
   if @board.trouble(slot) + @board.trouble(rival) < trouble { return }
@@ -194,7 +194,7 @@ fn Placer.move_with_rival(edit self, slot: Int, round: Int) {
   @board.put(rival, theirs)
 }
 
-// Untangling can move a callout that turns out not to be in the way.
+// Untangling can move a bubble that turns out not to be in the way.
 fn Placer.send_home(edit self) {
   loop {
     var has_moved = false
@@ -212,29 +212,27 @@ fn Placer.send_home(edit self) {
 // A bubble goes home after all if the ones that have come into its way can go somewhere else.
 fn Placer.reclaim_home(edit self, slot: Int, work_limit: Int) {
   if @is_home(slot) or @board.work >= work_limit { return }
-  home = @slots[slot].homes.callouts.first() else return
-  var earlier: List<(Int, Callout)> = [(slot, @board.callout(slot))]
+  home = @slots[slot].homes.places.first() else return
+  var earlier: List<(Int, Place)> = [(slot, @board.place(slot))]
   @board.put(slot, home)
   for other in @board.clashing_slots(slot, below: @slots.size) {
     if @is_home(other) { break }
-    choice = @best_choice(other, @first_anchor(other))
+    choice = @best_choice(other, @placed_for(other))
     if choice.score.trouble > 0 { break }
-    earlier.push((other, @board.callout(other)))
-    @board.put(other, choice.callout)
+    earlier.push((other, @board.place(other)))
+    @board.put(other, choice.place)
   }
 
   if @board.trouble(slot) == 0 { return }
-  for (moved, callout) in earlier { @board.put(moved, callout) }
+  for (moved, place) in earlier { @board.put(moved, place) }
 }
 
 // Untangling can leave a bubble farther out than it now has to be.
 fn Placer.tidy(edit self, work_limit: Int) {
   for slot in 0..@slots.size {
     if @is_home(slot) or @board.work >= work_limit { continue }
-    choice = @best_choice(slot, @first_anchor(slot))
-    if choice.score.trouble == 0 and choice.score < @score(slot) {
-      @board.put(slot, choice.callout)
-    }
+    choice = @best_choice(slot, @placed_for(slot))
+    if choice.score.trouble == 0 and choice.score < @score(slot) { @board.put(slot, choice.place) }
   }
 }
 
@@ -249,20 +247,20 @@ fn Placer.point_at_copies(edit self) {
 fn Placer.keep_copies(edit self, slots: [Int]) {
   @board.clear_extras()
   for edit anchors in @pointed_at { anchors.clear() }
-  for slot in slots { @pointed_at[@slots[slot].part].add(@first_anchor(slot)) }
+  for slot in slots { @pointed_at[@slots[slot].part].add(@placed_for(slot)) }
   for slot in slots { @point_at_each(slot, @slots[slot].homes.unmoved_copies) }
   for slot in slots { @point_at_each(slot, @slots[slot].homes.copies) }
 }
 
 fn Placer.point_at_each(edit self, slot: Int, anchors: [Point]) {
-  bubble = @board.callout(slot).bubble
+  bubble = @board.place(slot).bubble
   for anchor in anchors {
     if is_in_reach(bubble, anchor) { _ = @point_at(slot, anchor) }
   }
 }
 
 fn Placer.gather_copies(edit self, slot: Int) {
-  bubble = @board.callout(slot).bubble
+  bubble = @board.place(slot).bubble
   for anchor in @anchors[@slots[slot].part].filter(anchor => is_in_reach(bubble, anchor)) {
     if @is_spent() { return }
     if @point_at(slot, anchor) { @slots[slot].homes.copies.push_unique(anchor) }
@@ -290,7 +288,7 @@ fn Placer.add_bubbles(edit self) -> Bool {
       if @pointed_at[part].has(anchor) { continue }
       slot = @slots.size
       @add_slot(part, Homes.new_for(anchor))
-      @board.put(slot, @best_choice(slot, anchor).callout)
+      @board.put(slot, @best_choice(slot, anchor).place)
       @pointed_at[part].add(anchor)
       @gather_copies(slot)
     }
@@ -305,7 +303,7 @@ fn Placer.callouts_of(self, part: Int, callouts: [Callout], main_copies: [Point]
   added = slots.filter(slot => @slots[slot].homes.standing is :new)
 
   // If a new bubble has one of the main one's copies, it's the main one in a new place.
-  main_copy = slots.first_where(slot => @slots[slot].homes.is_main).map(slot => @first_anchor(slot))
+  main_copy = slots.first_where(slot => @slots[slot].homes.is_main).map(slot => @placed_for(slot))
     else main_copies.first_where(anchor => added.any(slot => callouts[slot].anchors.has(anchor)))
     else @anchors[part][0]
   Callouts.arrange(@design.parts[part], slots.map(slot => callouts[slot]), main_copy)
@@ -320,9 +318,9 @@ fn Placer.best_choice(edit self, slot: Int, anchor: Point, round: Int = 0) -> Ch
     for direction in directions {
       if @is_spent() and best is some(found) { return found }
       bubble = bubble_at(anchor, direction, distance, @design.sheet) else continue
-      callout = Callout { bubble, anchors: [anchor] }
-      score = @board.score_below(slot, callout, best?.score else Score.worst()) else continue
-      best = Choice { callout, score }
+      place = Place { bubble, anchor }
+      score = @board.score_below(slot, place, best?.score else Score.worst()) else continue
+      best = Choice { place, score }
     }
   }
 

@@ -6,7 +6,7 @@ fn all_of(placed: [Callouts]) -> List<Callout> { placed.flat_map(own => own.all(
 
 // For designs whose parts need only one bubble each.
 fn place_single(design: Design, history: History = History {}) -> List<Callout> {
-  placed = place(design, history)
+  placed = lay_out(design, history)
   expect placed.all(own => own.more.is_empty())
   all_of(placed)
 }
@@ -59,7 +59,7 @@ test "where it can't get off a large part without a clash, it stays on it" {
 
   grid = List.filled_by(25, i => part("pin-{i}", 110 + i % 5 * 80, 110 + i / 5 * 80))
   design = Design { ..design_of(grid + [plate]), sheet: Sheet { width: 560, height: 560 } }
-  expect layout.clashes(all_of(place(design, max_work: 50_000_000))).is_empty()
+  expect layout.clashes(all_of(lay_out(design, max_work: 50_000_000))).is_empty()
 }
 
 test "parts that share an anchor get callouts that clash" {
@@ -102,9 +102,9 @@ fn spool_bubble_at(x: Coordinate, y: Coordinate, is_pinned: Bool = false) -> His
 
 test "removing and reordering parts moves no bubble" {
   design = scattered(50, u64(each(0..5)))
-  before = by_code(design, place(design))
+  before = by_code(design, lay_out(design))
   fewer = design_of(design.parts[each(0, 10)..].reversed())
-  for code, callout in by_code(fewer, place(fewer, History { draft: before })) {
+  for code, callout in by_code(fewer, lay_out(fewer, History { draft: before })) {
     expect callout == before[code]
   }
 }
@@ -214,7 +214,7 @@ fn screws(places: [Point]) -> Part {
 test "identical parts share a bubble, which points at each copy that it has a clear way to" {
   copies = [at(500, 300), at(540, 300), at(950, 300), at(500, 400)]
   design = design_of([screws(copies), part("washer", 500, 350)])
-  placed = place(design)
+  placed = lay_out(design)
   expect is_readable(design, all_of(placed)) and placed[0].main.anchors == copies[..2]
   expect placed[0].more.map(further => further.anchors) == [[copies[2]], [copies[3]]]
 }
@@ -226,15 +226,15 @@ test "a design with groups is readable, and placing it again changes nothing" {
     shapes: loose[i].shapes + loose[i + 40].shapes,
   }))
 
-  placed = place(design)
+  placed = lay_out(design)
   expect is_readable(design, all_of(placed))
-  expect place(design, History { draft: by_code(design, placed) }) == placed
+  expect lay_out(design, History { draft: by_code(design, placed) }) == placed
 }
 
 test "a bubble reaches other copies up to 330 units away, even if it's pinned" {
   (x, is_pinned) = (each(830, 831), each(false, true))
   design = design_of([Part { ..screws([at(500, 300), at(x, 100)]), code: "spool" }])
-  placed = place(design, spool_bubble_at(500, 100, is_pinned))[0]
+  placed = lay_out(design, spool_bubble_at(500, 100, is_pinned))[0]
   expect placed.main.bubble == at(500, 100)
   expect placed.all().map(callout => callout.anchors.size) == if x == 830 { [2] } else { [1, 1] }
 }
@@ -242,7 +242,7 @@ test "a bubble reaches other copies up to 330 units away, even if it's pinned" {
 test "a new part's main bubble points at its first copy, even if that's the hardest to get at" {
   body = Part { ..part("body", 420, 300), shapes: [square(500, 300, 100)] }
   design = design_of([screws([at(520, 320), at(900, 500)]), body])
-  placed = place(design)
+  placed = lay_out(design)
   expect is_readable(design, all_of(placed)) and placed[0].main.anchors[0] == at(520, 320)
 }
 
@@ -253,7 +253,7 @@ test "a bubble leaves white space beside an outline" {
 
 test "when the work runs out, every part still gets a callout, and placing again carries on" {
   design = scattered(40, 1)
-  hurried = all_of(place(design, max_work: 0))
+  hurried = all_of(lay_out(design, max_work: 0))
   expect hurried.map(callout => callout.anchors[0])
     == design.parts.map(drawn => drawn.shapes[0].anchor)
   expect not is_readable(design, hurried)
@@ -292,7 +292,7 @@ test "whenever the work runs out, every copy still gets one pointer" {
     .chunks(6)
     .map(group => Part { ..group[0], shapes: group.flat_map(drawn => copy drawn.shapes[..]) }))
 
-  for index, placed in place(design, max_work: each(0, 20_000, 200_000, 600_000)) {
+  for index, placed in lay_out(design, max_work: each(0, 20_000, 200_000, 600_000)) {
     expect_well_formed(placed, design.parts[index], design.sheet)
   }
 }
@@ -319,7 +319,7 @@ test "whatever came before, each callout is on the sheet, points at its part and
   }
 
   design = Design { ..design_of(parts), sheet: Sheet { width: 200, height: 200 } }
-  for index, placed in place(design, history) {
+  for index, placed in lay_out(design, history) {
     expect_well_formed(placed, parts[index], design.sheet)
     own = parts[index].shapes.map(shape => shape.anchor)
     Callout { bubble, is_pinned, .. } = placed.main
@@ -337,7 +337,7 @@ test "whatever came before, each callout is on the sheet, points at its part and
 }
 
 fn place_screws(places: [Point], history: History = History {}) -> Callouts {
-  place(design_of([screws(places)]), history)[0]
+  lay_out(design_of([screws(places)]), history)[0]
 }
 
 fn screws_were(placed: Callouts) -> Map<Text, Callouts> { Map.of_pairs([("screw", placed)]) }
@@ -366,7 +366,7 @@ test "a main bubble that has to move is still the main one" {
   history = History { draft: screws_were(place_screws([left, right])) }
   expect place_screws([right, at(100, 580)], history).main.anchors == [at(100, 580)]
 
-  covered = place(design_of([screws([right, left]), part("washer", 100, 240)]), history)[0]
+  covered = lay_out(design_of([screws([right, left]), part("washer", 100, 240)]), history)[0]
   expect covered.main.anchors == [left] and covered.main.bubble != at(100, 245)
 }
 
@@ -399,7 +399,7 @@ test "a part that comes back has all of its released bubbles, and the same main 
 test "a new bubble keeps out of the way of a pointer to another copy" {
   before = place_screws([at(500, 300), at(780, 300)])
   design = design_of([part("washer", 640, 330), screws([at(500, 300), at(780, 300)])])
-  expect place(design, History { draft: screws_were(before) })[1] == before
+  expect lay_out(design, History { draft: screws_were(before) })[1] == before
 }
 
 test "where two pointers would now cross, the copy that hasn't moved keeps its bubble" {
@@ -408,7 +408,7 @@ test "where two pointers would now cross, the copy that hasn't moved keeps its b
   var history = History { draft: screws_were(steady) }
   history.draft["nut"] =
     only(Callout { bubble: at(450, 150), anchors: [at(300, 100), at(450, 260)] })
-  placed = place(design_of([nuts, screws(steady.main.anchors)]), history)
+  placed = lay_out(design_of([nuts, screws(steady.main.anchors)]), history)
   expect placed[1] == steady and placed[0].more.size == 1
 }
 
@@ -421,7 +421,7 @@ fn reel_with_groups(edit rng: random.Rng) -> List<Part> {
 
 test "reordering shapes and taking copies out moves no bubble, and regroups no copy" (seed: u64) {
   var rng = random.new(seed), parts = reel_with_groups(edit rng)
-  before = by_code(design_of(parts), place(design_of(parts)))
+  before = by_code(design_of(parts), lay_out(design_of(parts)))
   expect is_readable(design_of(parts), all_of(before.values()))
 
   rng.shuffle(edit parts)
@@ -431,7 +431,7 @@ test "reordering shapes and taking copies out moves no bubble, and regroups no c
     drawn.shapes = copy shapes[rng.below(min(shapes.size, 2))..]
   }
 
-  for index, placed in place(design_of(parts), History { draft: before }) {
+  for index, placed in lay_out(design_of(parts), History { draft: before }) {
     (drawn, was) = (parts[index], before[parts[index].code])
     expect_well_formed(placed, drawn, samples.sheet)
     for callout in placed.all() {
@@ -462,7 +462,7 @@ test "over any run of designs, pins and releases, every copy has one pointer" (r
       code: "part-{i}",
     }))
 
-    placed = place(design, history, max_work: 2_000_000)
+    placed = lay_out(design, history, max_work: 2_000_000)
     for index, own in placed { expect_well_formed(own, design.parts[index], design.sheet) }
     history.draft = by_code(design, placed)
     if revision.is_released { history.release = history.draft }

@@ -5,6 +5,7 @@ import ./design { Design, Part }
 import ./geometry { Bounds, Point, Segment }
 import ./history { History }
 import ./layout { Callout, Callouts }
+import ./place { Place }
 
 // `part` is a position in the design. A bubble's first pointer is the only one that isn't extra.
 data Pointer { part: Int, line: Segment, bounds: Bounds, is_extra: Bool }
@@ -14,7 +15,7 @@ fn Pointer.new(part: Int, bubble: Point, anchor: Point, is_extra: Bool) -> Point
   Pointer { part, line, bounds: line.bounds(), is_extra }
 }
 
-fn Pointer.callout(self) -> Callout { Callout { bubble: @line.from, anchors: [@line.to] } }
+fn Pointer.place(self) -> Place { Place { bubble: @line.from, anchor: @line.to } }
 
 // A copy's pointer as it is now, and as it was released.
 data Trip { now: Pointer, back: Pointer, is_on: Bool = true }
@@ -92,7 +93,7 @@ fn trips_for(part: Int, code: Str, own: Callouts, history: History) -> List<Trip
 // As far as the sheet and the parts go.
 fn may_stay(pointer: Pointer, design: Design, edit sheet: Board) -> Bool {
   layout.is_on_sheet(pointer.line.from, design.sheet)
-    and not sheet.hides_part(pointer.callout())
+    and not sheet.hides_part(pointer.place())
     and (not pointer.is_extra or sheet.passes_the_parts(pointer.part, pointer.line))
 }
 
@@ -116,7 +117,7 @@ fn are_in_the_way(a: Pointer, b: Pointer) -> Bool {
     return not (a.is_extra or b.is_extra) or board.run_together(a.line, b.line)
   }
 
-  a.callout().clash_with(b.callout()) is not none
+  a.place().clash_with(b.place()) is not none
     or (a.is_extra and board.blocks(b.line, a.line))
     or (b.is_extra and board.blocks(a.line, b.line))
 }
@@ -132,7 +133,7 @@ fn regroup(part: Part, own: Callouts, arrivals: [Pointer], history: History) -> 
 
   for pointer in arrivals {
     edit callout = callouts.first_where(there => there.bubble == pointer.line.from) else {
-      callouts.push(pointer.callout())
+      callouts.push(pointer.place().callout())
       continue
     }
 

@@ -46,5 +46,5 @@ pub fn design_of(parts: [Part]) -> Design {
 
 pub fn drawing_of(design: Design, edit register: Register) -> Drawing {
   design.validate()
-  Drawing(design, placement.place(design), edit register)
+  Drawing(design, placement.lay_out(design), edit register)
 }
