@@ -28,7 +28,9 @@ const hiding_weight = 3
 // Less than any clash weighs.
 pub const light_weight = 1
 
-// Roughly how much work these tests are, where comparing two rectangles is 1.
+// Roughly how much work these tests are, where comparing two rectangles is 1. Placing stops by this
+// count, so a change to what's counted, or to where scoring gives up, can move a crowded sheet's
+// bubbles.
 const work_per_edge = 3
 const work_per_pair = 60
 
@@ -129,7 +131,7 @@ pub fn Board.add_extra(edit self, slot: Int, anchor: Point) {
 
 pub fn Board.clear_extras(edit self) { @extras.clear() }
 
-// Scores `place` in place of the one that the slot has.
+// Scores `place` for the slot, as if it didn't have the one that it has.
 pub fn Board.score(edit self, slot: Int, place: Place) -> Score {
   @score_below(slot, place, Score.worst()) else panic("no score is that high")
 }
@@ -137,6 +139,22 @@ pub fn Board.score(edit self, slot: Int, place: Place) -> Score {
 // The same, but returns none as soon as the score is sure to reach `limit`.
 pub fn Board.score_below(edit self, slot: Int, place: Place, limit: Score) -> Score? {
   var score = Score { cost: length(place) }
+  if not @weigh_neighbors(slot, place, limit, edit score) { return none }
+  if @hides_part(place) { score.trouble += @hiding_weights[slot] }
+  if score >= limit { return none }
+  score.cost += @cost_to_extras(slot, place) + @cost_to_returns(slot, place)
+  @weigh_outlines(slot, place, limit, edit score)
+  if score < limit { score } else { none }
+}
+
+// Adds the clashes and the crowding with other bubbles. Returns false if it stopped at `limit`.
+fn Board.weigh_neighbors(
+  edit self,
+  slot: Int,
+  place: Place,
+  limit: Score,
+  edit score: Score,
+) -> Bool {
   bounds = place.bounds()
   @work += @placed.size
   for index, placed in @placed {
@@ -149,43 +167,57 @@ pub fn Board.score_below(edit self, slot: Int, place: Place, limit: Score) -> Sc
       if kind is not :pointers_cross { score.cost += cost_of_obscuring }
     }
 
-    if score >= limit { return none }
+    if score >= limit { return false }
     if crowds(place, other.place) { score.cost += cost_of_crowding }
     if crowds(other.place, place) { score.cost += cost_of_crowding }
   }
 
-  if @hides_part(place) { score.trouble += @hiding_weights[slot] }
-  if score >= limit { return none }
+  true
+}
+
+// For the other bubbles' extra pointers that would lose their clear way.
+fn Board.cost_to_extras(edit self, slot: Int, place: Place) -> Int {
+  bounds = place.bounds()
+  var cost = 0
   @work += @extras.size
   for extra in @extras {
     if extra.slot == slot or not bounds.meets(extra.bounds, bubble_radius + gap) { continue }
     @work += work_per_pair
-    if blocks(place.pointer(), extra.pointer) { score.cost += cost_of_blocking_an_extra }
+    if blocks(place.pointer(), extra.pointer) { cost += cost_of_blocking_an_extra }
   }
 
+  cost
+}
+
+// For the other bubbles that couldn't go back to their reserved places.
+fn Board.cost_to_returns(edit self, slot: Int, place: Place) -> Int {
+  bounds = place.bounds()
+  var cost = 0
   @work += @reserved.size
   for reserved in @reserved {
     if reserved.slot == slot or not bounds.meets(reserved.bounds, 2 * bubble_radius) { continue }
     @work += work_per_pair
-    if place.clash_with(reserved.place) is not none { score.cost += cost_of_blocking_a_return }
+    if place.clash_with(reserved.place) is not none { cost += cost_of_blocking_a_return }
   }
 
-  part = @part_in_slot[slot]
+  cost
+}
+
+// Adds the other parts that the pointer crosses, and its own part's copies that it lines up with.
+// It stops at `limit`.
+fn Board.weigh_outlines(edit self, slot: Int, place: Place, limit: Score, edit score: Score) {
+  (part, bounds) = (@part_in_slot[slot], place.bounds())
   for drawn in @drawn {
-    if score >= limit { return none }
+    if score >= limit { return }
     if drawn.part == part {
       if not bounds.meets(drawn.bounds, max_reach_to_copy) { continue }
       @work += work_per_pair
       if lines_up(place, drawn.anchor) { score.cost += cost_of_lining_up }
-      continue
+    } else if bounds.meets(drawn.bounds) {
+      @work += work_per_edge * drawn.outline.size
+      if geometry.crosses(drawn.outline, place.pointer()) { score.cost += cost_of_crossing_a_part }
     }
-
-    if not bounds.meets(drawn.bounds) { continue }
-    @work += work_per_edge * drawn.outline.size
-    if geometry.crosses(drawn.outline, place.pointer()) { score.cost += cost_of_crossing_a_part }
   }
-
-  if score < limit { score } else { none }
 }
 
 // Whether an extra pointer from the slot's bubble would keep its distance from every other bubble,
@@ -266,6 +298,8 @@ pub fn Board.weigh_faults(edit self) -> Faults {
   faults
 }
 
+// Makes hiding a part weigh less than any clash, for each slot that there is now. Nothing undoes
+// it, though `weigh_faults` goes on adding to the weights.
 pub fn Board.make_light_of_hiding(edit self) {
   for edit weight in @hiding_weights { weight = light_weight }
 }

@@ -12,7 +12,21 @@ import ./place { Place }
 const distances = [55, 80, 110, 150, 200, 260, 330, 410, 500, 650, 850, 1_100, 1_500, 2_000]
 const direction_count = 32
 
+// Each round of untangling turns the directions by some thirteenths of the angle between them, and
+// stretches the distances by some sevenths of a third, which is about the step from one to the
+// next. The strides put each round's spots far from the last round's. The numbers of steps are
+// prime, so every turn meets every stretch before any round repeats another.
+const turn_steps = 13
+const turn_stride = 5
+const stretch_steps = 7
+const stretch_stride = 3
+
 const max_rounds = 300
+
+// Moving two bubbles at once takes no notice of the rival's standing. So it waits until even the
+// most patient have had a round in which to move alone, or a new part could push a settled bubble
+// away.
+const first_round_in_pairs = Standing.unmoved.patience + 1
 
 // A few seconds' worth. After that, each copy that's left takes the first spot that fits the sheet.
 // It counts work and not time, so that a busy machine doesn't change a layout.
@@ -131,7 +145,13 @@ fn Placer.placed_for(self, slot: Int) -> Point { @board.place(slot).anchor }
 // for the bubbles that are still to come.
 fn Placer.settle(edit self) {
   work_limit = @halfway()
-  @untangle(work_limit)
+  if @untangle(work_limit).clashes > 0 {
+    // A clash blocks release and a covered part doesn't. The new weights last for the rest of
+    // placing, so if bubbles are added, the next untangling starts from them too.
+    @board.make_light_of_hiding()
+    @cover_parts()
+  }
+
   @send_home()
   for slot in 0..@slots.size { @reclaim_home(slot, work_limit) }
   @tidy(work_limit)
@@ -139,7 +159,8 @@ fn Placer.settle(edit self) {
 }
 
 // Moves the bubbles that are in trouble, round after round, and ends on the best layout it saw.
-fn Placer.untangle(edit self, work_limit: Int) {
+// Returns that layout's faults.
+fn Placer.untangle(edit self, work_limit: Int) -> Faults {
   var best = @board.places(), fewest = @board.weigh_faults()
   for round in 0..max_rounds {
     if fewest == Faults {} or @board.work >= work_limit { break }
@@ -150,7 +171,7 @@ fn Placer.untangle(edit self, work_limit: Int) {
       if trouble == 0 { continue }
       choice = @best_choice(slot, @placed_for(slot), round)
       if choice.score.trouble < trouble { @board.put(slot, choice.place) }
-      if round > Standing.unmoved.patience { @move_with_rival(slot, round) }
+      if round >= first_round_in_pairs { @move_with_rival(slot, round) }
     }
 
     faults = @board.weigh_faults()
@@ -158,17 +179,15 @@ fn Placer.untangle(edit self, work_limit: Int) {
   }
 
   for slot, place in best { @board.put(slot, place) }
-  if fewest.clashes > 0 { @cover_parts() }
+  fewest
 }
 
-// A clash blocks release and a covered part doesn't. So a bubble that's left in a clash covers a
-// part instead, if that's all it takes.
+// Once hiding is light, a bubble that's left in a clash covers a part instead, if that's all it
+// takes.
 fn Placer.cover_parts(edit self) {
   work_limit = @halfway()
-  @board.make_light_of_hiding()
-  for slot in [Standing.new, :returning, :moved, :unmoved].flat_map(
-    standing => @slots_with(standing)
-  ) {
+  lowest_first = [Standing.new, :returning, :moved, :unmoved]
+  for slot in lowest_first.flat_map(standing => @slots_with(standing)) {
     if @board.work >= work_limit or @board.trouble(slot) <= light_weight { continue }
     choice = @best_choice(slot, @placed_for(slot))
     if choice.score.trouble <= light_weight { @board.put(slot, choice.place) }
@@ -327,11 +346,11 @@ fn Placer.best_choice(edit self, slot: Int, anchor: Point, round: Int = 0) -> Ch
   best else panic("even the smallest sheet has room beside an anchor")
 }
 
-// Each round of untangling turns and stretches the directions a little, so that it finds the gaps
-// that earlier rounds stepped over. Round 0 does neither.
+// Later rounds find the gaps that earlier ones stepped over. Round 0 is neither turned nor
+// stretched.
 fn directions_in(round: Int) -> List<Direction> {
-  turn = F64(round * 5 % 13) / 13.0
-  stretch = 1.0 + F64(round * 3 % 7) / 21.0
+  turn = F64(round * turn_stride % turn_steps) / F64(turn_steps)
+  stretch = 1.0 + F64(round * stretch_stride % stretch_steps) / F64(3 * stretch_steps)
   directions = List.filled_by(direction_count, step => {
     angle = tau * (F64(step) + turn) / F64(direction_count)
     Direction { across: angle.sin() * stretch, down: -angle.cos() * stretch }
