@@ -1,12 +1,9 @@
 // A layout in progress, and how good a place on it would be for a bubble.
-import ./design { Part }
-import ./geometry { Bounds, Outline, Point, Segment }
-import ./history { History }
+import ./artwork { Artwork, work_per_edge, work_per_pair }
+import ./clearance { crowds, cuts_off, gap, lines_up }
+import ./geometry { Bounds, Point }
 import ./layout { bubble_radius, Callout, dot_clearance }
 import ./place { Place }
-
-// The white space that a bubble should have around it.
-const gap = 6
 
 // A longer pointer to an extra copy would clutter the sheet more than another bubble does.
 pub const max_reach_to_copy = 330
@@ -28,12 +25,6 @@ const hiding_weight = 3
 // Less than any clash weighs.
 pub const light_weight = 1
 
-// Roughly how much work these tests are, where comparing two rectangles is 1. Placing stops by this
-// count, so a change to what's counted, or to where scoring gives up, can move a crowded sheet's
-// bubbles.
-const work_per_edge = 3
-const work_per_pair = 60
-
 // Lower is better. `trouble` weighs a place's clashes and the part that its bubble hides, and
 // `cost` only breaks a tie.
 pub data Score { trouble: Int = 0, cost: Int = 0 }
@@ -41,49 +32,33 @@ pub Score is Ordered
 
 pub fn Score.worst() -> Score { Score { trouble: Int.max_value() } }
 
-// `is_released` means that the last release had this outline in the same place.
-type Drawn { part: Int, outline: Outline, anchor: Point, bounds: Bounds, is_released: Bool }
 type Placed { place: Place, bounds: Bounds, hides_part: Bool, is_lifted: Bool = false }
 
 // A pointer to another copy than the one that its bubble was placed for. It gives way to anything,
 // since its copy can have another bubble, so it's never in a clash.
-type Extra { slot: Int, pointer: Segment, bounds: Bounds }
+type Extra { slot: Int, place: Place, bounds: Bounds }
 
 // A released place that the slot's bubble will go back to if it's left free.
 type Reserved { slot: Int, place: Place, bounds: Bounds }
 
 // A part is known by its position in the design, and a bubble by its slot.
 pub type Board {
-  drawn: List<Drawn>,
+  artwork: Artwork,
   part_in_slot: List<Int> = [],
   placed: List<Placed?> = [],
   extras: List<Extra> = [],
   reserved: List<Reserved> = [],
-  released_bubbles: Set<Point>,
   // How much trouble it is for each pair of bubbles to clash, and for each bubble to hide a part.
   // A pair is under its later slot.
   clash_weights: List<List<Int>> = [],
   hiding_weights: List<Int> = [],
-  // How much work has gone into scoring.
-  pub readonly work: Int = 0,
+  own_work: Int = 0,
 }
 
-pub fn Board.new(parts: [Part], history: History) -> Board {
-  var drawn = List<Drawn>()
-  for index, part in parts {
-    for shape in part.shapes {
-      drawn.push(Drawn {
-        part: index,
-        outline: shape.outline,
-        anchor: shape.anchor,
-        bounds: Bounds.around(shape.outline),
-        is_released: history.released_outlines.has(shape.outline),
-      })
-    }
-  }
+pub fn Board.new(take artwork: Artwork) -> Board { Board { artwork } }
 
-  Board { drawn, released_bubbles: history.released_bubbles() }
-}
+// How much work has gone into scoring.
+pub fn Board.work(self) -> Int { @own_work + @artwork.work }
 
 // Makes room for another of the part's bubbles.
 pub fn Board.add_slot(edit self, part: Int) {
@@ -102,17 +77,17 @@ pub fn Board.places(self) -> List<Place> { List.filled_by(@placed.size, slot => 
 // Each slot's place, with its extra pointers.
 pub fn Board.callouts(self) -> List<Callout> {
   var callouts = @places().map(place => place.callout())
-  for extra in @extras { callouts[extra.slot].anchors.push(extra.pointer.to) }
+  for extra in @extras { callouts[extra.slot].anchors.push(extra.place.anchor) }
   callouts
 }
 
 pub fn Board.put(edit self, slot: Int, place: Place) {
-  hides_part = @hides_part(place)
+  hides_part = @artwork.is_hidden_by(place)
   @placed[slot] = Placed { bounds: place.bounds(), hides_part, place }
 }
 
 pub fn Board.reserve(edit self, slot: Int, place: Place) {
-  if not @hides_part(place) {
+  if not @artwork.is_hidden_by(place) {
     @reserved.push(Reserved { slot, bounds: place.bounds(), place })
   }
 }
@@ -125,8 +100,8 @@ pub fn Board.lift(edit self, slot: Int) {
 
 // An extra pointer doesn't follow its bubble. So after any have moved, clear them and start again.
 pub fn Board.add_extra(edit self, slot: Int, anchor: Point) {
-  pointer = Segment { from: @place(slot).bubble, to: anchor }
-  @extras.push(Extra { slot, pointer, bounds: pointer.bounds() })
+  place = @place(slot).toward(anchor)
+  @extras.push(Extra { slot, place, bounds: place.bounds() })
 }
 
 pub fn Board.clear_extras(edit self) { @extras.clear() }
@@ -140,7 +115,7 @@ pub fn Board.score(edit self, slot: Int, place: Place) -> Score {
 pub fn Board.score_below(edit self, slot: Int, place: Place, limit: Score) -> Score? {
   var score = Score { cost: length(place) }
   if not @weigh_neighbors(slot, place, limit, edit score) { return none }
-  if @hides_part(place) { score.trouble += @hiding_weights[slot] }
+  if @artwork.is_hidden_by(place) { score.trouble += @hiding_weights[slot] }
   if score >= limit { return none }
   score.cost += @cost_to_extras(slot, place) + @cost_to_returns(slot, place)
   @weigh_outlines(slot, place, limit, edit score)
@@ -156,11 +131,11 @@ fn Board.weigh_neighbors(
   edit score: Score,
 ) -> Bool {
   bounds = place.bounds()
-  @work += @placed.size
+  @own_work += @placed.size
   for index, placed in @placed {
     other = placed else continue
     if index == slot or not bounds.meets(other.bounds, 2 * bubble_radius + gap) { continue }
-    @work += work_per_pair
+    @own_work += work_per_pair
     if other.is_lifted and not touches(place, other.place.anchor) { continue }
     if place.clash_with(other.place) is some(kind) {
       score.trouble += @clash_weight(slot, index)
@@ -179,11 +154,11 @@ fn Board.weigh_neighbors(
 fn Board.cost_to_extras(edit self, slot: Int, place: Place) -> Int {
   bounds = place.bounds()
   var cost = 0
-  @work += @extras.size
+  @own_work += @extras.size
   for extra in @extras {
     if extra.slot == slot or not bounds.meets(extra.bounds, bubble_radius + gap) { continue }
-    @work += work_per_pair
-    if blocks(place.pointer(), extra.pointer) { cost += cost_of_blocking_an_extra }
+    @own_work += work_per_pair
+    if cuts_off(place, extra.place) { cost += cost_of_blocking_an_extra }
   }
 
   cost
@@ -193,10 +168,10 @@ fn Board.cost_to_extras(edit self, slot: Int, place: Place) -> Int {
 fn Board.cost_to_returns(edit self, slot: Int, place: Place) -> Int {
   bounds = place.bounds()
   var cost = 0
-  @work += @reserved.size
+  @own_work += @reserved.size
   for reserved in @reserved {
     if reserved.slot == slot or not bounds.meets(reserved.bounds, 2 * bubble_radius) { continue }
-    @work += work_per_pair
+    @own_work += work_per_pair
     if place.clash_with(reserved.place) is not none { cost += cost_of_blocking_a_return }
   }
 
@@ -207,68 +182,41 @@ fn Board.cost_to_returns(edit self, slot: Int, place: Place) -> Int {
 // It stops at `limit`.
 fn Board.weigh_outlines(edit self, slot: Int, place: Place, limit: Score, edit score: Score) {
   (part, bounds) = (@part_in_slot[slot], place.bounds())
-  for drawn in @drawn {
+  for drawn in @artwork.drawn {
     if score >= limit { return }
     if drawn.part == part {
       if not bounds.meets(drawn.bounds, max_reach_to_copy) { continue }
-      @work += work_per_pair
+      @own_work += work_per_pair
       if lines_up(place, drawn.anchor) { score.cost += cost_of_lining_up }
     } else if bounds.meets(drawn.bounds) {
-      @work += work_per_edge * drawn.outline.size
+      @own_work += work_per_edge * drawn.outline.size
       if geometry.crosses(drawn.outline, place.pointer()) { score.cost += cost_of_crossing_a_part }
     }
   }
 }
 
-// Whether an extra pointer from the slot's bubble would keep its distance from every other bubble,
-// pointer and anchor, and cross no other part.
+// Whether the slot's bubble could have an extra pointer to the anchor.
 pub fn Board.has_clear_way(edit self, slot: Int, anchor: Point) -> Bool {
-  own = @place(slot).pointer()
-  if own.passes_within(gap, anchor) { return false }
-  pointer = Segment { from: own.from, to: anchor }
-  bounds = pointer.bounds()
+  way = @place(slot).toward(anchor)
+  if cuts_off(@place(slot), way, is_sibling: true) { return false }
+  bounds = way.bounds()
 
-  @work += @placed.size + @extras.size + @drawn.size
+  @own_work += @placed.size + @extras.size + @artwork.drawn.size
   for index, placed in @placed {
     other = placed else continue
     if index == slot or not bounds.meets(other.bounds, bubble_radius + gap) { continue }
-    @work += work_per_pair
-    if blocks(other.place.pointer(), pointer) { return false }
+    @own_work += work_per_pair
+    if cuts_off(other.place, way) { return false }
   }
 
+  // The slot's own extras are already clear of every anchor of its part.
   for extra in @extras {
     if extra.slot == slot or not bounds.meets(extra.bounds, gap) { continue }
-    @work += work_per_pair
-    if blocks(extra.pointer, pointer) { return false }
+    @own_work += work_per_pair
+    if cuts_off(extra.place, way) { return false }
   }
 
-  @passes_the_parts(@part_in_slot[slot], pointer)
-}
-
-// Whether an extra pointer crosses no other part, and keeps its distance from its own part's
-// anchors.
-pub fn Board.passes_the_parts(edit self, part: Int, pointer: Segment) -> Bool {
-  bounds = pointer.bounds()
-  for drawn in @drawn {
-    if drawn.part == part {
-      if not bounds.meets(drawn.anchor.bounds(), gap) { continue }
-      @work += work_per_pair
-      if drawn.anchor != pointer.to and pointer.passes_within(gap, drawn.anchor) { return false }
-    } else if bounds.meets(drawn.bounds) {
-      @work += work_per_edge * drawn.outline.size
-      if geometry.crosses(drawn.outline, pointer) { return false }
-    }
-  }
-
-  true
-}
-
-// Whether another bubble or its pointer is in the way of `extra`.
-pub fn blocks(other: Segment, extra: Segment) -> Bool {
-  extra.meets(other)
-    or extra.passes_within(bubble_radius + gap, other.from)
-    or extra.passes_within(gap, other.to)
-    or other.passes_within(gap, extra.to)
+  @artwork.lets_pass(@part_in_slot[slot], way)
 }
 
 // To the nearest 5 units, so that rounding a bubble's place doesn't decide a tie.
@@ -335,45 +283,13 @@ pub fn Board.rivals(edit self, slot: Int) -> List<Int> {
 pub fn Board.clashing_slots(edit self, slot: Int, below: Int) -> List<Int> {
   own = @placed[slot] else panic("the slot has been given a place")
   var found = List<Int>()
-  @work += below
+  @own_work += below
   for index, placed in @placed[..below] {
     other = placed else continue
     if index == slot or not own.bounds.meets(other.bounds, 2 * bubble_radius) { continue }
-    @work += work_per_pair
+    @own_work += work_per_pair
     if own.place.clash_with(other.place) is not none { found.push(index) }
   }
 
   found
-}
-
-// Crowding an outline counts too. A designer may pin a bubble on top of a part, so that's no fault.
-// Nor is one that was released that way, since curing it would move bubbles that repairers know.
-pub fn Board.hides_part(edit self, place: Place) -> Bool {
-  if place.is_pinned { return false }
-  @work += @drawn.size
-  for drawn in @drawn {
-    if not drawn.bounds.meets(place.bubble.bounds(), bubble_radius + gap) { continue }
-    if drawn.is_released and @released_bubbles.has(place.bubble) { continue }
-    @work += work_per_edge * drawn.outline.size
-    if geometry.reaches(drawn.outline, bubble_radius + gap, place.bubble) { return true }
-  }
-
-  false
-}
-
-// Whether `a` comes so close to `b`'s bubble or anchor that they're hard to tell apart.
-fn crowds(a: Place, b: Place) -> Bool {
-  a.bubble.is_within(2 * bubble_radius + gap, b.bubble)
-    or a.pointer().passes_within(bubble_radius + gap, b.bubble)
-    or a.pointer().passes_within(gap, b.anchor)
-}
-
-// Whether a pointer to another copy of the same part would run along the place's own.
-fn lines_up(place: Place, other: Point) -> Bool {
-  place.anchor != other and run_together(Segment { from: place.bubble, to: other }, place.pointer())
-}
-
-// For two pointers from one bubble.
-pub fn run_together(a: Segment, b: Segment) -> Bool {
-  a.passes_within(gap, b.to) or b.passes_within(gap, a.to)
 }

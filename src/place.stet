@@ -11,6 +11,9 @@ pub fn Place.pointer(self) -> Segment { Segment { from: @bubble, to: @anchor } }
 // Those of the pointer. The bubble sticks out by its radius.
 pub fn Place.bounds(self) -> Bounds { @pointer().bounds() }
 
+// The same bubble, with a pointer to another copy in place of its own.
+pub fn Place.toward(self, anchor: Point) -> Place { Place { ..self, anchor } }
+
 pub fn Place.callout(self) -> Callout {
   Callout { bubble: @bubble, anchors: [@anchor], is_pinned: @is_pinned }
 }

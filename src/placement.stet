@@ -1,6 +1,7 @@
 // Chooses where the bubbles go. This is a heuristic, and may leave clashes on a crowded sheet.
 // Nothing relies on it to be right, since a release looks for clashes itself.
 import math { tau }
+import ./artwork { Artwork }
 import ./board { Board, Faults, light_weight, max_reach_to_copy, Score }
 import ./design { Design, Sheet }
 import ./geometry { Coordinate, Point }
@@ -63,7 +64,7 @@ pub fn lay_out(
     anchors: design.parts.map(part => part.anchors()),
     pointed_at: List.filled(design.parts.size, Set()),
     slots_of_part: List.filled(design.parts.size, []),
-    board: Board(design.parts, history),
+    board: Board(Artwork(design.parts, history)),
     max_work,
   }
 
@@ -132,10 +133,10 @@ fn Placer.free_home(edit self, slot: Int) -> Place? {
 
 fn Placer.score(edit self, slot: Int) -> Score { @board.score(slot, @board.place(slot)) }
 
-fn Placer.is_spent(self) -> Bool { @board.work >= @max_work }
+fn Placer.is_spent(self) -> Bool { @board.work() >= @max_work }
 
 // The work that will have been done once half of what's left has.
-fn Placer.halfway(self) -> Int { (@board.work + @max_work) / 2 }
+fn Placer.halfway(self) -> Int { (@board.work() + @max_work) / 2 }
 
 fn Placer.is_home(self, slot: Int) -> Bool { @slots[slot].homes.places.has(@board.place(slot)) }
 
@@ -163,10 +164,13 @@ fn Placer.settle(edit self) {
 fn Placer.untangle(edit self, work_limit: Int) -> Faults {
   var best = @board.places(), fewest = @board.weigh_faults()
   for round in 0..max_rounds {
-    if fewest == Faults {} or @board.work >= work_limit { break }
+    if fewest == Faults {} or @board.work() >= work_limit { break }
     for slot in 0..@slots.size {
       standing = @slots[slot].homes.standing
-      if standing is :pinned or round < standing.patience or @board.work >= work_limit { continue }
+      if standing is :pinned or round < standing.patience or @board.work() >= work_limit {
+        continue
+      }
+
       trouble = @board.trouble(slot)
       if trouble == 0 { continue }
       choice = @best_choice(slot, @placed_for(slot), round)
@@ -188,7 +192,7 @@ fn Placer.cover_parts(edit self) {
   work_limit = @halfway()
   lowest_first = [Standing.new, :returning, :moved, :unmoved]
   for slot in lowest_first.flat_map(standing => @slots_with(standing)) {
-    if @board.work >= work_limit or @board.trouble(slot) <= light_weight { continue }
+    if @board.work() >= work_limit or @board.trouble(slot) <= light_weight { continue }
     choice = @best_choice(slot, @placed_for(slot))
     if choice.score.trouble <= light_weight { @board.put(slot, choice.place) }
   }
@@ -230,7 +234,7 @@ fn Placer.send_home(edit self) {
 
 // A bubble goes home after all if the ones that have come into its way can go somewhere else.
 fn Placer.reclaim_home(edit self, slot: Int, work_limit: Int) {
-  if @is_home(slot) or @board.work >= work_limit { return }
+  if @is_home(slot) or @board.work() >= work_limit { return }
   home = @slots[slot].homes.places.first() else return
   var earlier: List<(Int, Place)> = [(slot, @board.place(slot))]
   @board.put(slot, home)
@@ -249,7 +253,7 @@ fn Placer.reclaim_home(edit self, slot: Int, work_limit: Int) {
 // Untangling can leave a bubble farther out than it now has to be.
 fn Placer.tidy(edit self, work_limit: Int) {
   for slot in 0..@slots.size {
-    if @is_home(slot) or @board.work >= work_limit { continue }
+    if @is_home(slot) or @board.work() >= work_limit { continue }
     choice = @best_choice(slot, @placed_for(slot))
     if choice.score.trouble == 0 and choice.score < @score(slot) { @board.put(slot, choice.place) }
   }

@@ -1,21 +1,20 @@
 // Sends bubbles back to where the latest release had them, once the others have been placed. It
 // goes pointer by pointer, since a trial may have shared a part's copies out in another way.
-import ./board { Board }
-import ./design { Design, Part }
-import ./geometry { Bounds, Point, Segment }
+import ./artwork { Artwork }
+import ./clearance { cuts_off }
+import ./design { Design, Part, Sheet }
+import ./geometry { Bounds, Point }
 import ./history { History }
 import ./layout { Callout, Callouts }
 import ./place { Place }
 
 // `part` is a position in the design. A bubble's first pointer is the only one that isn't extra.
-data Pointer { part: Int, line: Segment, bounds: Bounds, is_extra: Bool }
+data Pointer { part: Int, place: Place, bounds: Bounds, is_extra: Bool }
 
 fn Pointer.new(part: Int, bubble: Point, anchor: Point, is_extra: Bool) -> Pointer {
-  line = Segment { from: bubble, to: anchor }
-  Pointer { part, line, bounds: line.bounds(), is_extra }
+  place = Place { bubble, anchor }
+  Pointer { part, place, bounds: place.bounds(), is_extra }
 }
-
-fn Pointer.place(self) -> Place { Place { bubble: @line.from, anchor: @line.to } }
 
 // A copy's pointer as it is now, and as it was released.
 data Trip { now: Pointer, back: Pointer, is_on: Bool = true }
@@ -29,15 +28,17 @@ pub fn go_back(design: Design, placed: [Callouts], history: History) -> List<Cal
   var trips = List<Trip>(), staying = List<Pointer>()
   for index, part in design.parts {
     own = trips_for(index, part.code, placed[index], history)
-    leaving = Set.of(own.map(trip => trip.now.line.to))
-    staying.append(pointers_of(index, placed[index]).filter(now => not leaving.has(now.line.to)))
+    leaving = Set.of(own.map(trip => trip.now.place.anchor))
+    staying.append(
+      pointers_of(index, placed[index]).filter(now => not leaving.has(now.place.anchor))
+    )
     trips.append(own)
   }
 
   // They all set off together, so that bubbles which are in each other's places can go.
-  var sheet = Board(design.parts, history)
+  var artwork = Artwork(design.parts, history)
   for edit trip in trips {
-    trip.is_on = may_stay(trip.back, design, edit sheet)
+    trip.is_on = trip.back.fits(design.sheet, edit artwork)
     if not trip.is_on { staying.push(trip.now) }
   }
 
@@ -77,10 +78,10 @@ fn trips_for(part: Int, code: Str, own: Callouts, history: History) -> List<Trip
       .flat_map(callout => copy callout.anchors[..])
   )
 
-  now = Map.of(pointers_of(part, own), pointer => (pointer.line.to, pointer))
+  now = Map.of(pointers_of(part, own), pointer => (pointer.place.anchor, pointer))
   var trips = List<Trip>()
   for Callout { bubble, anchors, .. } in was {
-    held = anchors.filter(anchor => free.has(anchor) or now.get(anchor)?.line.from == bubble)
+    held = anchors.filter(anchor => free.has(anchor) or now.get(anchor)?.place.bubble == bubble)
     for index, anchor in held {
       if not free.has(anchor) { continue }
       trips.push(Trip { now: now[anchor], back: Pointer(part, bubble, anchor, index > 0) })
@@ -90,11 +91,11 @@ fn trips_for(part: Int, code: Str, own: Callouts, history: History) -> List<Trip
   trips
 }
 
-// As far as the sheet and the parts go.
-fn may_stay(pointer: Pointer, design: Design, edit sheet: Board) -> Bool {
-  layout.is_on_sheet(pointer.line.from, design.sheet)
-    and not sheet.hides_part(pointer.place())
-    and (not pointer.is_extra or sheet.passes_the_parts(pointer.part, pointer.line))
+// Whether the sheet and the parts leave room for it.
+fn Pointer.fits(self, sheet: Sheet, edit artwork: Artwork) -> Bool {
+  layout.is_on_sheet(@place.bubble, sheet)
+    and not artwork.is_hidden_by(@place)
+    and (not @is_extra or artwork.lets_pass(@part, @place))
 }
 
 // Calls off the trips that these pointers are in the way of, and so on for the ones that then stay.
@@ -110,34 +111,42 @@ fn call_off(edit trips: List<Trip>, staying: [Pointer]) {
   }
 }
 
-// Whether placing would part the two, because they clash or an extra one has no clear way.
+// Whether the two can't both stay, because they clash or an extra one would be cut off.
 fn are_in_the_way(a: Pointer, b: Pointer) -> Bool {
   if not a.bounds.meets(b.bounds, 2 * layout.bubble_radius) { return false }
-  if a.part == b.part and a.line.from == b.line.from {
-    return not (a.is_extra or b.is_extra) or board.run_together(a.line, b.line)
+
+  // A bubble's own pointers don't clash, but only one of them can be its first.
+  is_sibling = a.part == b.part and a.place.bubble == b.place.bubble
+  is_clash = if is_sibling {
+    not (a.is_extra or b.is_extra)
+  } else {
+    a.place.clash_with(b.place) is not none
   }
 
-  a.place().clash_with(b.place()) is not none
-    or (a.is_extra and board.blocks(b.line, a.line))
-    or (b.is_extra and board.blocks(a.line, b.line))
+  is_clash
+    or (a.is_extra and cuts_off(b.place, a.place, is_sibling))
+    or (b.is_extra and cuts_off(a.place, b.place, is_sibling))
 }
 
 // The part's callouts, with `arrivals` in place of the pointers that their copies had.
 fn regroup(part: Part, own: Callouts, arrivals: [Pointer], history: History) -> Callouts {
   if arrivals.is_empty() { return own }
-  arrived = Set.of(arrivals.map(pointer => pointer.line.to))
+  arrived = Set.of(arrivals.map(pointer => pointer.place.anchor))
   var callouts = own.all().filter_map(callout => {
     anchors = try layout.Anchors.of(callout.anchors.filter(anchor => not arrived.has(anchor)))
     Callout { ..callout, anchors }
   })
 
   for pointer in arrivals {
-    edit callout = callouts.first_where(there => there.bubble == pointer.line.from) else {
-      callouts.push(pointer.place().callout())
+    edit callout = callouts.first_where(there => there.bubble == pointer.place.bubble) else {
+      callouts.push(pointer.place.callout())
       continue
     }
 
-    callout.anchors.insert(if pointer.is_extra { callout.anchors.size } else { 0 }, pointer.line.to)
+    callout.anchors.insert(
+      if pointer.is_extra { callout.anchors.size } else { 0 },
+      pointer.place.anchor,
+    )
   }
 
   // If the main bubble's copies have parted, it's the one that was the main one in the release.
