@@ -1,8 +1,8 @@
 // Lays out an edit of a draft, from the reel's last draft and its latest release.
 import ./design { Design }
-import ./drawing { Drawing, Item }
+import ./drawing { Drawing }
 import ./history { History }
-import ./layout { Callout, Callouts }
+import ./layout { Callouts }
 import ./placement
 import ./returns
 
@@ -27,7 +27,8 @@ pub fn Base.lay_out_design(self, design: Design) -> List<Callouts> {
     }
   }
 
-  placed = @as_released(design) else place(design, History(@draft, @release))
+  placed =
+    returns.as_released(design, @draft, @release) else place(design, History(@draft, @release))
 
   // Moving a bubble off a part can leave a clash, which is worse.
   kept = @draft?.callouts_for(design) else return placed
@@ -46,28 +47,6 @@ pub fn Base.lay_out_pins(self, design: Design, code: Str, own: Callouts) -> List
 
 fn place(design: Design, history: History) -> List<Callouts> {
   returns.go_back(design, placement.lay_out(design, history), history)
-}
-
-// The latest release's callouts, if the design and the pins are its own and it could go out today.
-fn Base.as_released(self, design: Design) -> List<Callouts>? {
-  release = try @release
-  callouts = try release.callouts_for(design)
-  draft = (try @draft).callouts_by_part()
-  has_its_pins =
-    release.items.all(item => { has_pins_of(item, draft.get(item.part.code)?.all() else []) })
-
-  if has_its_pins and release.clashes().is_empty() { callouts } else { none }
-}
-
-// A pin follows its copy by guesswork, so while copies are on the move only its place counts.
-fn has_pins_of(released: Item, draft: [Callout]) -> Bool {
-  has_moved =
-    Set.of(draft.flat_map(callout => copy callout.anchors[..])) != Set.of(released.part.anchors())
-  was = released.callouts().all().filter(callout => callout.is_pinned)
-  now = draft.filter(callout => callout.is_pinned)
-  was.size == now.size and was.all(pin => now.any(kept => {
-    kept.bubble == pin.bubble and (has_moved or pin.anchors.has(kept.placed_for()))
-  }))
 }
 
 fn clash_count(placed: [Callouts]) -> Size {

@@ -47,14 +47,13 @@ pub table Standing | patience: Int {
 
 // What one bubble starts from. `places` are the earlier ones that it can use, best first. `copies`
 // are the anchors that it has first claim to, and `unmoved_copies` are those that it pointed at in
-// the last draft. `released` are the places that it's away from, though their copies are where they
-// were released.
+// the last draft. `reserved` are released places that others should leave free for it.
 pub data Homes {
   standing: Standing,
   places: List<Place>,
   copies: List<Point>,
   unmoved_copies: List<Point> = [],
-  released: List<Place> = [],
+  reserved: List<Place> = [],
   is_main: Bool = false,
 }
 
@@ -66,50 +65,18 @@ pub fn Homes.new_for(anchor: Point) -> Homes {
 // `main_copies` are what's left of the main one's copies, in case it has to go somewhere new.
 pub data Past { bubbles: List<Homes>, main_copies: List<Point> }
 
-pub fn History.past(self, part: Part, sheet: Sheet) -> Past {
+// What the last draft leaves the part. `returns.offer_places` adds what the release does.
+pub fn History.past_in_draft(self, part: Part, sheet: Sheet) -> Past {
   anchors = part.anchors()
-  (draft, release) =
-    (Earlier(@draft.get(part.code), anchors), Earlier(@release.get(part.code), anchors))
-  var bubbles = draft.kept_bubbles(anchors, sheet)
-  spots = Set.of(bubbles.map(homes => homes.places[0].bubble))
-  main_copies = if draft.callouts.is_empty() { release.main_copies() } else { draft.main_copies() }
-
-  var owners = Map<Point, Int>()
-  for index, homes in bubbles {
-    for anchor in homes.copies { owners[anchor] = index }
-  }
-
-  // A released place is there for the draft's bubble that has its copy. If the draft has none for
-  // any of its copies, the released bubble comes back.
-  for released in release.callouts {
-    places = release.places(released, sheet)
-    copies = places.map(place => place.anchor)
-    for place in places {
-      edit homes = bubbles[owners.get(place.anchor) else continue]
-      if homes.standing is :pinned { continue }
-      homes.places.push(place)
-      if released.anchors.has(place.anchor) and place.bubble != homes.places[0].bubble {
-        homes.released.push(place)
-      }
-    }
-
-    if places.is_empty() or spots.has(released.bubble) or copies.any(anchor => owners.has(anchor)) {
-      continue
-    }
-
-    is_main =
-      not bubbles.any(homes => homes.is_main) and copies.any(anchor => main_copies.has(anchor))
-    bubbles.push(Homes { standing: :returning, places, copies, is_main })
-  }
-
-  Past { bubbles, main_copies }
+  draft = Earlier(@draft.get(part.code), anchors)
+  Past { bubbles: draft.kept_bubbles(anchors, sheet), main_copies: draft.main_copies() }
 }
 
 // A part's callouts in an earlier drawing, with the main one first, and where their anchors are
 // now.
-type Earlier { callouts: List<Callout>, moves: Map<Point, Point> }
+pub type Earlier { pub readonly callouts: List<Callout>, moves: Map<Point, Point> }
 
-fn Earlier.new(own: Callouts?, anchors: [Point]) -> Earlier {
+pub fn Earlier.new(own: Callouts?, anchors: [Point]) -> Earlier {
   callouts = own?.all() else []
   Earlier {
     moves: moves.follow(callouts.flat_map(callout => copy callout.anchors[..]), anchors),
@@ -121,7 +88,7 @@ fn Earlier.copies_of(self, callout: Callout) -> List<Point> {
   callout.anchors.filter_map(anchor => @moves.get(anchor))
 }
 
-fn Earlier.main_copies(self) -> List<Point> { @copies_of(@callouts.first() else return []) }
+pub fn Earlier.main_copies(self) -> List<Point> { @copies_of(@callouts.first() else return []) }
 
 fn Earlier.kept_bubbles(self, anchors: [Point], sheet: Sheet) -> List<Homes> {
   taken = Set.of(@moves.values())
@@ -152,7 +119,7 @@ fn Earlier.pinned_anchor(self, callout: Callout, unclaimed: [Point], sheet: Shee
 }
 
 // The same bubble without a pin, and with a pointer to each of its copies in turn.
-fn Earlier.places(self, callout: Callout, sheet: Sheet) -> List<Place> {
+pub fn Earlier.places(self, callout: Callout, sheet: Sheet) -> List<Place> {
   bubble = callout.bubble
   if not layout.is_on_sheet(bubble, sheet) { return [] }
   callout.anchors.filter_map(was => {

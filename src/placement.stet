@@ -8,6 +8,7 @@ import ./geometry { Coordinate, Point }
 import ./history { History, Homes, Standing }
 import ./layout { Callout, Callouts }
 import ./place { Place }
+import ./returns
 
 // A bubble is tried at these distances from an anchor, in every direction.
 const distances = [55, 80, 110, 150, 200, 260, 330, 410, 500, 650, 850, 1_100, 1_500, 2_000]
@@ -68,7 +69,12 @@ pub fn lay_out(
     max_work,
   }
 
-  pasts = design.parts.map(part => history.past(part, design.sheet))
+  pasts = design.parts.map(part => {
+    var past = history.past_in_draft(part, design.sheet)
+    returns.offer_places(edit past, part, design.sheet, history)
+    past
+  })
+
   for part, past in pasts {
     for homes in past.bubbles { placer.add_slot(part, homes) }
     if past.bubbles.is_empty() {
@@ -95,7 +101,7 @@ pub fn lay_out(
 
 fn Placer.add_slot(edit self, part: Int, take homes: Homes) {
   @board.add_slot(part)
-  for spot in homes.released { @board.reserve(@slots.size, spot) }
+  for place in homes.reserved { @board.reserve(@slots.size, place) }
   @slots_of_part[part].push(@slots.size)
   @slots.push(Slot { part, homes })
 }
@@ -217,7 +223,8 @@ fn Placer.move_with_rival(edit self, slot: Int, round: Int) {
   @board.put(rival, theirs)
 }
 
-// Untangling can move a bubble that turns out not to be in the way.
+// Untangling can move a bubble that turns out not to be in the way. This gives each one that it has
+// moved the best of its earlier places that's free, whether from the draft or the release.
 fn Placer.send_home(edit self) {
   loop {
     var has_moved = false

@@ -1,12 +1,87 @@
-// Sends bubbles back to where the latest release had them, once the others have been placed. It
-// goes pointer by pointer, since a trial may have shared a part's copies out in another way.
+// How bubbles get back to where the latest release had them. There are three steps, in this order.
+//
+// 1. `as_released` comes before placing, and stands in for it if the design that's saved and the
+//    pins are the release's own. That makes an undo exact, which the other steps can't: they don't
+//    undo a change of main bubble, or of the copy that a pin points at.
+// 2. `offer_places` comes as placing starts. Placing keeps a bubble where the draft had it, so a
+//    released place is only a fallback, for one that has to move or that the draft lacks.
+//    `Placer.send_home` and `reclaim_home` try those as they do any earlier place. The places that
+//    step 3 will want are reserved, so that `Board` charges other bubbles for taking them.
+// 3. `go_back` comes after placing, and moves the bubbles that were fine where they were. It comes
+//    last so that it pushes no other away, and goes pointer by pointer, so that it can merge and
+//    split them.
 import ./artwork { Artwork }
 import ./clearance { cuts_off }
 import ./design { Design, Part, Sheet }
+import ./drawing { Drawing, Item }
 import ./geometry { Bounds, Point }
-import ./history { History }
+import ./history { Earlier, History, Homes, Past }
 import ./layout { Callout, Callouts }
 import ./place { Place }
+
+// The release's callouts, if the design and the draft's pins are its own and it could go out today.
+pub fn as_released(design: Design, draft: Drawing?, release: Drawing?) -> List<Callouts>? {
+  claim if result is some(callouts) { callouts.size == design.parts.size }
+
+  released = try release
+  callouts = try released.callouts_for(design)
+  in_draft = (try draft).callouts_by_part()
+  has_its_pins = released.items.all(item => {
+    has_pins_of(item, in_draft.get(item.part.code)?.all() else [])
+  })
+
+  if has_its_pins and released.clashes().is_empty() { callouts } else { none }
+}
+
+// A pin follows its copy by guesswork, so while copies are on the move only its place counts.
+fn has_pins_of(released: Item, draft: [Callout]) -> Bool {
+  has_moved =
+    Set.of(draft.flat_map(callout => copy callout.anchors[..])) != Set.of(released.part.anchors())
+  was = released.callouts().all().filter(callout => callout.is_pinned)
+  now = draft.filter(callout => callout.is_pinned)
+  was.size == now.size and was.all(pin => now.any(kept => {
+    kept.bubble == pin.bubble and (has_moved or pin.anchors.has(kept.placed_for()))
+  }))
+}
+
+// Adds the part's released places to what the draft left it. Each is there for the draft's bubble
+// that has its copy. If the draft has none for any of its copies, the released bubble comes back.
+pub fn offer_places(edit past: Past, part: Part, sheet: Sheet, history: History) {
+  release = Earlier(history.release.get(part.code) else return, part.anchors())
+  if not history.draft.has(part.code) { past.main_copies = release.main_copies() }
+
+  taken = Set.of(past.bubbles.map(homes => homes.places[0].bubble))
+  var owners = Map<Point, Int>()
+  for index, homes in past.bubbles {
+    for anchor in homes.copies { owners[anchor] = index }
+  }
+
+  for released in release.callouts {
+    places = release.places(released, sheet)
+    for place in places {
+      owner = owners.get(place.anchor) else continue
+      offer(edit past.bubbles[owner], place, is_unmoved: released.anchors.has(place.anchor))
+    }
+
+    is_missing =
+      not taken.has(released.bubble) and not places.any(place => owners.has(place.anchor))
+    if is_missing and not places.is_empty() { bring_back(edit past, places) }
+  }
+}
+
+// `is_unmoved` means that the place's copy is where it was released, so `go_back` will want it.
+fn offer(edit homes: Homes, place: Place, is_unmoved: Bool) {
+  if homes.standing is :pinned { return }
+  homes.places.push(place)
+  if is_unmoved and place.bubble != homes.places[0].bubble { homes.reserved.push(place) }
+}
+
+fn bring_back(edit past: Past, take places: List<Place>) {
+  copies = places.map(place => place.anchor)
+  is_main = not past.bubbles.any(homes => homes.is_main)
+    and copies.any(anchor => past.main_copies.has(anchor))
+  past.bubbles.push(Homes { standing: :returning, places, copies, is_main })
+}
 
 // `part` is a position in the design. A bubble's first pointer is the only one that isn't extra.
 data Pointer { part: Int, place: Place, bounds: Bounds, is_extra: Bool }
