@@ -2,7 +2,7 @@
 import ./design { Design }
 import ./drawing { Drawing }
 import ./history { History }
-import ./layout { Callouts }
+import ./layout { Callout, Callouts }
 import ./placement
 import ./returns
 
@@ -23,7 +23,9 @@ pub fn Base.lay_out_design(self, design: Design) -> List<Callouts> {
   // So it never blocks a draft that could have been released.
   claim if @draft is some(draft) and draft.has_one_pointer_per_copy() {
     every before: List<Callouts> {
-      if draft.shows(design, before) and is_legible(before) { is_legible(result) }
+      if draft.shows(design, before) and layout.is_clash_free(all_of(before)) {
+        layout.is_clash_free(all_of(result))
+      }
     }
   }
 
@@ -50,11 +52,11 @@ fn place(design: Design, history: History) -> List<Callouts> {
 }
 
 fn clash_count(placed: [Callouts]) -> Size {
-  claim (result == 0) == is_legible(placed)
+  claim (result == 0) == layout.is_clash_free(all_of(placed))
 
   layout.clashes(placed.flat_map(own => own.all())).size
 }
 
-spec fn is_legible(placed: [Callouts]) -> Bool {
-  layout.is_legible(placed.flat_map(own => [own.main] + own.more))
+spec fn all_of(placed: [Callouts]) -> List<Callout> {
+  placed.flat_map(own => [own.main] + own.more)
 }

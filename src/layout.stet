@@ -66,7 +66,7 @@ pub ClashKind is Json
 
 // Touching counts as clashing.
 pub fn Callout.clash_with(self, other: Callout) -> ClashKind? {
-  claim (result is none) == are_distinct(self, other)
+  claim (result is none) == are_clash_free(self, other)
 
   if @bubble.is_within(2 * bubble_radius, other.bubble) { return :bubbles_overlap }
   if @crosses(other) or @meets_dot_of(other) or other.meets_dot_of(self) { return :pointers_cross }
@@ -86,7 +86,9 @@ fn Callout.runs_through(self, other: Callout) -> Bool {
   @anchors.any(anchor => @pointer(anchor).passes_within(bubble_radius, other.bubble))
 }
 
-pub spec fn are_apart(a: Callout, b: Callout) -> Bool {
+// The rule from before a pointer had to miss other bubbles' dots. It's all that an older release
+// keeps.
+pub spec fn are_clash_free_by_old_rule(a: Callout, b: Callout) -> Bool {
   (across, down) = (a.bubble.x - b.bubble.x, a.bubble.y - b.bubble.y)
   across * across + down * down > 4 * bubble_radius * bubble_radius
     and every mine in a.anchors {
@@ -102,9 +104,11 @@ pub spec fn are_apart(a: Callout, b: Callout) -> Bool {
     }
 }
 
-pub spec fn is_clear(callouts: [Callout]) -> Bool {
+pub spec fn is_clash_free_by_old_rule(callouts: [Callout]) -> Bool {
   every second in 0..callouts.size {
-    every first in 0..second { are_apart(callouts[first], callouts[second]) }
+    every first in 0..second {
+      are_clash_free_by_old_rule(callouts[first], callouts[second])
+    }
   }
 }
 
@@ -117,15 +121,15 @@ pub spec fn misses_dots(a: Callout, b: Callout) -> Bool {
   }
 }
 
-// A repairer can tell which pointers are whose.
-pub spec fn are_distinct(a: Callout, b: Callout) -> Bool {
-  are_apart(a, b) and misses_dots(a, b) and misses_dots(b, a)
+// Today's rule, under which a repairer can tell which pointers are whose.
+pub spec fn are_clash_free(a: Callout, b: Callout) -> Bool {
+  are_clash_free_by_old_rule(a, b) and misses_dots(a, b) and misses_dots(b, a)
 }
 
-// What a new release needs. An older one may only be clear.
-pub spec fn is_legible(callouts: [Callout]) -> Bool {
+// What a new release needs.
+pub spec fn is_clash_free(callouts: [Callout]) -> Bool {
   every second in 0..callouts.size {
-    every first in 0..second { are_distinct(callouts[first], callouts[second]) }
+    every first in 0..second { are_clash_free(callouts[first], callouts[second]) }
   }
 }
 
@@ -134,17 +138,17 @@ pub data Clash { kind: ClashKind, first: Int, second: Int }
 
 // Returns one clash for each pair of callouts that has any.
 pub fn clashes(callouts: [Callout]) -> List<Clash> {
-  claim result.is_empty() == is_legible(callouts)
+  claim result.is_empty() == is_clash_free(callouts)
 
   // A designer is shown every pair that they have to resolve, and no other.
   claim every clash in result {
     0 <= clash.first < clash.second < callouts.size
-      and not are_distinct(callouts[clash.first], callouts[clash.second])
+      and not are_clash_free(callouts[clash.first], callouts[clash.second])
   }
 
   claim every j in 0..callouts.size {
     every i in 0..j {
-      are_distinct(callouts[i], callouts[j])
+      are_clash_free(callouts[i], callouts[j])
         or any clash in result { clash.first == i and clash.second == j }
     }
   }

@@ -12,10 +12,10 @@ import server/saved_state
 import ./access { Role }
 import ./accounts
 import ./drafts
+import ./errors
 import ./privacy
 import ./reels
 import ./releases
-import ./retired
 import ./state { database }
 
 // The routes that need no role. Give a new one that reads the stored data a case in privacy.stet.
@@ -79,7 +79,7 @@ fn main() {
         port,
         http_config,
         sign_in,
-        retired.errors,
+        errors.respond,
         add_routes,
         store: database.upkeep(),
       )

@@ -14,7 +14,7 @@ pub type Release {
 }
   // No bubbles overlap, no pointer lines cross, and none runs through another's bubble. This is
   // tested on each release that's read back, so a stricter rule belongs in `State.rules`.
-  claim layout.is_clear(@drawing.callouts())
+  claim layout.is_clash_free_by_old_rule(@drawing.callouts())
 
 pub Release is store.Row, Equal
 
@@ -27,7 +27,7 @@ pub fn Release.new(
   draft_version: Int,
   drawing: Drawing,
 ) -> Release {
-  claim succeeds == layout.is_legible(drawing.callouts())
+  claim succeeds == layout.is_clash_free(drawing.callouts())
   claim if succeeds {
     identical(result.drawing, drawing)
       and result.draft_version == draft_version

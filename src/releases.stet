@@ -63,7 +63,7 @@ fn release_draft(edit state: State, reel: Code, new: NewRelease, now: Moment) ->
       and draft.version == new.draft_version
       and every item in draft.drawing.items { not retired.reuses_code(old state, reel, item.part) }
       and draft.drawing.has_one_pointer_per_copy()
-      and layout.is_legible(draft.drawing.callouts())
+      and layout.is_clash_free(draft.drawing.callouts())
       and new.prototype != latest
       and every place: Int {
         (old state).releases.row((reel, place))?.prototype != new.prototype

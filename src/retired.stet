@@ -1,12 +1,12 @@
 // A code is retired on a reel when one of its releases has it, and its latest doesn't. It may only
 // come back under the name that it last had, since repairers still order its number by that.
 import error
-import json { Json }
-import server/http { Request, Response }
 import ./design { Part }
 import ./drawing { Listing }
 import ./names { Code }
 import ./state { State }
+
+pub const error_code = "retired_code"
 
 spec fn has_code(state: State, reel: Text, place: Int, code: Text) -> Bool {
   state.releases.row((reel, place)) is some(release)
@@ -85,25 +85,12 @@ fn last_place_with(state: State, reel: Code, code: Code) -> Int? {
   place
 }
 
-// An error's reason is logged, so it can't hold a name that someone typed. A sentence's values can.
+// An error's reason is logged, so it can't hold a name that someone typed. A sentence's values can,
+// and `errors.respond` sends the sentence.
 fn refusal(was: Listing, field: Str) -> error.Error {
   error.with_sentence(
-    error.with_field(error.conflict(code: "retired_code"), field),
+    error.with_field(error.conflict(code: error_code), field),
     `was retired as number {number}, "{name}", so use a new code for a different part`,
     [("number", "{was.number}"), ("name", was.name)],
   )
-}
-
-data ErrorView is Json { error: Text, message: Text, field: Text }
-
-// The same as `http.coded_errors`, except that a retired code's message is its sentence.
-pub fn errors(request: Request, failure: error.Error) -> Response {
-  code = failure.client_code()
-  if code != "retired_code" { return http.coded_errors(request, failure) }
-
-  (sentence, values) = failure.sentence() else panic("`refusal` gives it a sentence")
-  field = error.field_of(failure)
-  var message = "{field}: {sentence}"
-  for (placeholder, value) in values { message = message.replace("\{{placeholder}}", value) }
-  http.json(failure.status, json.encode(ErrorView { error: code, message, field }))
 }

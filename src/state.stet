@@ -241,7 +241,7 @@ pub State is saved_state.Stored {
 
       proved require every key: (Text, Int) {
         if before.releases.row(key) is none and releases.row(key) is some(release) {
-          layout.is_legible(release.drawing.callouts())
+          layout.is_clash_free(release.drawing.callouts())
         }
       }
 
