@@ -1,5 +1,14 @@
-// A service that publishes exploded drawings of fishing reels. NOTES.md lists the rules that must
-// always hold, and `State.rules` in state.stet holds every change to them.
+// A service that publishes exploded drawings of fishing reels.
+//
+// NOTES.md numbers the rules that must always hold. They're kept in these places:
+//   1, 2                the claims on `Drawing`, in drawing.stet
+//   3, 4, 5, 9, 11, 12  `State.rules`, in state.stet, which every change to the stored data passes
+//   6                   `changes.between`
+//   7                   `State.rules` for changes, and `add_routes` below and privacy.stet for reads
+//   8                   `accounts.leave` and `accounts.set_role`
+//   10                  `drafts.save_design`
+//   13                  `reels.rename`
+//   14                  `Base.lay_out_design`, in edits.stet
 
 import cores
 import settings

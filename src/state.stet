@@ -145,6 +145,13 @@ pub spec fn State.keeps_retired_names(self, reel: Text, drawing: Drawing) -> Boo
   }
 }
 
+// What the drawing in a new release has to be like.
+spec fn State.may_release(self, reel: Text, drawing: Drawing) -> Bool {
+  drawing.has_one_pointer_per_copy()
+    and layout.is_clash_free(drawing.callouts())
+    and if @has_stable_numbers() { @keeps_retired_names(reel, drawing) }
+}
+
 pub State is saved_state.Stored {
   keeps_members = true
 
@@ -156,102 +163,98 @@ pub State is saved_state.Stored {
       and drafts.all_changes(before.drafts, (_, _, _) => is_designer)
     tx.guard_rule("only a designer changes a reel", by_designer)
 
-    numbers_last = reels.all_changes(before.reels, (_, old_reel, new_reel) => {
-      earlier = old_reel else return true
-      new_reel is some(reel) and reel.register.extends(earlier.register)
-    })
-
-    kept_numbers_last = tx.keeps_rule("a number is never taken from its part", numbers_last)
-    proved require kept_numbers_last
-
-    renamed_by_lead = reels.all_changes(before.reels, (_, old_reel, new_reel) => {
-      old_reel is none or new_reel?.name == old_reel?.name or tx.role >= Role.lead.level
-    })
-
-    tx.guard_rule("only the lead renames a reel", renamed_by_lead)
-
-    // An older release shows its reel's first name, so losing that would change what had gone out.
-    names_last = reels.all_changes(before.reels, (_, old_reel, new_reel) => {
-      earlier = old_reel else return true
-      new_reel is some(reel) and reel.first_name() == earlier.first_name()
-    })
-
-    kept_names_last = tx.keeps_rule("a reel remembers its first name", names_last)
-    proved require kept_names_last
-
-    uses_register = drafts.all_changes(before.drafts, (id, _, new_draft) => {
-      new_draft is some(draft)
-        and reels.get(id) is some(reel)
-        and draft.drawing.is_numbered_by(reel.register)
-    })
-
-    kept_uses_register = tx.keeps_rule("a draft shows its reel's numbers", uses_register)
-    proved require kept_uses_register
-
-    // The lead names a draft by its version, so that has to mean one drawing.
-    counts_edits = drafts.all_changes(before.drafts, (_, old_draft, new_draft) => {
-      new_draft?.version == (old_draft?.version else 0) + 1
-    })
-
-    kept_counts_edits = tx.keeps_rule("each edit of a draft has the next version", counts_edits)
-    proved require kept_counts_edits
-
-    by_lead = releases.all_changes(before.releases, (_, _, _) => tx.role >= Role.lead.level)
-    tx.guard_rule("only the lead releases", by_lead)
-
-    releases_last = releases.all_old_rows(before.releases, _ => false)
-    kept_releases_last = tx.keeps_rule("a release never changes", releases_last)
-    proved require kept_releases_last
-
-    is_the_draft = releases.all_changes(before.releases, ((id, _), _, new_release) => {
-      new_release is some(release)
-        and before.drafts.get(id)
-          == Draft { version: release.draft_version, drawing: release.drawing }
-    })
-
-    kept_is_the_draft = tx.keeps_rule("a release is its reel's draft", is_the_draft)
-    proved require kept_is_the_draft
-
-    is_named = releases.all_changes(before.releases, ((id, _), _, new_release) => {
-      new_release is some(release)
-        and before.reels.get(id) is some(reel)
-        and reel.name_on(release) == reel.name
-    })
-
-    kept_is_named = tx.keeps_rule("a release goes out under its reel's name", is_named)
-    proved require kept_is_named
-
-    // `latest` is found by counting a reel's releases, so a gap would hide the newest.
-    is_newest = releases.all_changes(before.releases, ((id, place), _, new_release) => {
-      place == before.releases.count_under(id) + 1 and new_release?.prototype != latest
-    })
-
-    kept_is_newest = tx.keeps_rule("a new release is the one that's called latest", is_newest)
-    proved require kept_is_newest
+    keep_reel_rules(before, after, edit tx)
+    keep_draft_rules(before, after, edit tx)
+    keep_release_rules(before, after, edit tx)
 
     if not tx.skips_proof {
       proved require if before.has_stable_numbers() { after.has_stable_numbers() }
 
-      // These leave out drafts and earlier releases, since some are older than the rules.
+      // This leaves out drafts and earlier releases, since some are older than its rules.
       proved require every key: (Text, Int) {
         if before.releases.row(key) is none and releases.row(key) is some(release) {
-          release.drawing.has_one_pointer_per_copy()
-        }
-      }
-
-      proved require every key: (Text, Int) {
-        if before.releases.row(key) is none and releases.row(key) is some(release) {
-          layout.is_clash_free(release.drawing.callouts())
-        }
-      }
-
-      proved require if before.has_stable_numbers() {
-        every key: (Text, Int) {
-          if before.releases.row(key) is none and releases.row(key) is some(release) {
-            before.keeps_retired_names(key.0, release.drawing)
-          }
+          before.may_release(key.0, release.drawing)
         }
       }
     }
   }
+}
+
+fn keep_reel_rules(before: State, after: State, edit tx: Tx) {
+  numbers_last = after.reels.all_changes(before.reels, (_, old_reel, new_reel) => {
+    earlier = old_reel else return true
+    new_reel is some(reel) and reel.register.extends(earlier.register)
+  })
+
+  kept_numbers_last = tx.keeps_rule("a number is never taken from its part", numbers_last)
+  proved require kept_numbers_last
+
+  renamed_by_lead = after.reels.all_changes(before.reels, (_, old_reel, new_reel) => {
+    old_reel is none or new_reel?.name == old_reel?.name or tx.role >= Role.lead.level
+  })
+
+  tx.guard_rule("only the lead renames a reel", renamed_by_lead)
+
+  // An older release shows its reel's first name, so losing that would change what had gone out.
+  names_last = after.reels.all_changes(before.reels, (_, old_reel, new_reel) => {
+    earlier = old_reel else return true
+    new_reel is some(reel) and reel.first_name() == earlier.first_name()
+  })
+
+  kept_names_last = tx.keeps_rule("a reel remembers its first name", names_last)
+  proved require kept_names_last
+}
+
+fn keep_draft_rules(before: State, after: State, edit tx: Tx) {
+  uses_register = after.drafts.all_changes(before.drafts, (id, _, new_draft) => {
+    new_draft is some(draft)
+      and after.reels.get(id) is some(reel)
+      and draft.drawing.is_numbered_by(reel.register)
+  })
+
+  kept_uses_register = tx.keeps_rule("a draft shows its reel's numbers", uses_register)
+  proved require kept_uses_register
+
+  // The lead names a draft by its version, so that has to mean one drawing.
+  counts_edits = after.drafts.all_changes(before.drafts, (_, old_draft, new_draft) => {
+    new_draft?.version == (old_draft?.version else 0) + 1
+  })
+
+  kept_counts_edits = tx.keeps_rule("each edit of a draft has the next version", counts_edits)
+  proved require kept_counts_edits
+}
+
+fn keep_release_rules(before: State, after: State, edit tx: Tx) {
+  by_lead = after.releases.all_changes(before.releases, (_, _, _) => tx.role >= Role.lead.level)
+  tx.guard_rule("only the lead releases", by_lead)
+
+  releases_last = after.releases.all_old_rows(before.releases, _ => false)
+  kept_releases_last = tx.keeps_rule("a release never changes", releases_last)
+  proved require kept_releases_last
+
+  is_the_draft = after.releases.all_changes(before.releases, ((id, _), _, new_release) => {
+    new_release is some(release)
+      and before.drafts.get(id)
+        == Draft { version: release.draft_version, drawing: release.drawing }
+  })
+
+  kept_is_the_draft = tx.keeps_rule("a release is its reel's draft", is_the_draft)
+  proved require kept_is_the_draft
+
+  is_named = after.releases.all_changes(before.releases, ((id, _), _, new_release) => {
+    new_release is some(release)
+      and before.reels.get(id) is some(reel)
+      and reel.name_on(release) == reel.name
+  })
+
+  kept_is_named = tx.keeps_rule("a release goes out under its reel's name", is_named)
+  proved require kept_is_named
+
+  // `latest` is found by counting a reel's releases, so a gap would hide the newest.
+  is_newest = after.releases.all_changes(before.releases, ((id, place), _, new_release) => {
+    place == before.releases.count_under(id) + 1 and new_release?.prototype != latest
+  })
+
+  kept_is_newest = tx.keeps_rule("a new release is the one that's called latest", is_newest)
+  proved require kept_is_newest
 }
