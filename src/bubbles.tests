@@ -7,7 +7,7 @@ import ./drawing { Row }
 import ./geometry { Point }
 import ./printed { Printed }
 import ./samples { at, design_of, part, square }
-import ./shop { hire, open_shop, post_release, put_pin, with_server }
+import ./shop { delete_pin, hire, open_shop, post_release, put_design, put_pin, with_server }
 
 with scenarios
 
@@ -31,10 +31,6 @@ pub fn reel_with(screws: [Point]) -> Design {
       Line { part: "SCREW", quantity: 3 },
     ],
   }
-}
-
-pub fn put_design(client: TestClient, design: Design) -> Reply {
-  client.put("/reels/trout/draft/design", json.encode(design))
 }
 
 fn row(reply: Reply, number: Int) -> Row { json.decode<Row>(reply.json_at("parts.{number - 1}")) }
@@ -144,7 +140,7 @@ test "a pin acts on the bubble of the copy that it names" {
 
     for query in ["?copy=4", "?copy=-1"] {
       expect put_pin(lead, 2, 300, 800, query).status() == 404
-      expect lead.delete("/reels/trout/draft/pins/2{query}").status() == 404
+      expect delete_pin(lead, 2, query).status() == 404
     }
 
     for (x, y) in [(205, 900), (200, 981)] {
@@ -195,10 +191,8 @@ test "a pinned main bubble goes with its last copy, and the first copy's takes o
     main = "1700,145 x4 to 1700,200 1780,200"
     expect bubbles(put_design(lead, reel_with(four_screws[1..])))
       == [main, "pinned 200,571 x1 to 200,900"]
-    expect bubbles(lead.delete("/reels/trout/draft/pins/2"))
-      == [main, "pinned 200,571 x1 to 200,900"]
-    expect bubbles(lead.delete("/reels/trout/draft/pins/2?copy=2"))
-      == [main, "200,571 x1 to 200,900"]
+    expect bubbles(delete_pin(lead, 2)) == [main, "pinned 200,571 x1 to 200,900"]
+    expect bubbles(delete_pin(lead, 2, "?copy=2")) == [main, "200,571 x1 to 200,900"]
   })
 }
 
@@ -318,7 +312,6 @@ test "bubbles that a pin has split merge again when it's taken out" {
     expect bubbles(released, 1) == ["450,245 x2 to 450,300 530,300"]
     expect bubbles(put_pin(lead, 1, 900, 500, "?copy=1"), 1)
       == ["pinned 900,500 x1 to 530,300", "450,245 x1 to 450,300"]
-    expect lead.delete("/reels/trout/draft/pins/1?copy=1").json_at("parts")
-      == released.json_at("parts")
+    expect delete_pin(lead, 1, "?copy=1").json_at("parts") == released.json_at("parts")
   })
 }

@@ -3,7 +3,7 @@ import server/scenarios { kill, start }
 import ./design { Part }
 import ./layout { Callout }
 import ./samples { at, design_of, part, pawl, spool, spring, square }
-import ./shop { hire, numbered, open_shop, put_parts, put_pin, with_server }
+import ./shop { delete_pin, hire, numbered, open_shop, put_parts, put_pin, with_server }
 import ./state { Reel }
 
 with scenarios
@@ -43,7 +43,7 @@ test "a design that's refused names its fault, and uses no numbers" {
     refusal = put_parts(lead, [spool, spring, spool])
     expect refusal.status() == 400 and refusal.text_at("field") == "parts[2].code"
     expect numbered(put_parts(lead, [pawl])) == "1 pawl"
-    expect lead.put("/reels/bass/draft/design", json.encode(design_of([pawl]))).status() == 404
+    expect put_parts(lead, [pawl], reel: "bass").status() == 404
   })
 }
 
@@ -91,11 +91,10 @@ test "so is a change to a pin" {
   with_server(() => {
     lead = open_shop()
     _ = put_parts(lead, [spool])
-    path = "/reels/trout/draft/pins/1?replaces="
-    expect lead.put("{path}0", `{"x":100,"y":100}`).text_at("error") == "draft_changed"
-    expect lead.put("{path}1", `{"x":100,"y":100}`).status() == 200
-    expect lead.delete("{path}1").text_at("error") == "draft_changed"
-    expect lead.delete("{path}2").status() == 200
+    expect put_pin(lead, 1, 100, 100, "?replaces=0").text_at("error") == "draft_changed"
+    expect put_pin(lead, 1, 100, 100, "?replaces=1").status() == 200
+    expect delete_pin(lead, 1, "?replaces=1").text_at("error") == "draft_changed"
+    expect delete_pin(lead, 1, "?replaces=2").status() == 200
   })
 }
 
@@ -138,7 +137,7 @@ test "pins that clash stay that way until one is taken out" {
     expect put_pin(lead, 2, 360, 100).json_at("clashes")
       == `[{"kind":"bubbles_overlap","numbers":[1,2]}]`
 
-    unpinned = lead.delete("/reels/trout/draft/pins/2")
+    unpinned = delete_pin(lead, 2)
     expect unpinned.int_at("clash_count") == 0
     expect unpinned.json_at("parts.0.callout.bubble") == `{"x":350,"y":100}`
   })

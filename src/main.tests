@@ -6,29 +6,28 @@ import server/scenarios { Reply, TestClient, anonymous, day, kill, start, wait }
 import server/two_worlds
 import ./access { Role }
 import ./design { Part }
-import ./samples { design_of, pawl, spool, spring }
+import ./samples { pawl, spool, spring }
 import ./shop {
-  hire, log_in, numbered, open_shop, post_release, publish, put_parts, rename, sign_up, with_server,
+  create_reel, delete_pin, hire, log_in, numbered, open_shop, post_release, publish, put_parts,
+  put_pin, rename, sign_up, with_server,
 }
 
 with scenarios
 
-const trout = `{"id":"trout","name":"Trout 3"}`
-
 test "a reel is created once, and survives a crash" {
   with_server(() => {
     lead = log_in("lead")
-    expect lead.post("/reels", trout).status() == 201
+    expect create_reel(lead).status() == 201
     kill()
     start([])
-    expect lead.post("/reels", trout).status() == 409
+    expect create_reel(lead).status() == 409
   })
 }
 
 test "strangers and visitors can't create a reel" {
   with_server(() => {
-    expect anonymous().post("/reels", trout).status() == 401
-    expect sign_up("ann").post("/reels", trout).status() == 403
+    expect create_reel(anonymous()).status() == 401
+    expect create_reel(sign_up("ann")).status() == 403
   })
 }
 
@@ -56,12 +55,12 @@ test "the lead makes someone a designer, and can take that back" {
     expect lead.get("/members").json_at("items.1") == `{"name":"ann","role":"designer"}`
     next = lead.get("/members?limit=1").text_at("next")
     expect lead.get("/members?from={next}").text_at("items.0.name") == "ann"
-    expect ann.post("/reels", trout).status() == 201
+    expect create_reel(ann).status() == 201
     expect ann.put("/members/lead/role", `{"role":"visitor"}`).status() == 403
     expect ann.get("/members").status() == 403
 
     expect lead.put("/members/ann/role", `{"role":"visitor"}`).status() == 200
-    expect ann.post("/reels", `{"id":"bass","name":"Bass"}`).status() == 403
+    expect create_reel(ann, "bass", "Bass").status() == 403
     expect lead.put("/members/nobody/role", `{"role":"designer"}`).status() == 404
   })
 }
@@ -107,7 +106,7 @@ test "a draft and a release stay when their author's account is deleted" {
   with_server(() => {
     lead = log_in("lead")
     ann = hire(lead, "ann", "lead")
-    expect ann.post("/reels", trout).status() == 201
+    expect create_reel(ann).status() == 201
     publish(ann, "P1", [samples.part("SPOOL", 200, 300)])
     paths = ["draft", "releases/P1", "releases/P1/drawing.svg"].map(page => "/reels/trout/{page}")
     before = paths.map(path => lead.get(path))
@@ -178,19 +177,14 @@ test "whatever fails, a release is whole or absent, and a retry doesn't repeat i
 fn set_up_team(name: Str) -> Customer {
   lead = log_in("lead")
   (designer, visitor) = (hire(lead, name, "designer"), sign_up("{name}-visitor"))
-  expect designer.post("/reels", json.object().put("id", name).put("name", name).finish()).status()
-    == 201
+  expect create_reel(designer, reel: name, name: name).status() == 201
   for version, parts in [[spool, spring], [spool, Part { ..pawl, revision: "B" }]] {
-    expect designer.put(
-      "/reels/{name}/draft/design?replaces={version}",
-      json.encode(design_of(parts)),
-    ).status() == 200
-    release = json.object().put("prototype", "P{version + 1}").put("draft_version", version + 1)
-    expect lead.post("/reels/{name}/releases", release.finish()).status() == 201
+    expect put_parts(designer, parts, "?replaces={version}", name).status() == 200
+    expect post_release(lead, "P{version + 1}", version + 1, name).status() == 201
   }
 
-  expect designer.put("/reels/{name}/draft/pins/1?replaces=2", `{"x":100,"y":100}`).status() == 200
-  expect designer.delete("/reels/{name}/draft/pins/1?replaces=3").status() == 200
+  expect put_pin(designer, 1, 100, 100, "?replaces=2", name).status() == 200
+  expect delete_pin(designer, 1, "?replaces=3", name).status() == 200
 
   // The test of access needs to see the draft read, or it finds no `replaces` that a design can
   // have.
@@ -252,8 +246,8 @@ test "outsiders can't tell that there's a new draft or an unreleased reel" {
     before = seen_by(outsider)
 
     expect put_parts(lead, [spool, pawl]).status() == 200
-    expect lead.post("/reels", `{"id":"zander","name":"Zander"}`).status() == 201
-    expect lead.put("/reels/zander/draft/design", json.encode(design_of([pawl]))).status() == 200
+    expect create_reel(lead, "zander", "Zander").status() == 201
+    expect put_parts(lead, [pawl], reel: "zander").status() == 200
     expect rename(lead, "Zander 2500", "zander").status() == 200
     expect seen_by(outsider) == before
   })

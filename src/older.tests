@@ -7,7 +7,7 @@ import server/scenarios { TestClient, anonymous, kill, start }
 import server/verbs { Verbs }
 import ./access { Designer, Lead, Role }
 import ./bubbles as scenes {
-  bubbles, no_changes, pair_bubble, put_design, reel_with, spool_bubble, three_screws,
+  bubbles, no_changes, pair_bubble, reel_with, spool_bubble, three_screws,
 }
 import ./design { Design, Part }
 import ./drawing { Drawing }
@@ -16,7 +16,9 @@ import ./main
 import ./names { Code }
 import ./release { Release }
 import ./samples { at, design_of, pawl, spool, spring }
-import ./shop { open_shop, post_release, publish, put_parts, put_pin, rename }
+import ./shop {
+  delete_pin, open_shop, post_release, publish, put_design, put_parts, put_pin, rename,
+}
 import ./state { database, Draft }
 
 with scenarios
@@ -160,8 +162,7 @@ test "so it does when a pin changes, even for a copy that has no bubble yet" {
         put_pin(lead, 2, 1_720, 400, "?copy=2"),
         ["200,145 x3 to 200,200", "pinned 1720,400 x2 to 1780,200 1700,200"],
       )
-      else =>
-        (lead.delete("/reels/trout/draft/pins/2?copy=1"), ["200,145 x3 to 200,200", pair_bubble])
+      else => (delete_pin(lead, 2, "?copy=1"), ["200,145 x3 to 200,200", pair_bubble])
     }
 
     expect bubbles(draft).join("; ") == expected.join("; ")

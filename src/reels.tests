@@ -1,13 +1,13 @@
 import server/scenarios { anonymous }
-import ./samples { design_of, pawl, spool, spring }
-import ./shop { log_in, open_shop, publish, put_parts, with_server }
+import ./samples { pawl, spool, spring }
+import ./shop { create_reel, log_in, open_shop, post_release, publish, put_parts, with_server }
 
 with scenarios
 
 test "the public's list has only reels with a release, and the designers' has them all" {
   with_server(() => {
     lead = open_shop()
-    expect lead.post("/reels", `{"id":"bass","name":"Bass"}`).status() == 201
+    expect create_reel(lead, "bass", "Bass").status() == 201
     publish(lead, "P1", [spool])
     expect anonymous().get("/reels").body
       == `{"items":[{"id":"trout","name":"Trout 3","latest_prototype":"P1"}],"next":null}`
@@ -22,14 +22,9 @@ test "the public's list has each released reel once, in the order of their ids" 
   with_server(() => {
     lead = log_in("lead")
     for (id, release_count) in [("zander", 1), ("perch", 0), ("bass", 3), ("trout", 2)] {
-      expect lead.post("/reels", json.object().put("id", id).put("name", "A {id}").finish())
-          .status()
-        == 201
-      expect lead.put("/reels/{id}/draft/design", json.encode(design_of([spool]))).status() == 200
-      for nth in 1..=release_count {
-        release = json.object().put("prototype", "P{nth}").put("draft_version", 1).finish()
-        expect lead.post("/reels/{id}/releases", release).status() == 201
-      }
+      expect create_reel(lead, id, "A {id}").status() == 201
+      expect put_parts(lead, [spool], reel: id).status() == 200
+      for nth in 1..=release_count { expect post_release(lead, "P{nth}", 1, id).status() == 201 }
     }
 
     first = anonymous().get("/reels?limit=2")

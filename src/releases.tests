@@ -4,7 +4,10 @@ import server/scenarios { TestClient, anonymous }
 import ./design { Design, Part, Shape, Sheet }
 import ./geometry { Coordinate, Point, Segment }
 import ./samples { at, design_of, part, pawl, spool, spring, square }
-import ./shop { hire, numbered, open_shop, post_release, publish, put_parts, put_pin, with_server }
+import ./shop {
+  delete_pin, hire, numbered, open_shop, post_release, publish, put_design, put_parts, put_pin,
+  with_server,
+}
 
 with scenarios
 
@@ -157,7 +160,7 @@ test "a mistaken draft doesn't cost a bubble its released place" {
     lead = open_shop()
     _ = put_parts(lead, [spool])
     released = put_pin(lead, 1, 120, 380).json_at("parts.0.callout.bubble")
-    _ = lead.delete("/reels/trout/draft/pins/1")
+    _ = delete_pin(lead, 1)
     expect post_release(lead, "P1", 3).status() == 201
     expect put_parts(lead, [part("spool", 900, 100)]).json_at("parts.0.callout.bubble") != released
     expect put_parts(lead, [spool]).json_at("parts.0.callout.bubble") == released
@@ -175,7 +178,7 @@ test "a bubble goes back to its released place once that's free, or its pin is t
 
     _ = put_pin(lead, 1, 400, 300)
     expect bubbles_in(put_parts(lead, parts))["A"] == `{"x":400,"y":300}`
-    expect bubbles_in(lead.delete("/reels/trout/draft/pins/1"))["A"] == released
+    expect bubbles_in(delete_pin(lead, 1))["A"] == released
   })
 }
 
@@ -207,10 +210,6 @@ fn crowded_design(squares: [(Coordinate, Coordinate, Coordinate)]) -> Design {
   })
 
   Design { ..design_of(parts), sheet: Sheet { width: 200, height: 200 } }
-}
-
-fn put_design(client: TestClient, design: Design) -> scenarios.Reply {
-  client.put("/reels/trout/draft/design", json.encode(design))
 }
 
 fn bubbles_in(reply: scenarios.Reply) -> Map<Text, Text> {

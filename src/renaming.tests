@@ -1,11 +1,11 @@
 // Scenes in which the lead renames a reel.
-import json
 import tasks
 import server/scenarios { TestClient, anonymous, kill, start }
 import ./printed { Printed }
-import ./samples { design_of, part, pawl, spool, spring }
+import ./samples { part, pawl, spool, spring }
 import ./shop {
-  hire, log_in, numbered, open_shop, post_release, publish, put_parts, rename, sign_up, with_server,
+  create_reel, hire, numbered, open_shop, post_release, publish, put_parts, put_pin, rename,
+  sign_up, with_server,
 }
 
 with scenarios
@@ -19,19 +19,17 @@ fn title_at(client: TestClient, path: Str) -> Text {
 
 // Returns the lead, whose reel "heron" is called "Project Heron" and has a pin at version 2.
 fn open_with_heron() -> TestClient {
-  lead = log_in("lead")
-  expect lead.post("/reels", `{"id":"heron","name":"Projetc Heron"}`).status() == 201
+  lead = open_shop("heron", "Projetc Heron")
   expect rename(lead, "Project Heron", "heron").status() == 200
-  design = design_of([part("SPOOL", 300, 300), part("SPRING", 700, 300)])
-  expect lead.put("/reels/heron/draft/design", json.encode(design)).status() == 200
-  expect lead.put("/reels/heron/draft/pins/2", `{"x":700,"y":100}`).int_at("version") == 2
+  parts = [part("SPOOL", 300, 300), part("SPRING", 700, 300)]
+  expect put_parts(lead, parts, reel: "heron").status() == 200
+  expect put_pin(lead, 2, 700, 100, reel: "heron").int_at("version") == 2
   lead
 }
 
 test "a reel that has no design can be renamed, and stays out of the public's list" {
   with_server(() => {
-    lead = log_in("lead")
-    expect lead.post("/reels", `{"id":"heron","name":"Projetc Heron"}`).status() == 201
+    lead = open_shop("heron", "Projetc Heron")
     reply = rename(lead, "Project Heron", "heron")
     expect reply.status() == 200 and reply.body == `{"id":"heron","name":"Project Heron"}`
     expect lead.get("/drafts").json_at("items")
@@ -104,8 +102,7 @@ test "a new name outlasts a restart and goes out with the next release, and reel
     expect rename(lead, "Heron 2500", "heron").status() == 200
     kill()
     start([])
-    expect lead.post("/reels/heron/releases", `{"prototype":"P1","draft_version":2}`).status()
-      == 201
+    expect post_release(lead, "P1", 2, "heron").status() == 201
 
     release = anonymous().get("/reels/heron/releases/P1")
     expect release.text_at("name") == "Heron 2500" and numbered(release) == "1 SPOOL, 2 SPRING"
@@ -113,7 +110,7 @@ test "a new name outlasts a restart and goes out with the next release, and reel
     published = `[{"id":"heron","name":"Heron 2500","latest_prototype":"P1"}]`
     expect anonymous().get("/reels").json_at("items") == published
 
-    expect lead.post("/reels", `{"id":"heron-lh","name":"Left hand"}`).status() == 201
+    expect create_reel(lead, "heron-lh", "Left hand").status() == 201
     expect rename(lead, "Heron 2500", "heron-lh").status() == 200
     expect lead.get("/drafts").json_at("items")
       == `[{"id":"heron","name":"Heron 2500","draft_version":2,"latest_prototype":"P1"},{"id":"heron-lh","name":"Heron 2500","draft_version":0}]`

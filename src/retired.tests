@@ -1,11 +1,13 @@
-import json
 import tasks
 import server/scenarios { Reply, TestClient, anonymous, kill, start }
 import ./design { Design }
 import ./names { Name }
 import ./older { either_build }
 import ./samples { design_of, square }
-import ./shop { hire, numbered, open_shop, post_release, publish, put_parts, put_pin, with_server }
+import ./shop {
+  create_reel, delete_pin, hire, numbered, open_shop, post_release, publish, put_design, put_parts,
+  put_pin, with_server,
+}
 
 with scenarios
 
@@ -58,14 +60,14 @@ test "a retired code comes back under its last name, and can be renamed once it'
     revised = Part { ..spring, revision: "B", shapes: [square(800, 300, 30)] }
     var design = design_of([spool, revised])
     design.assembly[1].quantity = 2
-    back = lead.put("/reels/trout/draft/design", json.encode(design))
+    back = put_design(lead, design)
     expect back.int_at("version") == 4 and numbered(back) == "1 SPOOL, 2 A-17"
 
     design.parts[1].name = "Wave spring"
-    too_soon = lead.put("/reels/trout/draft/design", json.encode(design))
+    too_soon = put_design(lead, design)
     expect_refused(too_soon, "parts[1].code", 2, "Drag spring")
     expect post_release(lead, "P3", 4).status() == 201
-    expect numbered(lead.put("/reels/trout/draft/design", json.encode(design))) == "1 SPOOL, 2 A-17"
+    expect numbered(put_design(lead, design)) == "1 SPOOL, 2 A-17"
     expect post_release(lead, "P4", 5).status() == 201
     changes = anonymous().get("/reels/trout/releases/P4/changes?since=P3")
     expect changes.int_at("changed.size") == 1 and changes.int_at("changed.0.now.number") == 2
@@ -81,20 +83,16 @@ test "a retired code comes back under its last name, and can be renamed once it'
   })
 }
 
-fn put_bass(client: TestClient, parts: [Part]) -> Reply {
-  client.put("/reels/bass/draft/design", json.encode(design_of(parts)))
-}
-
 test "a code that only another reel has retired, or that only a draft dropped, can be renamed" {
   with_server(() => {
     lead = retire_spring()
-    expect lead.post("/reels", `{"id":"bass","name":"Bass"}`).status() == 201
-    expect put_bass(lead, [spool, spring.named("Bail wire")]).status() == 200
-    expect lead.post("/reels/bass/releases", `{"prototype":"P1","draft_version":1}`).status() == 201
-    expect numbered(put_bass(lead, [spool, shim])) == "1 SPOOL, 3 SHIM"
-    expect put_bass(lead, [spool]).status() == 200
+    expect create_reel(lead, "bass", "Bass").status() == 201
+    expect put_parts(lead, [spool, spring.named("Bail wire")], reel: "bass").status() == 200
+    expect post_release(lead, "P1", 1, "bass").status() == 201
+    expect numbered(put_parts(lead, [spool, shim], reel: "bass")) == "1 SPOOL, 3 SHIM"
+    expect put_parts(lead, [spool], reel: "bass").status() == 200
 
-    draft = put_bass(lead, [spool, spring.named("Bail arm"), shim.named("Washer")])
+    draft = put_parts(lead, [spool, spring.named("Bail arm"), shim.named("Washer")], reel: "bass")
     expect numbered(draft) == "1 SPOOL, 2 A-17, 3 SHIM"
     changes = lead.get("/reels/bass/draft/changes")
     expect changes.int_at("changed.size") == 1 and changes.int_at("changed.0.now.number") == 2
@@ -176,7 +174,7 @@ test "an older build's draft with a renamed code can be pinned, but not saved ag
     has_pin = each(false, true)
     if has_pin {
       expect put_pin(lead, 1, 100, 100).int_at("version") == 4
-      expect lead.delete("/reels/trout/draft/pins/1").int_at("version") == 5
+      expect delete_pin(lead, 1).int_at("version") == 5
       expect_refused(post_release(lead, "P3", 5), "parts[1].code", 2, "Drag spring")
     }
 

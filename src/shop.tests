@@ -1,7 +1,8 @@
-// Helpers for the tests that run the real server on a simulated network, disk and clock.
+// Helpers for the tests that run the real server on a simulated network, disk and clock. Those that
+// take a `reel` use "trout" unless they're given another.
 import json
 import server/scenarios { Reply, TestClient, anonymous, as_user }
-import ./design { Part }
+import ./design { Design, Part }
 import ./main
 import ./samples { design_of }
 
@@ -23,10 +24,14 @@ pub fn hire(lead: TestClient, name: Str, role: Str) -> TestClient {
   member
 }
 
-// Returns the lead, who has created the reel "trout".
-pub fn open_shop() -> TestClient {
+pub fn create_reel(client: TestClient, reel: Str = "trout", name: Str = "Trout 3") -> Reply {
+  client.post("/reels", json.object().put("id", reel).put("name", name).finish())
+}
+
+// Returns the lead, who has created the reel.
+pub fn open_shop(reel: Str = "trout", name: Str = "Trout 3") -> TestClient {
   lead = log_in("lead")
-  expect lead.post("/reels", `{"id":"trout","name":"Trout 3"}`).status() == 201
+  expect create_reel(lead, reel, name).status() == 201
   lead
 }
 
@@ -34,26 +39,52 @@ pub fn rename(client: TestClient, name: Str, reel: Str = "trout") -> Reply {
   client.put("/reels/{reel}/name", json.object().put("name", name).finish())
 }
 
-pub fn put_parts(client: TestClient, parts: [Part], query: Str = "") -> Reply {
-  client.put("/reels/trout/draft/design{query}", json.encode(design_of(parts)))
+pub fn put_design(
+  client: TestClient,
+  design: Design,
+  query: Str = "",
+  reel: Str = "trout",
+) -> Reply {
+  client.put("/reels/{reel}/draft/design{query}", json.encode(design))
 }
 
-pub fn put_pin(client: TestClient, number: Int, x: Int, y: Int, query: Str = "") -> Reply {
+pub fn put_parts(client: TestClient, parts: [Part], query: Str = "", reel: Str = "trout") -> Reply {
+  put_design(client, design_of(parts), query, reel)
+}
+
+pub fn put_pin(
+  client: TestClient,
+  number: Int,
+  x: Int,
+  y: Int,
+  query: Str = "",
+  reel: Str = "trout",
+) -> Reply {
   client.put(
-    "/reels/trout/draft/pins/{number}{query}",
+    "/reels/{reel}/draft/pins/{number}{query}",
     json.object().put("x", x).put("y", y).finish(),
   )
 }
 
-pub fn post_release(client: TestClient, prototype: Str, version: Int) -> Reply {
+pub fn delete_pin(client: TestClient, number: Int, query: Str = "", reel: Str = "trout") -> Reply {
+  client.delete("/reels/{reel}/draft/pins/{number}{query}")
+}
+
+pub fn post_release(
+  client: TestClient,
+  prototype: Str,
+  version: Int,
+  reel: Str = "trout",
+) -> Reply {
   client.post(
-    "/reels/trout/releases",
+    "/reels/{reel}/releases",
     json.object().put("prototype", prototype).put("draft_version", version).finish(),
   )
 }
 
-pub fn publish(lead: TestClient, prototype: Str, parts: [Part]) {
-  expect post_release(lead, prototype, put_parts(lead, parts).int_at("version")).status() == 201
+pub fn publish(lead: TestClient, prototype: Str, parts: [Part], reel: Str = "trout") {
+  version = put_parts(lead, parts, reel: reel).int_at("version")
+  expect post_release(lead, prototype, version, reel).status() == 201
 }
 
 // A reply's parts list, as in "1 spool, 3 pawl".

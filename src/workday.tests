@@ -7,7 +7,7 @@ import ./drawing { Listing, Row }
 import ./geometry { Point, Segment }
 import ./printed { Printed }
 import ./samples { at, design_of, square }
-import ./shop { open_shop, post_release, put_pin, rename, with_server }
+import ./shop { delete_pin, open_shop, post_release, put_design, put_pin, rename, with_server }
 
 with scenarios
 
@@ -143,7 +143,7 @@ fn Model.is_back_at(self, published: Published, design: Design) -> Bool {
 
 fn Model.save(edit self, lead: TestClient, design: Design) {
   before = lead.get("/reels/trout/draft").body
-  reply = lead.put("/reels/trout/draft/design", json.encode(design))
+  reply = put_design(lead, design)
   for index, part in design.parts {
     old_name = @retired_name(part.code) else continue
     if old_name == part.name { continue }
@@ -177,7 +177,7 @@ fn Model.set_pin(edit self, lead: TestClient, number: Int, nth: Int?, bubble: Po
   query = nth.map(index => "?copy={index}") else ""
   reply = match bubble {
     some(point) => put_pin(lead, number, point.x, point.y, query)
-    none => lead.delete("/reels/trout/draft/pins/{number}{query}")
+    none => delete_pin(lead, number, query)
   }
 
   is_there = (nth else 0) < @copy_count(number)
