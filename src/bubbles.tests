@@ -1,62 +1,32 @@
 // Scenes for parts that need several bubbles.
-import json { Json }
 import tasks
-import server/scenarios { Reply, TestClient, anonymous, kill, start }
-import ./design { Design, Line, Part, Shape, Sheet }
-import ./drawing { Row }
+import server/scenarios { TestClient, anonymous, kill, start }
+import ./design { Design, Line, Part, Shape }
 import ./geometry { Point }
 import ./printed { Printed }
-import ./samples { at, design_of, part, square }
-import ./shop { delete_pin, hire, open_shop, post_release, put_design, put_pin, with_server }
+import ./samples {
+  at, copies, design_of, pair_bubble, part, spool_and_screws, spool_bubble, square, three_screws,
+}
+import ./shop {
+  bubbles, delete_pin, hire, no_changes, open_shop, post_release, put_design, put_pin, row,
+  with_server,
+}
 
 with scenarios
 
-pub const no_changes = `{"added":[],"removed":[],"changed":[]}`
-
-// One screw by itself, and a pair that's far off.
-pub const three_screws: List<Point> = [at(200, 200), at(1_700, 200), at(1_780, 200)]
 const four_screws: List<Point> = three_screws + [at(200, 900)]
-
-// The spool is number 1. The screw is number 2, and five are listed.
-pub fn reel_with(screws: [Point]) -> Design {
-  Design {
-    sheet: Sheet { width: 2_000, height: 1_000 },
-    parts: [
-      part("SPOOL", 1_000, 800),
-      Part { ..part("SCREW", 200, 200), shapes: screws.map(screw => square(screw.x, screw.y)) },
-    ],
-    assembly: [
-      Line { part: "SPOOL", quantity: 1 },
-      Line { part: "SCREW", quantity: 2 },
-      Line { part: "SCREW", quantity: 3 },
-    ],
-  }
-}
-
-fn row(reply: Reply, number: Int) -> Row { json.decode<Row>(reply.json_at("parts.{number - 1}")) }
-
-// A part's bubbles with the main one first, as in "pinned 200,145 x3 to 200,200".
-pub fn bubbles(reply: Reply, number: Int = 2) -> List<Text> {
-  row(reply, number).callouts().map(callout => {
-    pin = if callout.is_pinned { "pinned " } else { "" }
-    ends = callout.anchors.map(anchor => "{anchor.x},{anchor.y}").join(" ")
-    "{pin}{callout.bubble.x},{callout.bubble.y} x{callout.quantity} to {ends}"
-  })
-}
 
 fn draft_image(client: TestClient) -> Printed {
   Printed(client.get("/reels/trout/draft/drawing.svg").body)
 }
 
-pub const spool_bubble = "1000,745 x1 to 1000,800"
-pub const pair_bubble = "1700,145 x2 to 1700,200 1780,200"
-
 test "copies that are far off share a further bubble, and the main one shows the rest" {
   with_server(() => {
     lead = open_shop()
-    draft = put_design(lead, reel_with(three_screws))
+    draft = put_design(lead, spool_and_screws(three_screws))
     expect bubbles(draft, 1) == [spool_bubble] and draft.json_at("parts.0.more_callouts") == "[]"
-    expect bubbles(draft) == ["200,145 x3 to 200,200", pair_bubble] and row(draft, 2).quantity == 5
+    expect bubbles(draft, 2) == ["200,145 x3 to 200,200", pair_bubble]
+      and row(draft, 2).quantity == 5
     expect draft.json_at("parts.1.more_callouts")
       == `[{"bubble":{"x":1700,"y":145},"anchors":[{"x":1700,"y":200},{"x":1780,"y":200}],"is_pinned":false,"quantity":2}]`
 
@@ -71,14 +41,14 @@ test "copies that are far off share a further bubble, and the main one shows the
 test "reordering copies or drawing another moves no bubble, and isn't a change" {
   with_server(() => {
     lead = open_shop()
-    first = put_design(lead, reel_with(three_screws))
+    first = put_design(lead, spool_and_screws(three_screws))
     expect post_release(lead, "P1", 1).status() == 201
-    reversed = put_design(lead, reel_with(three_screws.reversed()))
+    reversed = put_design(lead, spool_and_screws(three_screws.reversed()))
     expect reversed.json_at("parts") == first.json_at("parts")
 
-    draft = put_design(lead, reel_with(four_screws))
+    draft = put_design(lead, spool_and_screws(four_screws))
     expect bubbles(draft, 1) == [spool_bubble]
-    expect bubbles(draft) == ["200,145 x2 to 200,200", pair_bubble, "200,845 x1 to 200,900"]
+    expect bubbles(draft, 2) == ["200,145 x2 to 200,200", pair_bubble, "200,845 x1 to 200,900"]
     expect lead.get("/reels/trout/draft/changes").body == no_changes
   })
 }
@@ -115,7 +85,7 @@ test "copies that are hemmed in get pointers, and those on one anchor share thei
 test "a copy gets its pointer even if that makes a clash" {
   with_server(() => {
     lead = open_shop()
-    draft = put_design(lead, reel_with([at(200, 200), at(1_000, 800)]))
+    draft = put_design(lead, spool_and_screws([at(200, 200), at(1_000, 800)]))
     expect row(draft, 2).more_callouts.map(further => further.anchors) == [[at(1_000, 800)]]
     expect draft.json_at("clashes") == `[{"kind":"pointers_cross","numbers":[1,2]}]`
     expect post_release(lead, "P1", 1).text_at("error") == "blocked"
@@ -125,9 +95,9 @@ test "a copy gets its pointer even if that makes a clash" {
 // Returns the lead, whose draft has four screws and is at version 2. P1 has the first three.
 fn open_with_four_screws() -> TestClient {
   lead = open_shop()
-  _ = put_design(lead, reel_with(three_screws))
+  _ = put_design(lead, spool_and_screws(three_screws))
   expect post_release(lead, "P1", 1).status() == 201
-  _ = put_design(lead, reel_with(four_screws))
+  _ = put_design(lead, spool_and_screws(four_screws))
   lead
 }
 
@@ -136,7 +106,8 @@ test "a pin acts on the bubble of the copy that it names" {
     lead = open_with_four_screws()
     draft = put_pin(lead, 2, 300, 800, "?copy=3")
     expect bubbles(draft, 1) == [spool_bubble]
-    expect bubbles(draft) == ["200,145 x2 to 200,200", pair_bubble, "pinned 300,800 x1 to 200,900"]
+    expect bubbles(draft, 2)
+      == ["200,145 x2 to 200,200", pair_bubble, "pinned 300,800 x1 to 200,900"]
 
     for query in ["?copy=4", "?copy=-1"] {
       expect put_pin(lead, 2, 300, 800, query).status() == 404
@@ -176,7 +147,7 @@ test "two bubbles of one part clash like any others" {
     start([])
     released = anonymous().get("/reels/trout/releases/P2")
     expect bubbles(released, 1) == [spool_bubble]
-    expect bubbles(released)
+    expect bubbles(released, 2)
       == ["pinned 200,530 x2 to 200,200", pair_bubble, "pinned 200,571 x1 to 200,900"]
   })
 }
@@ -189,17 +160,17 @@ test "a pinned main bubble goes with its last copy, and the first copy's takes o
     expect post_release(lead, "P2", 4).status() == 201
 
     main = "1700,145 x4 to 1700,200 1780,200"
-    expect bubbles(put_design(lead, reel_with(four_screws[1..])))
+    expect bubbles(put_design(lead, spool_and_screws(four_screws[1..])), 2)
       == [main, "pinned 200,571 x1 to 200,900"]
-    expect bubbles(delete_pin(lead, 2)) == [main, "pinned 200,571 x1 to 200,900"]
-    expect bubbles(delete_pin(lead, 2, "?copy=2")) == [main, "200,571 x1 to 200,900"]
+    expect bubbles(delete_pin(lead, 2), 2) == [main, "pinned 200,571 x1 to 200,900"]
+    expect bubbles(delete_pin(lead, 2, "?copy=2"), 2) == [main, "200,571 x1 to 200,900"]
   })
 }
 
 test "a copy that's swapped for another in one save has moved, and in two saves it hasn't" {
   with_server(() => {
     lead = open_shop()
-    _ = put_design(lead, reel_with(three_screws))
+    _ = put_design(lead, spool_and_screws(three_screws))
     _ = put_pin(lead, 2, 200, 530)
     is_released = each(false, true)
     if is_released { expect post_release(lead, "P1", 2).status() == 201 }
@@ -207,8 +178,8 @@ test "a copy that's swapped for another in one save has moved, and in two saves 
     // A released place is used again, but without its pin.
     new_place = if is_released { "200,530" } else { "200,845" }
     takes_two_saves = each(false, true)
-    if takes_two_saves { _ = put_design(lead, reel_with(three_screws[1..])) }
-    expect bubbles(put_design(lead, reel_with(four_screws[1..])))
+    if takes_two_saves { _ = put_design(lead, spool_and_screws(three_screws[1..])) }
+    expect bubbles(put_design(lead, spool_and_screws(four_screws[1..])), 2)
       == if takes_two_saves {
         ["1700,145 x4 to 1700,200 1780,200", "{new_place} x1 to 200,900"]
       } else {
@@ -220,20 +191,20 @@ test "a copy that's swapped for another in one save has moved, and in two saves 
 test "a part's only copy loses its pin if the part is left out for a save" {
   with_server(() => {
     lead = open_shop()
-    _ = put_design(lead, reel_with([at(200, 200)]))
+    _ = put_design(lead, spool_and_screws([at(200, 200)]))
     _ = put_pin(lead, 2, 200, 530)
     _ = put_design(lead, design_of([part("SPOOL", 500, 300)]))
-    draft = put_design(lead, reel_with([at(200, 900)]))
-    expect draft.int_at("parts.1.number") == 2 and bubbles(draft) == ["200,845 x5 to 200,900"]
+    draft = put_design(lead, spool_and_screws([at(200, 900)]))
+    expect draft.int_at("parts.1.number") == 2 and bubbles(draft, 2) == ["200,845 x5 to 200,900"]
   })
 }
 
 test "a pinned bubble keeps its copy from any distance, and others only while it can reach them" {
   with_server(() => {
     lead = open_shop()
-    _ = put_design(lead, reel_with(three_screws))
+    _ = put_design(lead, spool_and_screws(three_screws))
     main = "200,145 x3 to 200,200"
-    expect bubbles(put_pin(lead, 2, 1_720, 400, "?copy=2"))
+    expect bubbles(put_pin(lead, 2, 1_720, 400, "?copy=2"), 2)
       == [main, "pinned 1720,400 x2 to 1780,200 1700,200"]
 
     // The second is beside the main one's copy, and the third covers the pair's other anchor.
@@ -242,14 +213,14 @@ test "a pinned bubble keeps its copy from any distance, and others only while it
     expect row(draft, 2).callouts().map(callout => (callout.anchors, callout.is_pinned))
       == [([three_screws[0]], false), ([three_screws[1]], false), ([three_screws[2]], true)]
     expect row(draft, 2).more_callouts[1].bubble == at(x, y)
-    expect bubbles(put_design(lead, reel_with(three_screws))) == bubbles(draft)
+    expect bubbles(put_design(lead, spool_and_screws(three_screws)), 2) == bubbles(draft, 2)
   })
 }
 
 test "with no copy named, the main bubble points at the nearest of its own that it doesn't cover" {
   with_server(() => {
     lead = open_shop()
-    _ = put_design(lead, reel_with([at(1_700, 200), at(1_780, 200), at(200, 200)]))
+    _ = put_design(lead, spool_and_screws([at(1_700, 200), at(1_780, 200), at(200, 200)]))
     (x, y, nearest) = each((1_790, 900, 1_780), (200, 300, 1_700), (1_780, 215, 1_700))
     main = row(put_pin(lead, 2, x, y), 2).callout
     expect main.is_pinned and main.bubble == at(x, y) and main.anchors == [at(nearest, 200)]
@@ -267,7 +238,7 @@ test "a pin that races a reordering acts on the copy that was at its index" {
       if i == 0 {
         put_pin(lead, 2, 400, 550, "?copy=3")
       } else {
-        put_design(ann, reel_with(four_screws.reversed()))
+        put_design(ann, spool_and_screws(four_screws.reversed()))
       }
     }))
 
@@ -284,12 +255,10 @@ test "a pin that races a reordering acts on the copy that was at its index" {
 }
 
 fn screws_at(anchors: [Point]) -> Design {
-  screw = Part {
-    ..part("SCREW", 200, 200),
-    shapes: anchors.map(anchor => square(anchor.x, anchor.y)),
+  Design {
+    ..design_of([copies("SCREW", anchors)]),
+    assembly: [Line { part: "SCREW", quantity: 2 }],
   }
-
-  Design { ..design_of([screw]), assembly: [Line { part: "SCREW", quantity: 2 }] }
 }
 
 test "the released design gets its main bubble back, after a trial without that one's copy" {

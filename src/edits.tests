@@ -4,7 +4,7 @@ import ./geometry { Point }
 import ./layout { Callout }
 import ./numbers { Register }
 import ./pins
-import ./samples { at, design_of, part, rectangle, square }
+import ./samples { at, copies, design_of, on_small_sheet, part, rectangle }
 
 // A reel's draft and its latest release, edited as the routes do.
 type Reel { register: Register, draft: Drawing, release: Drawing? = none }
@@ -36,11 +36,6 @@ fn Reel.set_pin(edit self, code: Str, anchor: Point, bubble: Point?) {
 }
 
 fn Reel.callouts(self, code: Str) -> List<Callout> { @draft.callouts_by_part()[code].all() }
-
-// Its outlines are 20 by 20, and its anchors are their centers.
-fn copies(code: Str, anchors: [Point]) -> Part {
-  Part { ..part("part", 10, 10), code, shapes: anchors.map(anchor => square(anchor.x, anchor.y)) }
-}
 
 // Eight parts of one to three copies, on a grid that leaves room for every trial.
 fn released_reel(seed: u64, has_pin: Bool = false) -> Reel {
@@ -241,10 +236,6 @@ test "a pin that's put in a released pin's place for another copy keeps that cop
   reel.save(design)
   expect reel.callouts("screw")
     .has(Callout { bubble: at(500, 100), anchors: [far], is_pinned: true })
-}
-
-fn on_small_sheet(parts: [Part]) -> Design {
-  Design { ..design_of(parts), sheet: Sheet { width: 200, height: 200 } }
 }
 
 type Rectangles = [(Int, Int, Int, Int); 6]

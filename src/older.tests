@@ -6,18 +6,18 @@ import server/saved_state
 import server/scenarios { TestClient, anonymous, kill, start }
 import server/verbs { Verbs }
 import ./access { Designer, Lead, Role }
-import ./bubbles as scenes {
-  bubbles, no_changes, pair_bubble, reel_with, spool_bubble, three_screws,
-}
 import ./design { Design, Part }
 import ./drawing { Drawing }
 import ./layout { Callout, Callouts }
 import ./main
 import ./names { Code }
 import ./release { Release }
-import ./samples { at, design_of, pawl, spool, spring }
+import ./samples {
+  at, design_of, pair_bubble, pawl, spool, spool_and_screws, spool_bubble, spring, three_screws,
+}
 import ./shop {
-  delete_pin, open_shop, post_release, publish, put_design, put_parts, put_pin, rename,
+  bubbles, delete_pin, no_changes, open_shop, post_release, publish, put_design, put_parts, put_pin,
+  rename,
 }
 import ./state { database, Draft }
 
@@ -136,18 +136,18 @@ const old_image = """
 const whole_bubble = "200,145 x5 to 200,200"
 
 test "an older release keeps its drawing, and an older draft gains bubbles when it's saved" {
-  with_old_release(reel_with(three_screws), lead => {
+  with_old_release(spool_and_screws(three_screws), lead => {
     for path in ["releases/P1", "draft"] {
       reply = lead.get("/reels/trout/{path}")
-      expect bubbles(reply) == [whole_bubble] and reply.json_at("parts.1.more_callouts") == "[]"
+      expect bubbles(reply, 2) == [whole_bubble] and reply.json_at("parts.1.more_callouts") == "[]"
     }
 
     refusal = post_release(lead, "P2", 1)
     expect refusal.status() == 409 and refusal.text_at("error") == "unpointed_copy"
 
-    draft = put_design(lead, reel_with(three_screws))
+    draft = put_design(lead, spool_and_screws(three_screws))
     expect bubbles(draft, 1) == [spool_bubble]
-    expect bubbles(draft) == ["200,145 x3 to 200,200", pair_bubble]
+    expect bubbles(draft, 2) == ["200,145 x3 to 200,200", pair_bubble]
     expect post_release(lead, "P2", 2).status() == 201
     expect anonymous().get("/reels/trout/releases/P2/changes?since=P1").contains(no_changes[1..])
     expect anonymous().get("/reels/trout/releases/P1/drawing.svg").body == old_image
@@ -155,7 +155,7 @@ test "an older release keeps its drawing, and an older draft gains bubbles when 
 }
 
 test "so it does when a pin changes, even for a copy that has no bubble yet" {
-  with_old_release(reel_with(three_screws), lead => {
+  with_old_release(spool_and_screws(three_screws), lead => {
     (draft, expected) = match each(0..3) {
       0 => (put_pin(lead, 2, 1_700, 600), ["pinned 1700,600 x3 to 200,200", pair_bubble])
       1 => (
@@ -165,16 +165,16 @@ test "so it does when a pin changes, even for a copy that has no bubble yet" {
       else => (delete_pin(lead, 2, "?copy=1"), ["200,145 x3 to 200,200", pair_bubble])
     }
 
-    expect bubbles(draft).join("; ") == expected.join("; ")
+    expect bubbles(draft, 2).join("; ") == expected.join("; ")
       and post_release(lead, "P2", 2).status() == 201
   })
 }
 
 test "an older release keeps the name that it went out under, however often its reel is renamed" {
-  with_old_release(reel_with(three_screws), lead => {
+  with_old_release(spool_and_screws(three_screws), lead => {
     before = anonymous().get("/reels/trout/releases/P1").body
     expect rename(lead, "Heron").status() == 200
-    _ = put_design(lead, reel_with(three_screws))
+    _ = put_design(lead, spool_and_screws(three_screws))
     expect post_release(lead, "P2", 2).status() == 201
     expect rename(lead, "Egret").status() == 200
     kill()

@@ -1,6 +1,6 @@
 import random
 import ./design { Part, Shape }
-import ./samples { at, design_of, part, square }
+import ./samples { at, copies, design_of, on_small_sheet, part, square }
 
 fn all_of(placed: [Callouts]) -> List<Callout> { placed.flat_map(own => own.all()) }
 
@@ -77,7 +77,7 @@ test "however crowded the sheet, each bubble is on it and points at its part" (
     parts.push(Part { ..part("part-{index}", 10, 10), shapes: [square(x, y, 0)] })
   }
 
-  design = Design { ..design_of(parts), sheet: Sheet { width: 200, height: 200 } }
+  design = on_small_sheet(parts)
   for index, callout in place_single(design) {
     expect layout.is_on_sheet(callout.bubble, design.sheet)
     expect callout.anchors == [parts[index].shapes[0].anchor]
@@ -207,16 +207,12 @@ test "a pin is dropped once it's off the sheet or on top of its anchor" {
   expect is_readable(design, callouts) and not callouts[0].is_pinned
 }
 
-fn screws(places: [Point]) -> Part {
-  Part { ..part("screw", 10, 10), shapes: places.map(place => square(place.x, place.y)) }
-}
-
 test "identical parts share a bubble, which points at each copy that it has a clear way to" {
-  copies = [at(500, 300), at(540, 300), at(950, 300), at(500, 400)]
-  design = design_of([screws(copies), part("washer", 500, 350)])
+  anchors = [at(500, 300), at(540, 300), at(950, 300), at(500, 400)]
+  design = design_of([copies("screw", anchors), part("washer", 500, 350)])
   placed = lay_out(design)
-  expect is_readable(design, all_of(placed)) and placed[0].main.anchors == copies[..2]
-  expect placed[0].more.map(further => further.anchors) == [[copies[2]], [copies[3]]]
+  expect is_readable(design, all_of(placed)) and placed[0].main.anchors == anchors[..2]
+  expect placed[0].more.map(further => further.anchors) == [[anchors[2]], [anchors[3]]]
 }
 
 test "a design with groups is readable, and placing it again changes nothing" {
@@ -233,7 +229,7 @@ test "a design with groups is readable, and placing it again changes nothing" {
 
 test "a bubble reaches other copies up to 330 units away, even if it's pinned" {
   (x, is_pinned) = (each(830, 831), each(false, true))
-  design = design_of([Part { ..screws([at(500, 300), at(x, 100)]), code: "spool" }])
+  design = design_of([copies("spool", [at(500, 300), at(x, 100)])])
   placed = lay_out(design, spool_bubble_at(500, 100, is_pinned))[0]
   expect placed.main.bubble == at(500, 100)
   expect placed.all().map(callout => callout.anchors.size) == if x == 830 { [2] } else { [1, 1] }
@@ -241,7 +237,7 @@ test "a bubble reaches other copies up to 330 units away, even if it's pinned" {
 
 test "a new part's main bubble points at its first copy, even if that's the hardest to get at" {
   body = Part { ..part("body", 420, 300), shapes: [square(500, 300, 100)] }
-  design = design_of([screws([at(520, 320), at(900, 500)]), body])
+  design = design_of([copies("screw", [at(520, 320), at(900, 500)]), body])
   placed = lay_out(design)
   expect is_readable(design, all_of(placed)) and placed[0].main.anchors[0] == at(520, 320)
 }
@@ -263,9 +259,9 @@ test "when the work runs out, every part still gets a callout, and placing again
 }
 
 test "pointers to copies that are in a column fan out" {
-  copies = [at(500, 300), at(500, 360)]
-  callout = place_single(design_of([screws(copies)]))[0]
-  expect callout.anchors.sorted() == copies and callout.bubble.x != 500
+  anchors = [at(500, 300), at(500, 360)]
+  callout = place_single(design_of([copies("screw", anchors)]))[0]
+  expect callout.anchors.sorted() == anchors and callout.bubble.x != 500
 }
 
 type SmallPoint = (OnSmallSheet, OnSmallSheet)
@@ -298,16 +294,16 @@ test "whenever the work runs out, every copy still gets one pointer" {
 }
 
 // A part, and where its bubble was in the last draft and the last release.
-data Veteran { copies: Copies, in_draft: SmallPoint?, is_pinned: Bool, in_release: SmallPoint? }
+data Veteran { anchors: Copies, in_draft: SmallPoint?, is_pinned: Bool, in_release: SmallPoint? }
 type Veterans = List<Veteran> where 1 <= it.size <= 4
 
 test "whatever came before, each callout is on the sheet, points at its part and keeps its pin" (
   veterans: Veterans,
 ) {
   var parts = List<Part>(), history = History {}
-  for index, Veteran { copies, in_draft, is_pinned, in_release } in veterans {
+  for index, Veteran { anchors, in_draft, is_pinned, in_release } in veterans {
     code = "part-{index}"
-    parts.push(Part { code, name: "A part", shapes: copies.map(((x, y)) => square(x, y, 0)) })
+    parts.push(Part { code, name: "A part", shapes: anchors.map(((x, y)) => square(x, y, 0)) })
     if in_draft is some((x, y)) {
       history.draft[code] = only(Callout { bubble: at(x, y), anchors: [at(100, 100)], is_pinned })
     }
@@ -318,7 +314,7 @@ test "whatever came before, each callout is on the sheet, points at its part and
     }
   }
 
-  design = Design { ..design_of(parts), sheet: Sheet { width: 200, height: 200 } }
+  design = on_small_sheet(parts)
   for index, placed in lay_out(design, history) {
     expect_well_formed(placed, parts[index], design.sheet)
     own = parts[index].shapes.map(shape => shape.anchor)
@@ -337,7 +333,7 @@ test "whatever came before, each callout is on the sheet, points at its part and
 }
 
 fn place_screws(places: [Point], history: History = History {}) -> Callouts {
-  lay_out(design_of([screws(places)]), history)[0]
+  lay_out(design_of([copies("screw", places)]), history)[0]
 }
 
 fn screws_were(placed: Callouts) -> Map<Text, Callouts> { Map.of_pairs([("screw", placed)]) }
@@ -366,7 +362,8 @@ test "a main bubble that has to move is still the main one" {
   history = History { draft: screws_were(place_screws([left, right])) }
   expect place_screws([right, at(100, 580)], history).main.anchors == [at(100, 580)]
 
-  covered = lay_out(design_of([screws([right, left]), part("washer", 100, 240)]), history)[0]
+  covered =
+    lay_out(design_of([copies("screw", [right, left]), part("washer", 100, 240)]), history)[0]
   expect covered.main.anchors == [left] and covered.main.bubble != at(100, 245)
 }
 
@@ -398,17 +395,17 @@ test "a part that comes back has all of its released bubbles, and the same main 
 
 test "a new bubble keeps out of the way of a pointer to another copy" {
   before = place_screws([at(500, 300), at(780, 300)])
-  design = design_of([part("washer", 640, 330), screws([at(500, 300), at(780, 300)])])
+  design = design_of([part("washer", 640, 330), copies("screw", [at(500, 300), at(780, 300)])])
   expect lay_out(design, History { draft: screws_were(before) })[1] == before
 }
 
 test "where two pointers would now cross, the copy that hasn't moved keeps its bubble" {
-  nuts = Part { ..screws([at(300, 100), at(450, 400)]), code: "nut" }
+  nuts = copies("nut", [at(300, 100), at(450, 400)])
   steady = only(Callout { bubble: at(300, 300), anchors: [at(200, 300), at(600, 300)] })
   var history = History { draft: screws_were(steady) }
   history.draft["nut"] =
     only(Callout { bubble: at(450, 150), anchors: [at(300, 100), at(450, 260)] })
-  placed = lay_out(design_of([nuts, screws(steady.main.anchors)]), history)
+  placed = lay_out(design_of([nuts, copies("screw", steady.main.anchors)]), history)
   expect placed[1] == steady and placed[0].more.size == 1
 }
 
@@ -416,7 +413,7 @@ test "where two pointers would now cross, the copy that hasn't moved keeps its b
 fn reel_with_groups(edit rng: random.Rng) -> List<Part> {
   var cells = List.filled_by(12 * 6, cell => at(80 + cell % 12 * 75, 100 + cell / 12 * 80))
   rng.shuffle(edit cells)
-  List.filled_by(12, i => Part { ..screws(cells[4 * i..][..1 + i % 4]), code: "part-{i}" })
+  List.filled_by(12, i => copies("part-{i}", cells[4 * i..][..1 + i % 4]))
 }
 
 test "reordering shapes and taking copies out moves no bubble, and regroups no copy" (seed: u64) {
@@ -457,9 +454,11 @@ data Revision { parts: [Cells; 2], has_pin: Bool, is_released: Bool }
 test "over any run of designs, pins and releases, every copy has one pointer" (run: [Revision; 4]) {
   var history = History {}
   for revision in run {
-    design = design_of(List.filled_by(2, i => Part {
-      ..screws(revision.parts[i].map(cell => at(100 + cell % 4 * 150, 100 + cell / 4 * 55))),
-      code: "part-{i}",
+    design = design_of(List.filled_by(2, i => {
+      copies(
+        "part-{i}",
+        revision.parts[i].map(cell => at(100 + cell % 4 * 150, 100 + cell / 4 * 55)),
+      )
     }))
 
     placed = lay_out(design, history, max_work: 2_000_000)

@@ -1,12 +1,14 @@
 import random
 import tasks
-import server/scenarios { TestClient, anonymous }
+import server/scenarios { anonymous }
 import ./design { Design, Part, Shape, Sheet }
 import ./geometry { Coordinate, Point, Segment }
-import ./samples { at, design_of, part, pawl, spool, spring, square }
+import ./samples {
+  at, copies, design_of, on_small_sheet, part, pawl, rectangle, spool, spring, square,
+}
 import ./shop {
-  delete_pin, hire, numbered, open_shop, post_release, publish, put_design, put_parts, put_pin,
-  with_server,
+  bubbles, callouts_in, delete_pin, hire, numbered, open_shop, post_release, publish, put_design,
+  put_parts, put_pin, row, with_server,
 }
 
 with scenarios
@@ -117,7 +119,7 @@ test "a washer can go on the other side of its spring" {
 
     draft =
       put_parts(lead, [part("WASHER", 300, y), part("SPRING", 300, 300), part("SPOOL", 800, 300)])
-    expect draft.int_at("clash_count") == 0 and bubbles_in(draft)["SPOOL"] == `{"x":800,"y":245}`
+    expect draft.int_at("clash_count") == 0 and bubbles(draft, 3) == ["800,245 x1 to 800,300"]
     expect post_release(lead, "P2", 2).status() == 201
   })
 }
@@ -170,24 +172,20 @@ test "a mistaken draft doesn't cost a bubble its released place" {
 test "a bubble goes back to its released place once that's free, or its pin is taken out" {
   with_server(() => {
     lead = open_shop()
-    (a, released) = (part("A", 300, 300), `{"x":300,"y":245}`)
+    (a, released) = (part("A", 300, 300), "300,245 x1 to 300,300")
     publish(lead, "P1", [a])
-    expect bubbles_in(put_parts(lead, [a, part("B", 300, 245)]))["A"] != released
+    expect row(put_parts(lead, [a, part("B", 300, 245)]), 1).callout.bubble != at(300, 245)
     parts = [a, part("B", 800, 300)]
-    expect bubbles_in(put_parts(lead, parts))["A"] == released
+    expect bubbles(put_parts(lead, parts), 1) == [released]
 
     _ = put_pin(lead, 1, 400, 300)
-    expect bubbles_in(put_parts(lead, parts))["A"] == `{"x":400,"y":300}`
-    expect bubbles_in(delete_pin(lead, 1))["A"] == released
+    expect bubbles(put_parts(lead, parts), 1) == ["pinned 400,300 x1 to 300,300"]
+    expect bubbles(delete_pin(lead, 1), 1) == [released]
   })
 }
 
 fn washers_and_screws(across: Int, down: Int) -> List<Part> {
-  screws = Part {
-    ..part("SCREW", 450, 300),
-    shapes: [450, 530].map(x => square(x + across, 300 + down)),
-  }
-
+  screws = copies("SCREW", [450, 530].map(x => at(x + across, 300 + down)))
   List.filled_by(6, i => part("W{i}", 100 + 50 * i + across, 300 + down)) + [screws]
 }
 
@@ -202,30 +200,19 @@ test "undoing a trial puts every bubble back" {
   })
 }
 
-// On the smallest sheet, there often isn't room for every bubble to be clear of the parts.
-fn crowded_design(squares: [(Coordinate, Coordinate, Coordinate)]) -> Design {
-  parts = List.filled_by(squares.size, index => {
-    (x, y, half) = squares[index]
-    Part { code: "part-{index}", name: "A part", shapes: [square(x, y, half)] }
-  })
-
-  Design { ..design_of(parts), sheet: Sheet { width: 200, height: 200 } }
-}
-
-fn bubbles_in(reply: scenarios.Reply) -> Map<Text, Text> {
-  Map.of_pairs(List.filled_by(reply.int_at("parts.size"), i => {
-    (reply.text_at("parts.{i}.code"), reply.json_at("parts.{i}.callout.bubble"))
-  }))
-}
-
 test "changing a quantity moves no bubble, even on a crowded sheet" {
   with_server(() => {
     lead = open_shop()
-    var design = crowded_design([(100, 150, 20), (160, 80, 40), (50, 110, 20), (50, 50, 20)])
+    var design = on_small_sheet([
+      rectangle("A", 40, 40, 100, 150),
+      rectangle("B", 80, 80, 160, 80),
+      rectangle("C", 40, 40, 50, 110),
+      rectangle("D", 40, 40, 50, 50),
+    ])
     _ = put_design(lead, design)
     released = post_release(lead, "P1", 1)
     design.assembly[0].quantity = 2
-    expect bubbles_in(put_design(lead, design)) == bubbles_in(released)
+    expect callouts_in(put_design(lead, design).body) == callouts_in(released.body)
   })
 }
 
@@ -233,7 +220,7 @@ test "changing a quantity moves no bubble, even on a crowded sheet" {
 fn selection_from(design: Design, seed: u64) -> Design {
   var parts = copy design.parts[..], rng = random.new(seed)
   rng.shuffle(edit parts)
-  Design { ..design_of(parts[rng.below(3)..]), sheet: design.sheet }
+  on_small_sheet(parts[rng.below(3)..])
 }
 
 test "while no part is new or redrawn, every bubble stays where it was released" (
@@ -242,18 +229,19 @@ test "while no part is new or redrawn, every bubble stays where it was released"
 ) {
   set_time_limit(120s)
   var rng = random.new(seed)
-  design = crowded_design(
-    List.filled_by(5, _ => (40 + rng.below(121), 40 + rng.below(121), 10 + rng.below(31)))
-  )
+  design = on_small_sheet(List.filled_by(5, i => {
+    (x, y, side) = (40 + rng.below(121), 40 + rng.below(121), 20 + 2 * rng.below(31))
+    rectangle("part-{i}", side, side, x, y)
+  }))
 
   with_server(() => {
     lead = open_shop()
     if put_design(lead, design).int_at("clash_count") > 0 { return }
-    released = bubbles_in(post_release(lead, "P1", 1))
+    released = callouts_in(post_release(lead, "P1", 1).body)
     for edit_seed in edits {
       draft = put_design(lead, selection_from(design, edit_seed))
       expect draft.int_at("clash_count") == 0
-      for code, bubble in bubbles_in(draft) { expect bubble == released[code] }
+      for code, own in callouts_in(draft.body) { expect own == released[code] }
     }
   })
 }

@@ -4,8 +4,8 @@ import server/scenarios { TestClient, anonymous, kill, start }
 import ./printed { Printed }
 import ./samples { part, pawl, spool, spring }
 import ./shop {
-  create_reel, hire, numbered, open_shop, post_release, publish, put_parts, put_pin, rename,
-  sign_up, with_server,
+  create_reel, hire, no_changes, numbered, open_shop, post_release, publish, put_parts, put_pin,
+  rename, sign_up, with_server,
 }
 
 with scenarios
@@ -131,7 +131,7 @@ test "a release keeps its name, and the same draft can go out again under the ne
     expect released_pages() == before
     expect title_at(anonymous(), "/reels/trout/releases/latest") == "Trout 3, prototype P1"
     expect anonymous().get("/reels").text_at("items.0.name") == "Heron 2500"
-    expect lead.get("/reels/trout/draft/changes").body == `{"added":[],"removed":[],"changed":[]}`
+    expect lead.get("/reels/trout/draft/changes").body == no_changes
 
     expect post_release(lead, "P1b", 1).text_at("name") == "Heron 2500"
     expect released_pages() == before

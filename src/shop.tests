@@ -3,6 +3,8 @@
 import json
 import server/scenarios { Reply, TestClient, anonymous, as_user }
 import ./design { Design, Part }
+import ./drawing { Row }
+import ./layout { Callout, Callouts }
 import ./main
 import ./samples { design_of }
 
@@ -87,11 +89,38 @@ pub fn publish(lead: TestClient, prototype: Str, parts: [Part], reel: Str = "tro
   expect post_release(lead, prototype, version, reel).status() == 201
 }
 
-// A reply's parts list, as in "1 spool, 3 pawl".
+pub const no_changes = `{"added":[],"removed":[],"changed":[]}`
+
+// The parts list in the JSON of a draft or a release. The helpers below are all views of it.
+pub fn rows_in(body: Str) -> List<Row> { json.parse(body).at("parts").decode<List<Row>>() }
+
+pub fn row(reply: Reply, number: Int) -> Row {
+  rows_in(reply.body).first_where(listed => listed.number == number) else panic("it isn't listed")
+}
+
+// As in "1 spool, 3 pawl".
 pub fn numbered(reply: Reply) -> Text {
-  List
-    .filled_by(reply.int_at("parts.size"), i => {
-      "{reply.int_at("parts.{i}.number")} {reply.text_at("parts.{i}.code")}"
+  rows_in(reply.body).map(listed => "{listed.number} {listed.code}").join(", ")
+}
+
+// A part's bubbles with the main one first, as in "pinned 200,145 x3 to 200,200".
+pub fn bubbles(reply: Reply, number: Int) -> List<Text> {
+  row(reply, number).callouts().map(callout => {
+    pin = if callout.is_pinned { "pinned " } else { "" }
+    ends = callout.anchors.map(anchor => "{anchor.x},{anchor.y}").join(" ")
+    "{pin}{callout.bubble.x},{callout.bubble.y} x{callout.quantity} to {ends}"
+  })
+}
+
+// Each part's callouts by its code, for comparing layouts whose quantities may differ.
+pub fn callouts_in(body: Str) -> Map<Text, Callouts> {
+  Map.of(rows_in(body), listed => {
+    all = listed.callouts().map(shown => Callout {
+      bubble: shown.bubble,
+      anchors: shown.anchors,
+      is_pinned: shown.is_pinned,
     })
-    .join(", ")
+
+    (listed.code, Callouts { main: all[0], more: copy all[1..] })
+  })
 }

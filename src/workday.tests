@@ -1,13 +1,16 @@
 // Runs generated days of work on the real server, and compares all that it publishes with a plain
 // list of the designs that were released.
-import json { Json }
+import json
 import server/scenarios { TestClient, anonymous, kill, start }
 import ./design { Design, Line, Part, Shapes }
-import ./drawing { Listing, Row }
+import ./drawing { Listing }
 import ./geometry { Point, Segment }
 import ./printed { Printed }
 import ./samples { at, design_of, square }
-import ./shop { delete_pin, open_shop, post_release, put_design, put_pin, rename, with_server }
+import ./shop {
+  callouts_in, delete_pin, open_shop, post_release, put_design, put_pin, rename, rows_in,
+  with_server,
+}
 
 with scenarios
 
@@ -87,7 +90,7 @@ fn copy_at(anchor: Point) -> Int { (anchor.y - 300) / 60 }
 // The copies that share a bubble with this one, or with none the main bubble's. The model leaves it
 // to the server to group them.
 fn group_of(draft: Str, number: Int, nth: Int?) -> List<Int> {
-  row = json.decode<Shown>(draft).parts.first_where(row => row.number == number) else return []
+  row = rows_in(draft).first_where(row => row.number == number) else return []
   groups = row.callouts().map(callout => callout.anchors.map(copy_at))
   groups.first_where(group => group.has(nth else group[0])) else []
 }
@@ -113,12 +116,6 @@ fn Model.retired_name(self, code: Str) -> Text? {
     @releases.map(published => published.design.parts.first_where(part => part.code == code)?.name)
   if (try names.last()) is not none { return none }
   try names.last_where(name => name is not none)
-}
-
-fn callouts_in(body: Str) -> List<List<(Point, List<Point>, Bool)>> {
-  json.decode<Shown>(body).parts.map(row => {
-    row.callouts().map(callout => (callout.bubble, copy callout.anchors[..], callout.is_pinned))
-  })
 }
 
 fn shapes_by_code(design: Design) -> Map<Text, Shapes> {
@@ -216,12 +213,10 @@ fn Model.release(edit self, lead: TestClient) {
   @releases.push(Published { design, pins: @pins, body: reply.body, image })
 }
 
-data Shown is Json { name: Text, parts: List<Row> }
-
 // The JSON and the image both have the design's parts list, and they have the same callouts.
 fn Model.expect_shown(self, design: Design, body: Str, image: Str) {
-  (rows, printed) = (json.decode<Shown>(body).parts, Printed(image))
-  expect json.decode<Shown>(body).name == @name and printed.title.starts_with("{@name}, ")
+  (rows, printed) = (rows_in(body), Printed(image))
+  expect json.parse(body).at("name").text() == @name and printed.title.starts_with("{@name}, ")
   expect printed.parts_list() == @parts_list(design)
   expect json.decode<List<Listing>>(json.encode(rows)) == @parts_list(design)
   expect printed.polygons.map(polygon => polygon.corners)
