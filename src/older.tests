@@ -1,108 +1,27 @@
 // Scenes on drafts and releases that were saved when a part had only one bubble, and a pointer
 // could run through another's dot.
-import server/http { Request, Response }
-import server/members
-import server/saved_state
 import server/scenarios { TestClient, anonymous, kill, start }
-import server/verbs { Verbs }
-import ./access { Designer, Lead, Role }
 import ./design { Design, Part }
-import ./drawing { Drawing }
-import ./layout { Callout, Callouts }
-import ./main
-import ./names { Code }
-import ./release { Release }
+import ./geometry { Point }
+import ./old_build { put_old_draft, release_old_draft, with_either_build, with_old_build }
 import ./samples {
-  at, design_of, pair_bubble, pawl, spool, spool_and_screws, spool_bubble, spring, three_screws,
+  at, design_of, pair_bubble, part, pawl, spool, spool_and_screws, spool_bubble, spring,
+  three_screws,
 }
 import ./shop {
   bubbles, delete_pin, no_changes, open_shop, post_release, publish, put_design, put_parts, put_pin,
   rename,
 }
-import ./state { database, Draft }
 
 with scenarios
 
-// The older build puts this part's bubble on its left. The shim's pointer then passes 4 from its
-// dot.
-const sideways = samples.part("sideways", 300, 300)
-const shim = samples.part("shim", 304, 320)
-
-// Gives each part one bubble, above its first copy, as an older build did if the others were far
-// off. It doesn't check for retired codes either.
-fn save_as_before(caller: Designer, request: Request, reel: Code, design: Design) -> Response {
-  design.validate()
-  callouts = design.parts.map(part => {
-    anchor = part.shapes[0].anchor
-    bubble = if part == sideways {
-      at(anchor.x - 55, anchor.y)
-    } else {
-      at(anchor.x, anchor.y - 55)
-    }
-
-    Callouts { main: Callout { bubble, anchors: [anchor] } }
-  })
-
-  database.write(request, caller, (state, _) => {
-    var saved = state.reel(reel)
-    drawing = Drawing(design, callouts, edit saved.register) catch _ {
-      panic("it's a small design")
-    }
-
-    state.reels.put(reel, saved)
-    state.drafts.put(reel, Draft { version: (state.drafts.get(reel)?.version else 0) + 1, drawing })
-    http.empty(204)
-  })
-}
-
-fn release_as_before(lead: Lead, request: Request, reel: Code) -> Response {
-  database.write(request, lead.caller, (state, tx) => {
-    Draft { version, drawing } = state.draft(reel)
-    state.releases.insert((reel, 1), release.as_before(tx.now, version, drawing))
-    http.empty(204)
-  })
-}
-
-fn add_old_routes(edit router: http.Router<Text>) {
-  router.write("PUT /reels/:reel/draft/design", save_as_before)
-  router.write("POST /reels/:reel/releases", release_as_before)
-}
-
-fn old_main() {
-  with saved_state.Store = database.open() {
-    http.serve(
-      "127.0.0.1",
-      scenarios.port,
-      http.Config { staff_role: Role.designer.level },
-      request => members.identify_caller(request, database.members()),
-      http.coded_errors,
-      add_old_routes,
-      store: database.upkeep(),
-    )
-  }
-}
-
-pub fn either_build() -> u8 {
-  if Env.get("BUILD") != "old" { return main.main() }
-  old_main() catch _ { return 1 }
-  0
-}
-
-fn with_old_build(steps: fn()) {
-  kill()
-  start(["BUILD=old"])
-  steps()
-  kill()
-  start(["BUILD=new"])
-}
-
-// The design is draft 1, which went out as P1.
-fn with_old_release(design: Design, scene: fn(TestClient)) {
-  scenarios.run(either_build, settings: shop.lead_settings, () => {
+// The design is draft 1, which went out as P1. `centers` are as for `put_old_draft`.
+fn with_old_release(design: Design, centers: [Point] = [], scene: fn(TestClient)) {
+  with_either_build(() => {
     lead = open_shop()
     with_old_build(() => {
-      expect put_design(lead, design).status() == 204
-      expect post_release(lead, "P1", 1).status() == 204
+      put_old_draft(lead, design, centers)
+      release_old_draft(lead)
     })
 
     scene(lead)
@@ -188,7 +107,9 @@ test "an older release keeps the name that it went out under, however often its 
 }
 
 test "an older release with a pointer through a dot stands, and its draft is blocked until an edit" {
-  with_old_release(design_of([sideways, shim]), lead => {
+  // The shim's pointer passes 4 from the washer's dot.
+  parts = [part("washer", 300, 300), part("shim", 304, 320)]
+  with_old_release(design_of(parts), [at(245, 300), at(304, 265)], lead => {
     released = anonymous().get("/reels/trout/releases/P1")
     expect bubbles(released, 1) + bubbles(released, 2)
       == ["245,300 x1 to 300,300", "304,265 x1 to 304,320"]
@@ -199,7 +120,7 @@ test "an older release with a pointer through a dot stands, and its draft is blo
     expect lead.get("/reels/trout/draft/drawing.svg").contains("#c4161c")
     expect post_release(lead, "P2", 1).text_at("error") == "blocked"
 
-    draft = put_parts(lead, [sideways, shim])
+    draft = put_parts(lead, parts)
     expect draft.int_at("clash_count") == 0 and bubbles(draft, 1) == bubbles(released, 1)
     expect post_release(lead, "P2", 2).status() == 201
     expect anonymous().get("/reels/trout/releases/P1").body == released.body
@@ -207,7 +128,7 @@ test "an older release with a pointer through a dot stands, and its draft is blo
 }
 
 test "a missing pointer is refused after a retired code, and before a clash" {
-  scenarios.run(either_build, settings: shop.lead_settings, () => {
+  with_either_build(() => {
     lead = open_shop()
     publish(lead, "P1", [spool, spring])
     publish(lead, "P2", [spool])
@@ -220,14 +141,14 @@ test "a missing pointer is refused after a retired code, and before a clash" {
     )
 
     with_old_build(() => {
-      _ = put_parts(lead, [
+      put_old_draft(lead, design_of([
         Part { ..spool, shapes: spool.shapes + pawl.shapes.filter(_ => is_unpointed) },
         Part {
           ..spring,
           name: if is_renamed { "A knob" } else { spring.name },
           shapes: if has_clash { spool.shapes } else { spring.shapes },
         },
-      ])
+      ]))
     })
 
     expect post_release(lead, "P2", 3).text_at("error") == error

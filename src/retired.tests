@@ -2,7 +2,7 @@ import tasks
 import server/scenarios { Reply, TestClient, anonymous, kill, start }
 import ./design { Design }
 import ./names { Name }
-import ./older { either_build }
+import ./old_build { put_old_draft, with_either_build, with_old_build }
 import ./samples { design_of, square }
 import ./shop {
   create_reel, delete_pin, hire, numbered, open_shop, post_release, publish, put_design, put_parts,
@@ -158,14 +158,10 @@ test "of a release that retires a code and a save that renames it, only one succ
 }
 
 test "an older build's draft with a renamed code can be pinned, but not saved again or released" {
-  scenarios.run(either_build, settings: shop.lead_settings, () => {
+  with_either_build(() => {
     lead = retire_spring()
     renamed = [spool, spring.named("Handle knob")]
-    kill()
-    start(["BUILD=old"])
-    expect put_parts(lead, renamed).status() == 204
-    kill()
-    start(["BUILD=new"])
+    with_old_build(() => put_old_draft(lead, design_of(renamed)))
 
     expect_refused(post_release(lead, "P3", 3), "parts[1].code", 2, "Drag spring")
     expect anonymous().get("/reels/trout/releases/latest").text_at("prototype") == "P2"
