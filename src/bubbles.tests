@@ -1,15 +1,17 @@
-// Scenes for parts that need several bubbles.
+// Scenes on where bubbles go, and on parts that need several. returns.tests has those on going
+// back.
+import json
 import tasks
 import server/scenarios { TestClient, anonymous, kill, start }
-import ./design { Design, Line, Part, Shape }
-import ./geometry { Point }
+import ./design { Part, Shape }
+import ./geometry { Coordinate, Point, Segment }
 import ./printed { Printed }
 import ./samples {
-  at, copies, design_of, pair_bubble, part, spool_and_screws, spool_bubble, square, three_screws,
+  at, design_of, pair_bubble, part, spool_and_screws, spool_bubble, square, three_screws,
 }
 import ./shop {
-  bubbles, delete_pin, hire, no_changes, open_shop, post_release, put_design, put_pin, row,
-  with_server,
+  bubbles, delete_pin, hire, no_changes, open_shop, post_release, publish, put_design, put_parts,
+  put_pin, row, with_server,
 }
 
 with scenarios
@@ -18,6 +20,35 @@ const four_screws: List<Point> = three_screws + [at(200, 900)]
 
 fn draft_image(client: TestClient) -> Printed {
   Printed(client.get("/reels/trout/draft/drawing.svg").body)
+}
+
+test "placing keeps a pointer off another part's dot" {
+  with_server(() => {
+    lead = open_shop()
+    publish(lead, "P1", [part("SPRING", 300, 300)])
+    draft = put_parts(lead, [part("SPRING", 300, 400), part("SHIM", 302, 330)])
+    expect draft.int_at("clash_count") == 0
+    for (index, anchor, dot) in [(0, at(300, 400), at(302, 330)), (1, at(302, 330), at(300, 400))] {
+      bubble = json.decode<Point>(draft.json_at("parts.{index}.callout.bubble"))
+      expect not Segment { from: bubble, to: anchor }.passes_within(4, dot)
+    }
+
+    expect post_release(lead, "P2", 2).status() == 201
+  })
+}
+
+test "a washer can go on the other side of its spring" {
+  with_server(() => {
+    lead = open_shop()
+    y: Coordinate = each(321, 340, 380)
+    _ = put_parts(lead, [part("WASHER", 300, 300), part("SPRING", 300, y), part("SPOOL", 800, 300)])
+    if each(true, false) { expect post_release(lead, "P1", 1).status() == 201 }
+
+    draft =
+      put_parts(lead, [part("WASHER", 300, y), part("SPRING", 300, 300), part("SPOOL", 800, 300)])
+    expect draft.int_at("clash_count") == 0 and bubbles(draft, 3) == ["800,245 x1 to 800,300"]
+    expect post_release(lead, "P2", 2).status() == 201
+  })
 }
 
 test "copies that are far off share a further bubble, and the main one shows the rest" {
@@ -251,36 +282,5 @@ test "a pin that races a reordering acts on the copy that was at its index" {
 
     was_first = replies[0].int_at("version") == 3
     expect pinned.map(callout => callout.anchors) == [[four_screws[if was_first { 3 } else { 0 }]]]
-  })
-}
-
-fn screws_at(anchors: [Point]) -> Design {
-  Design {
-    ..design_of([copies("SCREW", anchors)]),
-    assembly: [Line { part: "SCREW", quantity: 2 }],
-  }
-}
-
-test "the released design gets its main bubble back, after a trial without that one's copy" {
-  with_server(() => {
-    lead = open_shop()
-    anchors = [at(200, 200), at(700, 200)]
-    _ = put_design(lead, screws_at(anchors))
-    released = post_release(lead, "P1", 1)
-    expect bubbles(released, 1) == ["200,145 x1 to 200,200", "700,145 x1 to 700,200"]
-    expect bubbles(put_design(lead, screws_at(anchors[1..])), 1) == ["700,145 x2 to 700,200"]
-    expect put_design(lead, screws_at(anchors)).json_at("parts") == released.json_at("parts")
-  })
-}
-
-test "bubbles that a pin has split merge again when it's taken out" {
-  with_server(() => {
-    lead = open_shop()
-    _ = put_design(lead, screws_at([at(450, 300), at(530, 300)]))
-    released = post_release(lead, "P1", 1)
-    expect bubbles(released, 1) == ["450,245 x2 to 450,300 530,300"]
-    expect bubbles(put_pin(lead, 1, 900, 500, "?copy=1"), 1)
-      == ["pinned 900,500 x1 to 530,300", "450,245 x1 to 450,300"]
-    expect delete_pin(lead, 1, "?copy=1").json_at("parts") == released.json_at("parts")
   })
 }

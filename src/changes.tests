@@ -1,7 +1,9 @@
+import server/scenarios { anonymous }
 import ./design { Design, Line, max_shapes, Shape }
-import ./geometry { Segment }
+import ./geometry { Coordinate, Segment }
 import ./numbers { Register }
 import ./samples { at, design_of, drawing_of, part, pawl, spool, spring, square }
+import ./shop { open_shop, publish, with_server }
 
 // Edits a design that has a spool and a spring.
 fn changes_from(make_edit: fn(edit Design)) -> Changes {
@@ -178,4 +180,46 @@ test "a copy that's turned to match another copy is reported" {
   })
 
   expect redrawn(drawn[..3], drawn[1..]) == [:outline]
+}
+
+fn spring_with(corners: [(Coordinate, Coordinate)]) -> Part {
+  shape = Shape { outline: corners.map(((x, y)) => at(x, y)), anchor: at(300, 300) }
+  Part { ..spring, shapes: [shape] }
+}
+
+// What testers are told if a square that repeats its first corner is released with these corners.
+fn changes_to_square(corners: [(Coordinate, Coordinate)]) -> scenarios.Reply {
+  lead = open_shop()
+  publish(lead, "P1", [spring_with([(290, 290), (310, 290), (310, 310), (290, 310), (290, 290)])])
+  publish(lead, "P2", [spring_with(corners)])
+
+  // The corners are kept as they were sent.
+  expect lead.get("/reels/trout/draft/design").body
+    == json.encode(design_of([spring_with(corners)]))
+  points = corners.map(((x, y)) => "{x},{y}").join(" ")
+  expect anonymous().get("/reels/trout/releases/P2/drawing.svg").body.contains("\"{points}\"")
+  anonymous().get("/reels/trout/releases/P2/changes?since=P1")
+}
+
+test "corners that repeat or lie along a side aren't a change" with scenarios {
+  with_server(() => {
+    report = changes_to_square(
+      each<List<(Coordinate, Coordinate)>>(
+        [(310, 290), (310, 310), (290, 310), (290, 290), (310, 290)],
+        [(290, 290), (310, 290), (310, 310), (290, 310)],
+        [(290, 290), (310, 290), (310, 290), (310, 310), (290, 310)],
+        [(300, 290), (290, 290), (290, 310), (310, 310), (310, 290), (300, 290)],
+      )
+    )
+
+    expect ["added", "removed", "changed"].all(list => report.json_at(list) == "[]")
+  })
+}
+
+test "a corner that's just off a side is, and so is a spike along one" with scenarios {
+  with_server(() => {
+    corner: (Coordinate, Coordinate) = each((300, 289), (320, 290))
+    report = changes_to_square([(290, 290), corner, (310, 290), (310, 310), (290, 310)])
+    expect report.json_at("changed.0.differences") == `["outline"]`
+  })
 }

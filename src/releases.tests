@@ -1,14 +1,10 @@
-import random
 import tasks
 import server/scenarios { anonymous }
-import ./design { Design, Part, Shape, Sheet }
-import ./geometry { Coordinate, Point, Segment }
-import ./samples {
-  at, copies, design_of, on_small_sheet, part, pawl, rectangle, spool, spring, square,
-}
+import ./design { Part }
+import ./geometry { Coordinate }
+import ./samples { design_of, part, pawl, spool, spring, square }
 import ./shop {
-  bubbles, callouts_in, delete_pin, hire, numbered, open_shop, post_release, publish, put_design,
-  put_parts, put_pin, row, with_server,
+  hire, numbered, open_shop, post_release, publish, put_design, put_parts, put_pin, with_server,
 }
 
 with scenarios
@@ -65,21 +61,6 @@ test "each kind of clash blocks release until it's resolved" {
   })
 }
 
-test "placing keeps a pointer off another part's dot" {
-  with_server(() => {
-    lead = open_shop()
-    publish(lead, "P1", [part("SPRING", 300, 300)])
-    draft = put_parts(lead, [part("SPRING", 300, 400), part("SHIM", 302, 330)])
-    expect draft.int_at("clash_count") == 0
-    for (index, anchor, dot) in [(0, at(300, 400), at(302, 330)), (1, at(302, 330), at(300, 400))] {
-      bubble = json.decode<Point>(draft.json_at("parts.{index}.callout.bubble"))
-      expect not Segment { from: bubble, to: anchor }.passes_within(4, dot)
-    }
-
-    expect post_release(lead, "P2", 2).status() == 201
-  })
-}
-
 const first_two_cross = `[{"kind":"pointers_cross","numbers":[1,2]}]`
 
 test "a pointer within 4 units of another's anchor blocks release" {
@@ -107,20 +88,6 @@ test "anchors within 4 units of each other clash, even within one part" {
     pair = Part { ..spool, shapes: [square(300, 300), square(x, 300)] }
     expect put_parts(lead, [pair]).json_at("clashes")
       == if x == 304 { `[{"kind":"pointers_cross","numbers":[3,3]}]` } else { "[]" }
-  })
-}
-
-test "a washer can go on the other side of its spring" {
-  with_server(() => {
-    lead = open_shop()
-    y: Coordinate = each(321, 340, 380)
-    _ = put_parts(lead, [part("WASHER", 300, 300), part("SPRING", 300, y), part("SPOOL", 800, 300)])
-    if each(true, false) { expect post_release(lead, "P1", 1).status() == 201 }
-
-    draft =
-      put_parts(lead, [part("WASHER", 300, y), part("SPRING", 300, 300), part("SPOOL", 800, 300)])
-    expect draft.int_at("clash_count") == 0 and bubbles(draft, 3) == ["800,245 x1 to 800,300"]
-    expect post_release(lead, "P2", 2).status() == 201
   })
 }
 
@@ -157,95 +124,6 @@ test "an edit that races a release doesn't go out unseen" {
   })
 }
 
-test "a mistaken draft doesn't cost a bubble its released place" {
-  with_server(() => {
-    lead = open_shop()
-    _ = put_parts(lead, [spool])
-    released = put_pin(lead, 1, 120, 380).json_at("parts.0.callout.bubble")
-    _ = delete_pin(lead, 1)
-    expect post_release(lead, "P1", 3).status() == 201
-    expect put_parts(lead, [part("spool", 900, 100)]).json_at("parts.0.callout.bubble") != released
-    expect put_parts(lead, [spool]).json_at("parts.0.callout.bubble") == released
-  })
-}
-
-test "a bubble goes back to its released place once that's free, or its pin is taken out" {
-  with_server(() => {
-    lead = open_shop()
-    (a, released) = (part("A", 300, 300), "300,245 x1 to 300,300")
-    publish(lead, "P1", [a])
-    expect row(put_parts(lead, [a, part("B", 300, 245)]), 1).callout.bubble != at(300, 245)
-    parts = [a, part("B", 800, 300)]
-    expect bubbles(put_parts(lead, parts), 1) == [released]
-
-    _ = put_pin(lead, 1, 400, 300)
-    expect bubbles(put_parts(lead, parts), 1) == ["pinned 400,300 x1 to 300,300"]
-    expect bubbles(delete_pin(lead, 1), 1) == [released]
-  })
-}
-
-fn washers_and_screws(across: Int, down: Int) -> List<Part> {
-  screws = copies("SCREW", [450, 530].map(x => at(x + across, 300 + down)))
-  List.filled_by(6, i => part("W{i}", 100 + 50 * i + across, 300 + down)) + [screws]
-}
-
-test "undoing a trial puts every bubble back" {
-  with_server(() => {
-    lead = open_shop()
-    _ = put_parts(lead, washers_and_screws(0, 0))
-    released = post_release(lead, "P1", 1)
-    (across, down) = each((0, -55), (0, -250), (200, 0))
-    expect put_parts(lead, washers_and_screws(across, down)).status() == 200
-    expect put_parts(lead, washers_and_screws(0, 0)).json_at("parts") == released.json_at("parts")
-  })
-}
-
-test "changing a quantity moves no bubble, even on a crowded sheet" {
-  with_server(() => {
-    lead = open_shop()
-    var design = on_small_sheet([
-      rectangle("A", 40, 40, 100, 150),
-      rectangle("B", 80, 80, 160, 80),
-      rectangle("C", 40, 40, 50, 110),
-      rectangle("D", 40, 40, 50, 50),
-    ])
-    _ = put_design(lead, design)
-    released = post_release(lead, "P1", 1)
-    design.assembly[0].quantity = 2
-    expect callouts_in(put_design(lead, design).body) == callouts_in(released.body)
-  })
-}
-
-// The seed shuffles the parts, and chooses which are left out.
-fn selection_from(design: Design, seed: u64) -> Design {
-  var parts = copy design.parts[..], rng = random.new(seed)
-  rng.shuffle(edit parts)
-  on_small_sheet(parts[rng.below(3)..])
-}
-
-test "while no part is new or redrawn, every bubble stays where it was released" (
-  seed: u64,
-  edits: [u64; 3],
-) {
-  set_time_limit(120s)
-  var rng = random.new(seed)
-  design = on_small_sheet(List.filled_by(5, i => {
-    (x, y, side) = (40 + rng.below(121), 40 + rng.below(121), 20 + 2 * rng.below(31))
-    rectangle("part-{i}", side, side, x, y)
-  }))
-
-  with_server(() => {
-    lead = open_shop()
-    if put_design(lead, design).int_at("clash_count") > 0 { return }
-    released = callouts_in(post_release(lead, "P1", 1).body)
-    for edit_seed in edits {
-      draft = put_design(lead, selection_from(design, edit_seed))
-      expect draft.int_at("clash_count") == 0
-      for code, own in callouts_in(draft.body) { expect own == released[code] }
-    }
-  })
-}
-
 test "a tester sees what's different since their own prototype" {
   with_server(() => {
     lead = open_shop()
@@ -265,48 +143,6 @@ test "a tester sees what's different since their own prototype" {
 
     expect anonymous().get("/reels/trout/releases/P3/changes?since=P2").int_at("removed.size") == 2
     expect anonymous().get("/reels/trout/releases/P3/changes?since=P9").status() == 404
-  })
-}
-
-fn spring_with(corners: [(Coordinate, Coordinate)]) -> Part {
-  shape = Shape { outline: corners.map(((x, y)) => at(x, y)), anchor: at(300, 300) }
-  Part { ..spring, shapes: [shape] }
-}
-
-// What testers are told if a square that repeats its first corner is released with these corners.
-fn changes_to_square(corners: [(Coordinate, Coordinate)]) -> scenarios.Reply {
-  lead = open_shop()
-  publish(lead, "P1", [spring_with([(290, 290), (310, 290), (310, 310), (290, 310), (290, 290)])])
-  publish(lead, "P2", [spring_with(corners)])
-
-  // The corners are kept as they were sent.
-  expect lead.get("/reels/trout/draft/design").body
-    == json.encode(design_of([spring_with(corners)]))
-  points = corners.map(((x, y)) => "{x},{y}").join(" ")
-  expect anonymous().get("/reels/trout/releases/P2/drawing.svg").body.contains("\"{points}\"")
-  anonymous().get("/reels/trout/releases/P2/changes?since=P1")
-}
-
-test "corners that repeat or lie along a side aren't a change" {
-  with_server(() => {
-    report = changes_to_square(
-      each<List<(Coordinate, Coordinate)>>(
-        [(310, 290), (310, 310), (290, 310), (290, 290), (310, 290)],
-        [(290, 290), (310, 290), (310, 310), (290, 310)],
-        [(290, 290), (310, 290), (310, 290), (310, 310), (290, 310)],
-        [(300, 290), (290, 290), (290, 310), (310, 310), (310, 290), (300, 290)],
-      )
-    )
-
-    expect ["added", "removed", "changed"].all(list => report.json_at(list) == "[]")
-  })
-}
-
-test "a corner that's just off a side is, and so is a spike along one" {
-  with_server(() => {
-    corner: (Coordinate, Coordinate) = each((300, 289), (320, 290))
-    report = changes_to_square([(290, 290), corner, (310, 290), (310, 310), (290, 310)])
-    expect report.json_at("changed.0.differences") == `["outline"]`
   })
 }
 

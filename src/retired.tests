@@ -1,6 +1,5 @@
 import tasks
 import server/scenarios { Reply, TestClient, anonymous, kill, start }
-import ./design { Design }
 import ./names { Name }
 import ./old_build { put_old_draft, with_either_build, with_old_build }
 import ./samples { design_of, square }
