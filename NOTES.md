@@ -35,12 +35,14 @@ At every edit, a bubble takes the first of these places that it can.
 1. **Its pin.** A pin holds until it's taken out, its bubble is left with no copy, or a new design
    puts the bubble off the sheet or over all of its copies' anchors.
 2. **Its place in the latest release,** if its copies are where they were then. It pushes no other
-   bubble away to get there, and cuts off no other's pointer. Copies go back to the bubbles that they
-   were released with, so bubbles may merge or split. A copy with no clear way back keeps its bubble.
+   bubble away to get there, and cuts off no other's pointer. Copies go back to the bubbles that
+   they were released with, so bubbles may merge or split. A copy with no clear way back keeps its
+   bubble.
 3. **Its place in the last draft,** or failing that in the latest release, even if its copies have
    moved.
-4. **A new place.** If it can, that covers no part, has a pointer that crosses none, and leaves other
-   bubbles' released places free. None of those blocks release, so it covers a part sooner than clash.
+4. **A new place.** If it can, that covers no part, has a pointer that crosses none, and leaves
+   other bubbles' released places free. None of those blocks release, so it covers a part sooner
+   than clash.
 
 An unpinned bubble can't have an earlier place where it would clash, come within 6 units of an
 outline, leave the sheet, or need a pointer more than 150 units longer. But one that was released on
@@ -58,9 +60,10 @@ moves until a part or a copy is added or redrawn, the sheet shrinks, or a pin ch
 
 ### Which copies a bubble points at
 - A bubble always points at one copy of its part. It points at others that it has a clear way to
-  within 330 units, pinned or not. A way is clear if the pointer would cross no other part or pointer,
-  and stay over 6 units from every other bubble and anchor. Copies that are left over get further
-  bubbles, even if those clash. Copies that share an anchor share a pointer, and each counts.
+  within 330 units, pinned or not. A way is clear if the pointer would cross no other part or
+  pointer, and stay over 6 units from every other bubble and anchor. Copies that are left over get
+  further bubbles, even if those clash. Copies that share an anchor share a pointer, and each
+  counts.
 - A copy is known by its anchor, so reordering `shapes` moves no bubble. Copies that have moved are
   matched with the new anchors, all by one shift if that fits, and otherwise nearest first.
 - A copy keeps its bubble while that may stay and has a clear way to it, unless it goes back to its
@@ -75,7 +78,8 @@ moves until a part or a copy is added or redrawn, the sheet shrinks, or a pin ch
 - Moving a part on the sheet isn't a change, and nor is how its copies are shared among bubbles, or
   a new name for the reel.
 - Turning or mirroring an outline is a change. So is drawing fewer copies one way and more another.
-  Only drawing more copies, or only fewer, isn't, as long as the part has the same outlines as before.
+  Only drawing more copies, or only fewer, isn't, as long as the part has the same outlines as
+  before.
 - A corner that repeats the one before it, closes the outline, or lies exactly on the straight line
   between its neighbors isn't a change, in any release. A corner that's off that line by any amount
   is, and so is a spike along it. Designs and drawings keep the corners that were sent.
@@ -83,8 +87,9 @@ moves until a part or a copy is added or redrawn, the sheet shrinks, or a pin ch
 ### Refusals
 - A design gets 400 if a listed part isn't drawn, a drawn part isn't listed, more copies are drawn
   than are listed, an outline leaves the sheet, or an anchor is over 2 units outside its outline.
-- A save or a release gets any 400 first, then `draft_changed`, and then `retired_code`. After those,
-  a save gets `out_of_numbers`, and a release `unpointed_copy`, `blocked` or `taken`, in that order.
+- A save or a release gets any 400 first, then `draft_changed`, and then `retired_code`. After
+  those, a save gets `out_of_numbers`, and a release `unpointed_copy`, `blocked` or `taken`, in that
+  order.
 - The `field` of a `retired_code` is `parts[N].code`, for the first such part in the design's order,
   and the message gives its number and old name.
 - A pin gets 400 `invalid_pin` if it's off the sheet or covers the named copy's anchor, or with no
@@ -101,8 +106,8 @@ moves until a part or a copy is added or redrawn, the sheet shrinks, or a pin ch
   bubble's anchor is listed as `pointers_cross`.
 - No prototype is named `latest`.
 - Two reels may share a name. Both lists of reels and the draft show a new name at once, and the
-  draft's version doesn't go up. A release has the name that its reel has at that moment, even if the
-  reel was renamed after the lead reviewed the draft.
+  draft's version doesn't go up. A release has the name that its reel has at that moment, even if
+  the reel was renamed after the lead reviewed the draft.
 - A reel's id and a prototype's name can't be changed. Reels and releases can't be deleted, and they
   stay when their author's account is deleted.
 - Leads can't change their own role or delete their own account. Another lead has to change their
@@ -111,7 +116,8 @@ moves until a part or a copy is added or redrawn, the sheet shrinks, or a pin ch
 ### Data that an older build saved
 A release stands even if today's rules would refuse it, and the names in it count like any others.
 Such a draft can be read and pinned, but not released.
-- If a copy has no pointer, the release gets 409 `unpointed_copy`. Any edit adds the missing bubbles,
-  which are placed like a new part's. Pinning such a copy gives it a further bubble there.
-- If a pointer is too near another bubble's anchor, the draft lists the clash until an edit clears it.
+- If a copy has no pointer, the release gets 409 `unpointed_copy`. Any edit adds the missing
+  bubbles, which are placed like a new part's. Pinning such a copy gives it a further bubble there.
+- If a pointer is too near another bubble's anchor, the draft lists the clash until an edit clears
+  it.
 - If a retired code has another name, the design is refused if it's sent again.
